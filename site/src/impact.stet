@@ -1,0 +1,30 @@
+// How many customers a set of reports reaches.
+import ./customers { Group, groups }
+import ./report { Bound, Harm, Report }
+
+pub data Range { lower: Int, upper: Int }
+
+pub fn is_hit(reports: [Report], group: Group, harm: Harm, bound: Bound) -> Bool {
+  reports.any(report => report.hits(group, harm, bound))
+}
+
+pub fn count(reports: [Report], harm: Harm, bound: Bound) -> Int {
+  count_among(groups, reports, harm, bound)
+}
+
+// This goes through the customers and not through the reports, so that nobody is counted twice.
+pub fn count_among(among: [Group], reports: [Report], harm: Harm, bound: Bound) -> Int {
+  among.sum(group => if is_hit(reports, group, harm, bound) { group.customers } else { 0 })
+}
+
+pub fn range(reports: [Report], harm: Harm) -> Range {
+  Range { lower: count(reports, harm, :confirmed), upper: count(reports, harm, :possible) }
+}
+
+// The customers who are confirmed to be hit by more than one report.
+pub fn count_shared(reports: [Report]) -> Int {
+  groups.sum(group => {
+    hits = reports.count(report => report.hits(group, :affected, :confirmed))
+    if hits > 1 { group.customers } else { 0 }
+  })
+}

@@ -1,0 +1,80 @@
+// What one team knows about one failure, and whom that failure reaches.
+import ./customers { Feature, Group, Region, Version, relies_on }
+
+// A time, in whole minutes since the start of 1970. The last one is in the year 9999.
+pub type Minute = Int where 0 <= it <= 4_223_371_679
+
+// Something that a failure may or may not extend to.
+pub type Part = feature(Feature) | region(Region) | version(Version)
+
+pub type Answer = failing | unknown | working
+pub type Workaround = unavailable | unknown | available
+
+// The two ways to read an incomplete report. One takes only what has been confirmed, and the other
+// takes all that hasn't been ruled out.
+pub type Bound = confirmed | possible
+
+// A customer is affected if a feature that they use is failing. They're blocked as well if that
+// feature is essential and has no workaround.
+pub type Harm = affected | blocked
+
+pub data Report {
+  key id: Int,
+  team: Text,
+  summary: Text = "",
+  reported_at: Minute,
+  answers: Map<Part, Answer> = Map(),
+  started_at: Minute? = none,
+  workaround: Workaround = :unknown,
+  // What to tell customers about the workaround.
+  advice: Text = "",
+} where (started_at else reported_at) <= reported_at, "can't begin after it was reported"
+
+// A part that nobody has been asked about is unknown.
+pub fn Report.answer(self, part: Part) -> Answer { @answers.get(part) else :unknown }
+
+pub fn Report.covers(self, part: Part, bound: Bound) -> Bool {
+  match @answer(part) {
+    :failing => true
+    :unknown => bound == :possible
+    :working => false
+  }
+}
+
+fn Report.lacks_workaround(self, bound: Bound) -> Bool {
+  match @workaround {
+    :unavailable => true
+    :unknown => bound == :possible
+    :available => false
+  }
+}
+
+// Whether this failure harms the group by way of this feature, wherever the group may be.
+pub fn Report.breaks(self, feature: Feature, group: Group, harm: Harm, bound: Bound) -> Bool {
+  is_hit = relies_on(group.habit, feature) and @covers(:feature(feature), bound)
+  match harm {
+    :affected => is_hit
+    :blocked => is_hit and feature.is_essential and @lacks_workaround(bound)
+  }
+}
+
+pub fn Report.hits(self, group: Group, harm: Harm, bound: Bound) -> Bool {
+  @covers(:region(group.region), bound)
+    and @covers(:version(group.version), bound)
+    and Feature.all.any(feature => @breaks(feature, group, harm, bound))
+}
+
+// When the failure began. If nobody knows, it had surely begun by the time it was reported, and it
+// may have begun at any time before that, for which this gives none.
+pub fn Report.start(self, bound: Bound) -> Minute? {
+  match bound {
+    :confirmed => @started_at else @reported_at
+    :possible => @started_at
+  }
+}
+
+// A wait of zero is always over, so that a clock that's set back can't hide a failure.
+pub fn Report.has_lasted(self, minutes: u16, bound: Bound, now: Minute) -> Bool {
+  start = @start(bound) else return true
+  minutes == 0 or now - start >= minutes
+}

@@ -1,0 +1,26 @@
+// Reports for the tests to share.
+import ./customers { Feature, Region, Version }
+import ./report { Answer, Minute, Part, Report }
+
+pub const noon: Minute = 29_990_160
+
+// A report, made at noon, in which the listed parts are failing and all the others are working.
+pub fn outage(features: [Feature], regions: [Region], versions: [Version]) -> Report {
+  var answers = Map<Part, Answer>()
+  for it in Feature.all { answers[:feature(it)] = answer_for(features.has(it)) }
+  for it in Region.all { answers[:region(it)] = answer_for(regions.has(it)) }
+  for it in Version.all { answers[:version(it)] = answer_for(versions.has(it)) }
+  Report { ..blank(), answers, started_at: noon, workaround: :unavailable }
+}
+
+// A report, made at noon, in which everything is unknown.
+pub fn blank() -> Report { Report { id: 1, team: "Payments", reported_at: noon } }
+
+pub fn unsure_of(take report: Report, part: Part) -> Report {
+  report.answers[part] = :unknown
+  report
+}
+
+fn answer_for(is_failing: Bool) -> Answer {
+  if is_failing { :failing } else { :working }
+}
