@@ -74,7 +74,7 @@ pub fn Report.start(self, bound: Bound) -> Minute? {
 }
 
 // A wait of zero is always over, so that a clock that's set back can't hide a failure.
-pub fn Report.has_lasted(self, minutes: u16, bound: Bound, now: Minute) -> Bool {
+pub fn Report.has_lasted(self, minutes: u16, bound: Bound, now: Int) -> Bool {
   start = @start(bound) else return true
-  minutes == 0 or now - start >= minutes
+  minutes == 0 or now >= Int(start) + minutes
 }

@@ -1,0 +1,64 @@
+// Tiffin's made-up policy for how serious an incident is.
+import ./customers { customer_total }
+import ./impact
+import ./report { Bound, Harm, Report }
+
+// These go from the mildest to the worst.
+pub table Severity | label: Str | meaning: Str | response: Str {
+  clear            | "None"     | "No impact"  | "No report reaches any customer."
+  sev4             | "SEV-4"    | "Minor"      | "The team that owns it fixes it in working hours."
+  sev3             | "SEV-3"    | "Moderate"   | "Page the team that owns it, and tell Support."
+  sev2             | "SEV-2"    | "Major"      | "Name an incident lead, and post a public status."
+  sev1             | "SEV-1"    | "Critical"   | "Page every team, and tell the executives."
+}
+
+pub fn Severity.is_above(self, other: Severity) -> Bool { Int(self) > Int(other) }
+
+// A rule is met once this many customers have suffered this harm for this long.
+pub data Rule { severity: Severity, harm: Harm, customers: Int, minutes: u16 = 0 }
+
+const percent = customer_total / 100
+
+pub const rules: List<Rule> = [
+  Rule { severity: :sev1, harm: :blocked, customers: 25 * percent },
+  Rule { severity: :sev1, harm: :blocked, customers: 10 * percent, minutes: 60 },
+  Rule { severity: :sev1, harm: :affected, customers: 50 * percent, minutes: 120 },
+  Rule { severity: :sev2, harm: :blocked, customers: 5 * percent },
+  Rule { severity: :sev2, harm: :blocked, customers: 1 * percent, minutes: 60 },
+  Rule { severity: :sev2, harm: :affected, customers: 25 * percent },
+  Rule { severity: :sev2, harm: :affected, customers: 10 * percent, minutes: 120 },
+  Rule { severity: :sev3, harm: :blocked, customers: 1 },
+  Rule { severity: :sev3, harm: :affected, customers: 5 * percent },
+  Rule { severity: :sev3, harm: :affected, customers: 1 * percent, minutes: 120 },
+  Rule { severity: :sev4, harm: :affected, customers: 1 },
+]
+
+// The reports that have gone on for long enough to count toward this rule. A customer's wait thus
+// starts with the first failure that hit them, and not with the first one anywhere.
+pub fn Rule.ripe(self, reports: [Report], bound: Bound, now: Int) -> List<Report> {
+  reports.filter(report => report.has_lasted(@minutes, bound, now))
+}
+
+pub fn Rule.reach(self, reports: [Report], bound: Bound, now: Int) -> Int {
+  impact.count(@ripe(reports, bound, now), @harm, bound)
+}
+
+pub fn Rule.is_met(self, reports: [Report], bound: Bound, now: Int) -> Bool {
+  @reach(reports, bound, now) >= @customers
+}
+
+// The worst of the rules that are met.
+pub fn deciding_rule(reports: [Report], bound: Bound, now: Int) -> Rule? {
+  rules.filter(rule => rule.is_met(reports, bound, now)).max_by(rule => Int(rule.severity))
+}
+
+pub fn level(reports: [Report], bound: Bound, now: Int) -> Severity {
+  claim every rule in rules {
+    if rule.is_met(reports, bound, now) { not rule.severity.is_above(result) }
+  }
+
+  claim result == :clear
+    or any rule in rules { rule.is_met(reports, bound, now) and rule.severity == result }
+
+  deciding_rule(reports, bound, now)?.severity else :clear
+}
