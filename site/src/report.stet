@@ -1,4 +1,5 @@
 // What one team knows about one failure, and whom that failure reaches.
+import json { Json }
 import ./customers { Feature, Group, Region, Version, relies_on }
 
 // A time, in whole minutes since the start of 1970. The last one is in the year 9999.
@@ -29,6 +30,22 @@ pub data Report {
   // What to tell customers about the workaround.
   advice: Text = "",
 } where (started_at else reported_at) <= reported_at, "can't begin after it was reported"
+
+pub Report is Json
+
+// One thing that a team has found out, or has taken back.
+pub type Finding = part(Part, Answer) | start(Minute?) | workaround(Workaround)
+
+// A start that's later than the report itself is turned down.
+pub fn Report.updated(take self, finding: Finding) -> Report {
+  match finding {
+    :part(part, answer) => @answers[part] = answer
+    :start(start) => if (start else @reported_at) <= @reported_at { @started_at = start }
+    :workaround(workaround) => @workaround = workaround
+  }
+
+  self
+}
 
 // A part that nobody has been asked about is unknown.
 pub fn Report.answer(self, part: Part) -> Answer { @answers.get(part) else :unknown }

@@ -1,0 +1,35 @@
+// All the reports that are open, and the changes that can be made to them.
+import json { Json }
+import ./report { Finding, Minute, Report }
+
+pub data Incident is Json { reports: List<Report> = [], is_drill: Bool = false }
+
+pub fn Incident.report(self, id: Int) -> Report? { @reports.first_where(report => report.id == id) }
+
+// A new report starts with every answer unknown. This returns its id.
+pub fn Incident.add(edit self, team: Str, summary: Str, now: Minute) -> Int {
+  claim @reports == old @reports + [Report { id: result, team, summary, reported_at: now }]
+  claim every report in old @reports { report.id != result }
+
+  id = (@reports.map(report => report.id).max() else 0) + 1
+  @reports.push(Report { id, team, summary, reported_at: now })
+  id
+}
+
+pub fn Incident.withdraw(edit self, id: Int) { @reports.retain(report => report.id != id) }
+
+pub fn Incident.set_advice(edit self, id: Int, advice: Str) {
+  for edit report in @reports {
+    if report.id == id { report.advice = advice }
+  }
+}
+
+pub fn Incident.record(edit self, id: Int, finding: Finding) {
+  claim @reports == with_finding(old @reports, id, finding)
+
+  @reports = with_finding(@reports, id, finding)
+}
+
+pub fn with_finding(reports: [Report], id: Int, finding: Finding) -> List<Report> {
+  reports.map(report => if report.id == id { report.updated(finding) } else { report })
+}
