@@ -8,6 +8,18 @@ pub type Minute = Int where 0 <= it <= 4_223_371_679
 // Something that a failure may or may not extend to.
 pub type Part = feature(Feature) | region(Region) | version(Version)
 
+pub const feature_parts: List<Part> = Feature.all.map(it => Part.feature(it))
+pub const region_parts: List<Part> = Region.all.map(it => Part.region(it))
+pub const version_parts: List<Part> = Version.all.map(it => Part.version(it))
+
+pub fn Part.label(self) -> Text {
+  match self {
+    :feature(feature) => feature.label
+    :region(region) => region.label
+    :version(version) => version.label
+  }
+}
+
 pub type Answer = failing | unknown | working
 pub type Workaround = unavailable | unknown | available
 
@@ -79,6 +91,13 @@ pub fn Report.hits(self, group: Group, harm: Harm, bound: Bound) -> Bool {
   @covers(:region(group.region), bound)
     and @covers(:version(group.version), bound)
     and Feature.all.any(feature => @breaks(feature, group, harm, bound))
+}
+
+// A report is ruled out once every feature, every region or every version is known to work.
+pub fn Report.is_ruled_out(self) -> Bool {
+  feature_parts.all(part => @answer(part) == :working)
+    or region_parts.all(part => @answer(part) == :working)
+    or version_parts.all(part => @answer(part) == :working)
 }
 
 // When the failure began. If nobody knows, it had surely begun by the time it was reported, and it

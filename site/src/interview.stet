@@ -1,0 +1,66 @@
+// Which question to ask next.
+import ./customers { Feature, Group, groups }
+import ./impact { is_hit }
+import ./report { Part, Report, feature_parts, region_parts, version_parts }
+
+pub type Topic = part(Part) | workaround | start
+
+// The stake is the number of customers whom the answer could tell us more about.
+pub data Question { report_id: Int, topic: Topic, stake: Int }
+
+// This is also the order in which questions with equal stakes are asked.
+const topics: List<Topic> = (feature_parts + region_parts + version_parts).map(
+  part => Topic.part(part)
+) + [Topic.workaround, Topic.start]
+
+pub fn is_unknown(report: Report, topic: Topic) -> Bool {
+  match topic {
+    :part(part) => report.answer(part) == :unknown
+    :workaround => report.workaround == :unknown
+    :start => report.started_at is none
+  }
+}
+
+// The unknowns of all the reports that could still reach someone, with the largest first.
+pub fn open_questions(reports: [Report]) -> List<Question> {
+  claim every i in 1..result.size { result[i - 1].stake >= result[i].stake }
+
+  reports.flat_map(report => questions_on(report, reports)).sorted_by(question => -question.stake)
+}
+
+fn questions_on(report: Report, reports: [Report]) -> List<Question> {
+  if report.is_ruled_out() { return [] }
+  topics.filter(topic => is_unknown(report, topic)).map(topic => {
+    stake = groups.sum(group => if is_at_stake(group, report, topic, reports) {
+      group.customers
+    } else {
+      0
+    })
+
+    Question { report_id: report.id, topic, stake }
+  })
+}
+
+// A part puts at stake the customers who are in doubt because of it. The workaround and the start
+// put at stake those who are confirmed to be hit, since we don't know how badly or for how long.
+pub fn is_at_stake(group: Group, report: Report, topic: Topic, reports: [Report]) -> Bool {
+  match topic {
+    :part(part) => depends_on(group, part, report)
+      and report.hits(group, :affected, :possible)
+      and not is_hit(reports, group, :affected, :confirmed)
+    :workaround => report.hits(group, :affected, :confirmed)
+      and report.hits(group, :blocked, :possible)
+      and not is_hit(reports, group, :blocked, :confirmed)
+    :start => report.hits(group, :affected, :confirmed)
+  }
+}
+
+fn depends_on(group: Group, part: Part, report: Report) -> Bool {
+  match part {
+    :region(region) => group.region == region
+    :version(version) => group.version == version
+    // Once one of the group's features is known to fail, the others don't change who is affected.
+    :feature(feature) => report.breaks(feature, group, :affected, :possible)
+      and not Feature.all.any(other => report.breaks(other, group, :affected, :confirmed))
+  }
+}
