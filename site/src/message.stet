@@ -1,0 +1,71 @@
+// The public status message. It's given the confirmed facts, and never the reports.
+import time
+import ./customers { Region, Version }
+import ./facts { Facts, Failure }
+import ./report { Minute }
+import ./words { listed }
+
+pub fn paragraphs(facts: Facts) -> List<Text> {
+  var written: List<Text> = ["We are investigating reports of a problem with Tiffin."]
+  for failure in facts.failures {
+    // Two teams may well have reported the same thing.
+    paragraph = describe(failure)
+    if not written.has(paragraph) { written.push(paragraph) }
+  }
+
+  written + [extent(facts)]
+}
+
+fn describe(failure: Failure) -> Text {
+  features = listed(failure.features.map(it => Text(it.label)))
+  verb = if failure.features.size == 1 { "is" } else { "are" }
+  var text = "{features} {verb} failing for {audience(failure)}."
+  if failure.started_at is some(start) { text += " This began at {in_utc(start)}." }
+  text + workaround(failure)
+}
+
+// This says "some customers" unless it's confirmed both where and on what the failure happens.
+fn audience(failure: Failure) -> Text {
+  is_vague = failure.regions.is_empty() or failure.versions.is_empty()
+  who = if is_vague { "some customers" } else { "customers" }
+  "{who}{place(failure.regions)}{app(failure.versions)}"
+}
+
+fn place(regions: [Region]) -> Text {
+  if regions.is_empty() { return "" }
+  if regions.size == Region.all.size { return " in all regions" }
+  " in {listed(regions.map(it => Text(it.label)))}"
+}
+
+fn app(versions: [Version]) -> Text {
+  if versions.is_empty() { return "" }
+  if versions.size == Version.all.size { return " on all app versions" }
+  noun = if versions.size == 1 { "version" } else { "versions" }
+  " on app {noun} {listed(versions.map(it => Text(it.label)))}"
+}
+
+fn workaround(failure: Failure) -> Text {
+  match failure.workaround {
+    :unknown => ""
+    :unavailable => " There is no workaround yet."
+    :available if failure.advice.is_blank() => " A workaround is available."
+    :available => " Workaround: {failure.advice.trim()}"
+  }
+}
+
+fn extent(facts: Facts) -> Text {
+  count = "{facts.customers.with_commas()} customers are affected"
+  if facts.customers == 0 { return "We are still working out who is affected." }
+  if facts.is_extent_known {
+    "We estimate that {count}."
+  } else {
+    "At least {count}, and we are checking for others."
+  }
+}
+
+// The message is read in every time zone, and perhaps on a later day.
+fn in_utc(minute: Minute) -> Text {
+  moment = Moment.from_seconds(Int(minute) * 60)
+  (clock, date) = (time.time_of_day(moment), time.date(moment))
+  "{clock.hour.zero_pad(2)}:{clock.minute.zero_pad(2)} UTC on {date.day} {time.month_names[date.month - 1]}"
+}

@@ -1,0 +1,76 @@
+import ./customers { Feature }
+import ./facts { confirmed }
+import ./report { Report }
+import ./samples { blank, noon, outage, unsure_of }
+
+const checkout: Report = outage([:checkout], [:europe], [:v8_2])
+
+// The message without its first paragraph, which is always the same.
+fn body(reports: [Report]) -> List<Text> {
+  all = paragraphs(confirmed(reports) else return [])
+  all[1..]
+}
+
+test "a report with every answer is stated in full" {
+  expect body([checkout]) == [
+    "Checkout is failing for customers in Europe on app version 8.2. This began at 12:00 UTC on 8 January. There is no workaround yet.",
+    "We estimate that 14,600 customers are affected.",
+  ]
+  expect body([checkout, checkout]) == body([checkout])
+}
+
+test "what is unknown isn't mentioned, as failing or as working" {
+  unsure = unsure_of(unsure_of(checkout, :feature(:search)), :region(:asia_pacific))
+  expect body([Report { ..unsure, started_at: none, workaround: :unknown }]) == [
+    "Checkout is failing for customers in Europe on app version 8.2.",
+    "At least 14,600 customers are affected, and we are checking for others.",
+  ]
+}
+
+test "with no region confirmed, it speaks of some customers and gives no number" {
+  report = Report {
+    ..unsure_of(checkout, :region(:europe)),
+    started_at: none,
+    workaround: :unknown,
+  }
+
+  expect body([report]) == [
+    "Checkout is failing for some customers on app version 8.2.",
+    "We are still working out who is affected.",
+  ]
+  expect body([blank()]) == ["We are still working out who is affected."]
+}
+
+test "lists read as English" {
+  wide = outage([:sign_in, :search], Region.all, [:v8_2, :v8_1, :v7_9])
+  expect body([wide])[0].starts_with(
+    "Sign-in and Search are failing for customers in all regions on app versions 8.2, 8.1 and 7.9. "
+  )
+  expect body([outage([:chat], [:europe, :asia_pacific], Version.all)])[0].starts_with(
+    "Support chat is failing for customers in Europe and Asia-Pacific on all app versions. "
+  )
+}
+
+test "advice is given only while the workaround is confirmed" {
+  report = Report { ..checkout, advice: " Pay by card. ", started_at: noon }
+  expect body([Report { ..report, workaround: :available }])[0]
+    .ends_with("January. Workaround: Pay by card.")
+  expect body([Report { ..report, workaround: :unknown }])[0].ends_with("January.")
+  expect body([Report { ..checkout, workaround: :available }])[0]
+    .ends_with("January. A workaround is available.")
+}
+
+test "a report that has been ruled out isn't announced" {
+  nowhere = outage([:search], [], [:v8_2])
+  expect body([nowhere]).is_empty() and body([]).is_empty()
+  expect body([nowhere, checkout]) == body([checkout])
+}
+
+test "a feature is named just when a report that stands has confirmed it" (reports: List<Report>) {
+  text = body(reports.map(report => Report { ..report, advice: "" })).join("\n")
+  for feature in Feature.all {
+    is_confirmed =
+      reports.any(it => it.answer(:feature(feature)) == :failing and not it.is_ruled_out())
+    expect text.contains(feature.label) == is_confirmed
+  }
+}
