@@ -4,6 +4,14 @@ import ./report { Bound, Harm, Report }
 
 pub data Range { lower: Int, upper: Int }
 
+pub fn Range.text(self) -> Text {
+  if @lower == @upper {
+    @lower.with_commas()
+  } else {
+    "{@lower.with_commas()} to {@upper.with_commas()}"
+  }
+}
+
 pub fn is_hit(reports: [Report], group: Group, harm: Harm, bound: Bound) -> Bool {
   reports.any(report => report.hits(group, harm, bound))
 }

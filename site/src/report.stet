@@ -2,8 +2,11 @@
 import json { Json }
 import ./customers { Feature, Group, Region, Version, relies_on }
 
-// A time, in whole minutes since the start of 1970. The last one is in the year 9999.
-pub type Minute = Int where 0 <= it <= 4_223_371_679
+// This is the end of the year 9999.
+pub const last_minute = 4_223_371_679
+
+// A time, in whole minutes since the start of 1970.
+pub type Minute = Int where 0 <= it <= last_minute
 
 // Something that a failure may or may not extend to.
 pub type Part = feature(Feature) | region(Region) | version(Version)

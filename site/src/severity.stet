@@ -2,6 +2,7 @@
 import ./customers { customer_total }
 import ./impact
 import ./report { Bound, Harm, Report }
+import ./words
 
 // These go from the mildest to the worst.
 pub table Severity | label: Str | meaning: Str | response: Str {
@@ -18,6 +19,13 @@ pub fn Severity.is_above(self, other: Severity) -> Bool { Int(self) > Int(other)
 pub data Rule { severity: Severity, harm: Harm, customers: Int, minutes: u16 = 0 }
 
 const percent = customer_total / 100
+
+// Gives words such as "10% of customers blocked for 1 h".
+pub fn Rule.text(self) -> Text {
+  who = if @customers == 1 { "any customer" } else { "{@customers / percent}% of customers" }
+  wait = if @minutes == 0 { "" } else { " for {words.duration(@minutes)}" }
+  "{who} {@harm.name}{wait}"
+}
 
 pub const rules: List<Rule> = [
   Rule { severity: :sev1, harm: :blocked, customers: 25 * percent },

@@ -1,0 +1,25 @@
+// The time, to the minute, and how to show it in the reader's own zone.
+import locale
+import ./report { Minute, last_minute }
+
+pub var now = minute_of(Clock.now())
+
+task keep_time {
+  loop {
+    // This looks every second, so that it catches up at once when a laptop wakes.
+    await sleep(1s)
+    @now = minute_of(Clock.now())
+  }
+}
+
+pub fn minute_of(moment: Moment) -> Minute { moment.seconds().floor_div(60).clamp(0, last_minute) }
+
+pub fn moment_of(minute: Int) -> Moment { Moment.from_seconds(minute * 60) }
+
+// The date is left out if it's today's.
+pub fn show(minute: Int, today: Minute) -> Text {
+  moment = moment_of(minute)
+  is_today = locale.local_date(moment) == locale.local_date(moment_of(today))
+  time = locale.moment_time(moment)
+  if is_today { time } else { "{locale.moment_date(moment, :month_and_day)}, {time}" }
+}

@@ -1,0 +1,36 @@
+import test_tabs { css, open_tab, wait }
+import ../pages { customers_of, read, severity_of }
+
+with test_tabs
+
+test "the drill opens with a range of customers, a severity and the time that it rises" {
+  tab = open_tab("/")
+  expect severity_of(tab) == "SEV-2"
+  expect read(tab, "#severity .reason")
+    == "Not ruled out: 5% of customers blocked. SEV-3 is confirmed."
+  expect customers_of(tab) == "39,400 to 110,400"
+  expect read(tab, "#customers b") == "0 to 48,000"
+  expect read(tab, "#escalation h2") == "Rises to SEV-1 at"
+  expect read(tab, "#escalation .figure") == "9:35 AM in 35 min"
+  expect read(tab, "#escalation .reason").ends_with("10% of customers blocked for 1 h.")
+}
+
+test "the bars draw the same figures" {
+  tab = open_tab("/")
+  widths = ["affected] .lower", "affected] .upper", "blocked] .lower", "blocked] .upper"].map(
+    bar => tab.attribute(css("[data-kind={bar}"), "style") else ""
+  )
+  expect widths == ["width: 19.7%;", "width: 55.2%;", "width: 0%;", "width: 24%;"]
+  expect tab.texts(css("[data-bound=possible] span")) == ["SEV-2", "SEV-1 at 9:35 AM"]
+  expect tab.texts(css("[data-bound=confirmed] span")) == ["SEV-3", "SEV-2 at 10:35 AM"]
+}
+
+test "the severity rises by itself at the time that was given" {
+  tab = open_tab("/")
+  wait(34m + 30s)
+  expect severity_of(tab) == "SEV-2"
+  expect read(tab, "#escalation .figure") == "9:35 AM in 1 min"
+  wait(32s)
+  expect severity_of(tab) == "SEV-1"
+  expect read(tab, "#escalation .figure") == "At the top"
+}
