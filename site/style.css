@@ -32,6 +32,46 @@ html, body { background: var(--sidebar) }
 .masthead h1 { display: flex; align-items: center; gap: 0.5rem; font-size: 1.25rem }
 .masthead h1 svg { color: var(--blocked) }
 
+.workspace { display: grid; grid-template-columns: minmax(0, 5fr) minmax(0, 7fr); gap: 1rem }
+
+.panel {
+  display: flex;
+  flex-direction: column;
+  gap: 0.8rem;
+  padding: 1rem 1.25rem;
+  border: 1px solid var(--border);
+  border-radius: 14px;
+  outline: 0;
+  background: var(--card);
+}
+
+.panel > header { display: flex; flex-wrap: wrap; align-items: center; justify-content: space-between; gap: 0.5rem }
+
+.panel > header h2 {
+  font-size: 0.75rem;
+  letter-spacing: 0.07em;
+  text-transform: uppercase;
+  color: var(--muted-foreground);
+}
+
+.severity-tag {
+  padding: 0.1rem 0.45rem;
+  border-radius: 5px;
+  font-size: 0.75rem;
+  font-weight: 700;
+  white-space: nowrap;
+  color: var(--on-severity);
+  background: var(--severity);
+}
+
+.start-field { display: flex; flex-flow: row wrap; gap: 0.45rem }
+.start-field input { flex: 1 1 12rem; width: auto }
+.start-field p { flex-basis: 100% }
+
+@media (max-width: 1000px) {
+  .workspace { grid-template-columns: minmax(0, 1fr) }
+}
+
 @media (prefers-reduced-motion: reduce) {
   * { transition: none !important; animation: none !important }
 }

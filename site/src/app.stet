@@ -1,4 +1,5 @@
 import icons { Icon }
+import ./views/question { Interview }
 import ./views/verdict { Verdict }
 
 view Page() {
@@ -8,6 +9,9 @@ view Page() {
     </header>
     <main>
       <Verdict/>
+      <div class="workspace">
+        <Interview/>
+      </div>
     </main>
   </div>
 }

@@ -1,8 +1,14 @@
 // All the reports that are open, and the changes that can be made to them.
 import json { Json }
+import ./interview { Unknown }
 import ./report { Finding, Minute, Report }
 
-pub data Incident is Json { reports: List<Report> = [], is_drill: Bool = false }
+pub data Incident is Json {
+  reports: List<Report> = [],
+  // The questions that nobody could answer when they were asked.
+  put_off: List<Unknown> = [],
+  is_drill: Bool = false,
+}
 
 pub fn Incident.report(self, id: Int) -> Report? { @reports.first_where(report => report.id == id) }
 
@@ -16,7 +22,10 @@ pub fn Incident.add(edit self, team: Str, summary: Str, now: Minute) -> Int {
   id
 }
 
-pub fn Incident.withdraw(edit self, id: Int) { @reports.retain(report => report.id != id) }
+pub fn Incident.withdraw(edit self, id: Int) {
+  @reports.retain(report => report.id != id)
+  @put_off.retain(unknown => unknown.report_id != id)
+}
 
 pub fn Incident.set_advice(edit self, id: Int, advice: Str) {
   for edit report in @reports {

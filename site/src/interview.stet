@@ -5,8 +5,10 @@ import ./report { Part, Report, feature_parts, region_parts, version_parts }
 
 pub type Topic = part(Part) | workaround | start
 
+pub data Unknown { report_id: Int, topic: Topic }
+
 // The stake is the number of customers whom the answer could tell us more about.
-pub data Question { report_id: Int, topic: Topic, stake: Int }
+pub data Question { about: Unknown, stake: Int }
 
 // This is also the order in which questions with equal stakes are asked.
 const topics: List<Topic> = (feature_parts + region_parts + version_parts).map(
@@ -23,9 +25,25 @@ pub fn is_unknown(report: Report, topic: Topic) -> Bool {
 
 // The unknowns of all the reports that could still reach someone, with the largest first.
 pub fn open_questions(reports: [Report]) -> List<Question> {
-  claim every i in 1..result.size { result[i - 1].stake >= result[i].stake }
+  claim every later in 0..result.size {
+    every earlier in 0..later { result[earlier].stake >= result[later].stake }
+  }
 
   reports.flat_map(report => questions_on(report, reports)).sorted_by(question => -question.stake)
+}
+
+// The questions to ask now. One that has been put off is still unknown, and still widens the range.
+pub fn agenda(open: [Question], put_off: [Unknown]) -> List<Question> {
+  open.filter(question => not put_off.has(question.about))
+}
+
+// No question that's waiting to be asked has more at stake than the one that's asked next.
+pub proof fn largest_is_asked_first(reports: [Report], put_off: [Unknown]) {
+  spec open = open_questions(reports)
+  claim every question in open {
+    put_off.has(question.about)
+      or agenda(open, put_off).first() is some(next) and next.stake >= question.stake
+  }
 }
 
 fn questions_on(report: Report, reports: [Report]) -> List<Question> {
@@ -37,7 +55,7 @@ fn questions_on(report: Report, reports: [Report]) -> List<Question> {
       0
     })
 
-    Question { report_id: report.id, topic, stake }
+    Question { about: Unknown { report_id: report.id, topic }, stake }
   })
 }
 

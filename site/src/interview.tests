@@ -1,10 +1,12 @@
 import ./customers { Version }
+import ./incident { with_finding }
+import ./report { Answer }
 import ./samples { blank, outage, unsure_of }
 
 const checkout: Report = outage([:checkout], [:europe], [:v8_2])
 
 fn stakes(reports: [Report]) -> List<(Int, Topic, Int)> {
-  open_questions(reports).map(it => (it.report_id, it.topic, it.stake))
+  open_questions(reports).map(it => (it.about.report_id, it.about.topic, it.stake))
 }
 
 test "the largest unknown comes first, whichever report it's in" {
@@ -46,4 +48,18 @@ test "a blank report has a question for everything, and a full one has none" {
 
 test "nothing is asked about a report that has been ruled out" {
   expect open_questions([unsure_of(outage([:checkout], [], [:v8_2]), :feature(:search))]).is_empty()
+}
+
+test "no answer moves either end of the range by more than its stake" (
+  first: Report,
+  second: Report,
+) {
+  reports = [Report { ..first, id: 1 }, Report { ..second, id: 2 }]
+  before = impact.range(reports, :affected)
+  question = open_questions(reports).last_where(it => it.about.topic is :part(_)) else return
+  :part(part) = question.about.topic else return
+  answered = with_finding(reports, question.about.report_id, :part(part, each(Answer.all)))
+  after = impact.range(answered, :affected)
+  expect after.lower - before.lower <= question.stake
+    and before.upper - after.upper <= question.stake
 }

@@ -20,7 +20,7 @@ fn describe(failure: Failure) -> Text {
   features = listed(failure.features.map(it => Text(it.label)))
   verb = if failure.features.size == 1 { "is" } else { "are" }
   var text = "{features} {verb} failing for {audience(failure)}."
-  if failure.started_at is some(start) { text += " This began at {in_utc(start)}." }
+  if failure.started_at is some(start) { text += " This began at about {in_utc(start)}." }
   text + workaround(failure)
 }
 

@@ -11,3 +11,12 @@ pub fn read(tab: BrowserTab, selector: Str) -> Text {
 pub fn severity_of(tab: BrowserTab) -> Text { read(tab, "#severity strong") }
 
 pub fn customers_of(tab: BrowserTab) -> Text { read(tab, "#customers strong") }
+
+pub fn question_of(tab: BrowserTab) -> Text {
+  "{read(tab, "#interview .source b")}: {read(tab, "#interview h3")}"
+}
+
+// Puts off questions until this one is asked.
+pub fn skip_to(tab: BrowserTab, question: Str) {
+  while question_of(tab) != question { tab.click("Don't know yet") }
+}

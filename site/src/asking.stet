@@ -1,0 +1,64 @@
+// The words of each question, and the answers that it offers.
+import ./interview { Topic }
+import ./report { Finding, Part, Report }
+import ./words
+
+pub data Choice { key label: Text, finding: Finding, keys: Text }
+
+pub fn prompt(topic: Topic) -> Text {
+  match topic {
+    :part(:feature(feature)) => "Is {feature.label} failing?"
+    :part(:region(region)) => "Is it failing in {region.label}?"
+    :part(:version(version)) => "Is it failing on app version {version.label}?"
+    :workaround => "Is there a workaround?"
+    :start => "When did it begin?"
+  }
+}
+
+// Says why the question matters.
+pub fn reason(topic: Topic, stake: Int) -> Text {
+  customers = "{stake.with_commas()} customers"
+  match topic {
+    :part(_) if stake > 0 => "It bears on {customers} who are still in doubt."
+    :part(_) => "It won't narrow the count, but it may change the severity or the message."
+    :workaround if stake > 0 =>
+      "{customers} are hit by this, and are taken to be blocked until we know."
+    :workaround => "Until we know, we assume that there's none."
+    :start if stake > 0 => "{customers} are hit by this. Until we know, we assume it's been hours."
+    :start => "Until we know, we assume it's been hours."
+  }
+}
+
+pub fn choices(topic: Topic, report: Report) -> List<Choice> {
+  match topic {
+    :part(part) => part_choices(part)
+    :workaround => [
+      Choice { label: "Yes, there is one", finding: :workaround(:available), keys: "y" },
+      Choice { label: "No, there's none", finding: :workaround(:unavailable), keys: "n" },
+    ]
+    :start => start_choices(report)
+  }
+}
+
+fn part_choices(part: Part) -> List<Choice> {
+  [
+    Choice { label: "Yes, it's failing", finding: :part(part, :failing), keys: "y" },
+    Choice { label: "No, it's working", finding: :part(part, :working), keys: "n" },
+  ]
+}
+
+fn start_choices(report: Report) -> List<Choice> {
+  var offered = List<Choice>()
+  for i, lead in [0, 15, 60] {
+    label = if lead == 0 {
+      "As it was reported"
+    } else {
+      "{words.duration(lead)} before the report"
+    }
+
+    start = max(0, report.reported_at - lead)
+    offered.push(Choice { label, finding: :start(start), keys: "{i + 1}" })
+  }
+
+  offered
+}

@@ -1,0 +1,120 @@
+// The interview: the next question, what each answer would lead to, and what comes after it.
+import icons { Icon }
+import ../asking { Choice }
+import ../clock
+import ../desk
+import ../impact
+import ../incident { with_finding }
+import ../interview { Question }
+import ../report { Report }
+import ../severity { level }
+import ./start_field { StartField }
+
+pub view Interview() {
+  <section id="interview" class="panel" aria-label="Interview" tabindex="-1">
+    if desk.agenda.first() is some(question)
+        and desk.find_report(question.about.report_id) is some(report) {
+      <Asking question={question} report={report}/>
+      if desk.agenda.size > 1 {
+        <ComingUp questions={desk.agenda[1..min(4, desk.agenda.size)]}/>
+      }
+    } else {
+      <Finished/>
+    }
+  </section>
+}
+
+view Asking(question: Question, report: Report) {
+  live topic = question.about.topic
+
+  <header>
+    <h2>"Ask next"</h2>
+    <span class="muted">{desk.open_questions.size.with_noun("unknown", "unknowns")}</span>
+  </header>
+  <div class="asking" aria-live="polite">
+    <p class="source">
+      <b>{report.team}</b>
+      if not report.summary.is_empty() { " reported: “{report.summary}”" }
+    </p>
+    <h3>{asking.prompt(@topic)}</h3>
+    <p class="reason">{asking.reason(@topic, question.stake)}</p>
+  </div>
+  <div class="choices">
+    for choice in asking.choices(@topic, report) { <Answer choice={choice} report_id={report.id}/> }
+    if @topic == :start {
+      <StartField
+        key={(report.id, report.reported_at)}
+        report={report}
+        on.set={desk.record(report.id, :start(value))}
+      />
+    }
+    <button
+      class="choice unsure"
+      aria-label="Don't know yet"
+      on.click={if event.click_count < 2 { desk.put_off(question.about) }}
+    >
+      <b>"Don't know yet"</b>
+      <span class="outcome">"It stays in the range"</span>
+    </button>
+  </div>
+}
+
+// The second click of a double click is ignored, or it would answer a question that's still unread.
+view Answer(choice: Choice, report_id: Int) {
+  live after = with_finding(desk.reports, report_id, choice.finding)
+  live severity = level(@after, :possible, clock.now)
+
+  <button
+    class="choice"
+    aria-label={choice.label}
+    on.click={if event.click_count < 2 { desk.record(report_id, choice.finding) }}
+  >
+    <b>{choice.label}</b>
+    <span class="outcome">
+      match choice.finding {
+        :part(_, _) => "{impact.range(@after, :affected).text()} affected"
+        :workaround(_) => "{impact.range(@after, :blocked).text()} blocked"
+        :start(start) => if start is some(minute) { {clock.show(minute, clock.now)} }
+      }
+    </span>
+    <span class="severity-tag" data-severity={@severity.name}>{@severity.label}</span>
+  </button>
+}
+
+view ComingUp(questions: [Question]) {
+  <div class="coming-up">
+    <p><span>"Other unknowns"</span><span>"Customers at stake"</span></p>
+    <ol>
+      for question in questions key question.about {
+        <li>
+          <span>
+            <b>{desk.find_report(question.about.report_id)?.team else ""}</b>
+            " {asking.prompt(question.about.topic)}"
+          </span>
+          <span class="number">{question.stake.with_commas()}</span>
+        </li>
+      }
+    </ol>
+  </div>
+}
+
+view Finished() {
+  live left = desk.open_questions.size
+
+  <div class="finished">
+    if @left > 0 {
+      <Icon name={icons.hourglass}/>
+      <h2>"{@left.with_noun("question is", "questions are")} still open"</h2>
+      <p>"What nobody could answer stays in the range, and is taken at its worst."</p>
+      <button class="primary" on.click={if event.click_count < 2 { desk.ask_again() }}>
+        "Ask again"
+      </button>
+    } else {
+      <Icon name={icons.clipboard_check}/>
+      <h2>"There's nothing left to ask"</h2>
+      <p>
+        "The count and the severity are settled for these reports. If a team finds more, edit its report."
+      </p>
+    }
+  </div>
+}

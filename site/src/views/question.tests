@@ -1,0 +1,82 @@
+import test_tabs { css, open_tab, role }
+import ../pages { customers_of, question_of, read, severity_of, skip_to }
+
+with test_tabs
+
+test "the largest unknown is asked first, with what each answer would lead to" {
+  tab = open_tab("/")
+  expect question_of(tab) == "Payments: Is it failing on app version 8.1?"
+  expect read(tab, "#interview .reason") == "It bears on 24,600 customers who are still in doubt."
+  expect read(tab, "#interview header span") == "10 unknowns"
+  expect tab.texts(css(".outcome"))
+    == ["50,600 to 110,400 affected", "39,400 to 85,800 affected", "It stays in the range"]
+  expect tab.texts(css(".coming-up .number")) == ["23,600", "23,000", "14,800"]
+  expect tab.texts(css(".coming-up b")) == ["Identity", "Discovery", "Payments"]
+}
+
+test "yes raises the lower count, and no brings down the upper one" {
+  tab = open_tab("/")
+  tab.click("Yes, it's failing")
+  expect customers_of(tab) == "50,600 to 110,400"
+  skip_to(tab, "Identity: Is it failing in North America?")
+  tab.click("No, it's working")
+  expect customers_of(tab) == "50,600 to 86,800"
+}
+
+test "an answer's severity is shown before it's given" {
+  tab = open_tab("/")
+  skip_to(tab, "Payments: Is there a workaround?")
+  expect tab.texts(css(".choice .severity-tag")) == ["SEV-2", "SEV-2"]
+  expect tab.texts(css(".outcome"))[..2] == ["0 blocked", "14,600 to 48,000 blocked"]
+  tab.click("No, there's none")
+  expect read(tab, "#severity h2") == "Severity"
+  expect read(tab, "#severity .reason") == "Confirmed: 5% of customers blocked."
+}
+
+test "not knowing changes no figure, and the question can be asked again" {
+  tab = open_tab("/")
+  for _ in 0..10 { tab.click("Don't know yet") }
+  expect customers_of(tab) == "39,400 to 110,400" and severity_of(tab) == "SEV-2"
+  expect read(tab, "#interview h2") == "10 questions are still open"
+  tab.click("Ask again")
+  expect question_of(tab) == "Payments: Is it failing on app version 8.1?"
+}
+
+test "a double click answers only one question" {
+  tab = open_tab("/")
+  tab.double_click("Don't know yet")
+  expect question_of(tab) == "Identity: Is it failing in North America?"
+  tab.double_click("No, it's working")
+  expect read(tab, "#interview header span") == "9 unknowns"
+}
+
+test "a start is picked from the times before the report" {
+  tab = open_tab("/")
+  skip_to(tab, "Discovery: When did it begin?")
+  expect tab.texts(css(".outcome"))[..3] == ["8:58 AM", "8:43 AM", "7:58 AM"]
+  tab.click("1 h before the report")
+
+  // Its 23,000 customers have then waited for two hours at 9:58.
+  expect tab.texts(css("[data-bound=confirmed] span")) == ["SEV-3", "SEV-2 at 9:58 AM"]
+}
+
+test "a start that's typed can't be blank, or later than the report" {
+  tab = open_tab("/")
+  skip_to(tab, "Discovery: When did it begin?")
+  tab.type("When it began", "2027-03-01T08:59")
+  tab.click("Use this time")
+  expect tab.texts(role(:alert)) == ["It was reported at 8:58 AM, so it can't have begun later."]
+  tab.type("When it began", "")
+  tab.click("Use this time")
+  expect tab.texts(role(:alert)) == ["Give both a date and a time."]
+  tab.type("When it began", "2027-03-01T07:10")
+  tab.click("Use this time")
+  expect tab.texts(css("[data-bound=confirmed] span")) == ["SEV-3", "SEV-2 at 9:10 AM"]
+}
+
+test "the interview ends with a single number" {
+  tab = open_tab("/")
+  for _ in 0..10 { tab.click(css(".choice:first-child")) }
+  expect read(tab, "#interview h2") == "There's nothing left to ask"
+  expect customers_of(tab) == "110,400"
+}

@@ -1,0 +1,33 @@
+// A field for the exact time at which a failure began.
+import ../clock
+import ../report { Minute, Report }
+
+pub view StartField(report: Report, on.set: Minute) {
+  var typed: Moment? = clock.moment_of(report.started_at else report.reported_at)
+  var problem = ""
+
+  fn submit() {
+    moment = @typed else {
+      @problem = "Give both a date and a time."
+      return
+    }
+
+    start = clock.minute_of(moment)
+    if start > report.reported_at {
+      @problem = "It was reported at {clock.show(report.reported_at, clock.now)}, so it can't have begun later."
+    } else {
+      on.set(start)
+    }
+  }
+
+  <form class="start-field" on.submit={submit()}>
+    <input
+      type="datetime-local"
+      aria-label="When it began"
+      value={edit @typed}
+      on.input={@problem = ""}
+    />
+    <button>"Use this time"</button>
+    if not @problem.is_empty() { <p class="danger" role="alert">{@problem}</p> }
+  </form>
+}
