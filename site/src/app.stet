@@ -1,4 +1,5 @@
 import icons { Icon }
+import ./views/dot_map { DotMap }
 import ./views/question { Interview }
 import ./views/verdict { Verdict }
 
@@ -11,6 +12,7 @@ view Page() {
       <Verdict/>
       <div class="workspace">
         <Interview/>
+        <section class="panel"><DotMap/></section>
       </div>
     </main>
   </div>

@@ -26,7 +26,17 @@ pub fn count_among(among: [Group], reports: [Report], harm: Harm, bound: Bound) 
 }
 
 pub fn range(reports: [Report], harm: Harm) -> Range {
-  Range { lower: count(reports, harm, :confirmed), upper: count(reports, harm, :possible) }
+  claim result
+    == Range { lower: count(reports, harm, :confirmed), upper: count(reports, harm, :possible) }
+
+  range_among(groups, reports, harm)
+}
+
+pub fn range_among(among: [Group], reports: [Report], harm: Harm) -> Range {
+  Range {
+    lower: count_among(among, reports, harm, :confirmed),
+    upper: count_among(among, reports, harm, :possible),
+  }
 }
 
 // The customers who are confirmed to be hit by more than one report.
@@ -35,4 +45,21 @@ pub fn count_shared(reports: [Report]) -> Int {
     hits = reports.count(report => report.hits(group, :affected, :confirmed))
     if hits > 1 { group.customers } else { 0 }
   })
+}
+
+// The worst that's known about a group.
+pub table Standing | label: Str {
+  blocked          | "Blocked"
+  affected         | "Others affected"
+  in_doubt         | "In doubt"
+  clear            | "Not hit"
+}
+
+pub fn standing(reports: [Report], group: Group) -> Standing {
+  // A group is shown as not hit only if every report has ruled it out.
+  claim (result == :clear) == (not is_hit(reports, group, :affected, :possible))
+
+  if is_hit(reports, group, :blocked, :confirmed) { return :blocked }
+  if is_hit(reports, group, :affected, :confirmed) { return :affected }
+  if is_hit(reports, group, :affected, :possible) { :in_doubt } else { :clear }
 }
