@@ -1,6 +1,8 @@
 import icons { Icon }
+import widgets/toasts
 import ./views/dot_map { DotMap }
 import ./views/question { Interview }
+import ./views/status { StatusDraft }
 import ./views/verdict { Verdict }
 
 view Page() {
@@ -13,7 +15,9 @@ view Page() {
       <div class="workspace">
         <Interview/>
         <section class="panel"><DotMap/></section>
+        <StatusDraft/>
       </div>
     </main>
+    <toasts.ToastList/>
   </div>
 }

@@ -1,0 +1,30 @@
+import test_tabs { css, open_tab }
+
+with test_tabs
+
+const draft: List<Text> = [
+  "We are investigating reports of a problem with Tiffin.",
+  "Checkout is failing for customers in Europe on app version 8.2. This began at about 08:35 UTC on 1 March.",
+  "Sign-in is failing for customers in Europe and Latin America on app versions 8.2 and 8.1. This began at about 08:20 UTC on 1 March. Workaround: Sign in with your password instead of a code.",
+  "Search is failing for customers in Europe and Asia-Pacific on app version 8.2.",
+  "At least 39,400 customers are affected, and we are checking for others.",
+]
+
+test "the draft states what the drill has confirmed, and copies as it reads" {
+  tab = open_tab("/")
+  expect tab.texts(css("#status blockquote p")) == draft
+  tab.click("Copy message")
+  expect tab.copied() == draft.join("\n\n")
+  expect tab.is_visible("The message is copied.")
+}
+
+test "only a yes adds to the draft" {
+  tab = open_tab("/")
+  tab.click(each("No, it's working", "Don't know yet"))
+  expect tab.texts(css("#status blockquote p")) == draft
+
+  tab.click("Yes, it's failing")
+  after = tab.texts(css("#status blockquote p"))
+  expect after[2].contains("in North America, Europe and Latin America on")
+  expect after[4].starts_with("At least 58,600 customers")
+}
