@@ -2,6 +2,7 @@ import icons { Icon }
 import widgets/toasts
 import ./views/dot_map { DotMap }
 import ./views/question { Interview }
+import ./views/reports { Reports }
 import ./views/status { StatusDraft }
 import ./views/verdict { Verdict }
 
@@ -16,6 +17,7 @@ view Page() {
         <Interview/>
         <section class="panel"><DotMap/></section>
         <StatusDraft/>
+        <Reports/>
       </div>
     </main>
     <toasts.ToastList/>

@@ -48,6 +48,10 @@ pub data Report {
 
 pub Report is Json
 
+pub fn Report.title(self) -> Text {
+  if @team.is_blank() { "Report {@id}" } else { @team.trim() }
+}
+
 // One thing that a team has found out, or has taken back.
 pub type Finding = part(Part, Answer) | start(Minute?) | workaround(Workaround)
 

@@ -33,8 +33,8 @@ view Asking(question: Question, report: Report) {
   </header>
   <div class="asking" aria-live="polite">
     <p class="source">
-      <b>{report.team}</b>
-      if not report.summary.is_empty() { " reported: “{report.summary}”" }
+      <b>{report.title()}</b>
+      if not report.summary.is_blank() { " reported: “{report.summary}”" }
     </p>
     <h3>{asking.prompt(@topic)}</h3>
     <p class="reason">{asking.reason(@topic, question.stake)}</p>
@@ -88,7 +88,7 @@ view ComingUp(questions: [Question]) {
       for question in questions key question.about {
         <li>
           <span>
-            <b>{desk.find_report(question.about.report_id)?.team else ""}</b>
+            <b>{desk.find_report(question.about.report_id)?.title() else ""}</b>
             " {asking.prompt(question.about.topic)}"
           </span>
           <span class="number">{question.stake.with_commas()}</span>
