@@ -48,6 +48,7 @@ html, body { background: var(--sidebar) }
 .panel > header { display: flex; flex-wrap: wrap; align-items: center; justify-content: space-between; gap: 0.5rem }
 
 .panel > header h2 {
+  margin: 0;
   font-size: 0.75rem;
   letter-spacing: 0.07em;
   text-transform: uppercase;

@@ -1,6 +1,7 @@
 import icons { Icon }
 import widgets/toasts
 import ./views/dot_map { DotMap }
+import ./views/editor { ReportDialogs }
 import ./views/question { Interview }
 import ./views/reports { Reports }
 import ./views/status { StatusDraft }
@@ -20,6 +21,7 @@ view Page() {
         <Reports/>
       </div>
     </main>
+    <ReportDialogs/>
     <toasts.ToastList/>
   </div>
 }

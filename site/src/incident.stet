@@ -1,7 +1,7 @@
 // All the reports that are open, and the changes that can be made to them.
 import json { Json }
-import ./interview { Unknown }
-import ./report { Finding, Minute, Report }
+import ./interview { Unknown, topic_of }
+import ./report { Answer, Finding, Minute, Part, Report }
 
 pub data Incident is Json {
   reports: List<Report> = [],
@@ -27,9 +27,25 @@ pub fn Incident.withdraw(edit self, id: Int) {
   @put_off.retain(unknown => unknown.report_id != id)
 }
 
-pub fn Incident.set_advice(edit self, id: Int, advice: Str) {
+// The parts of a report that are free text, and so have no bearing on the counts.
+pub type Note = team | summary | advice
+
+pub fn Incident.write(edit self, id: Int, note: Note, text: Str) {
   for edit report in @reports {
-    if report.id == id { report.advice = advice }
+    if report.id != id { continue }
+    match note {
+      :team => report.team = text
+      :summary => report.summary = text
+      :advice => report.advice = text
+    }
+  }
+}
+
+// Gives this answer for each of the parts that's still unknown.
+pub fn Incident.record_rest(edit self, id: Int, parts: [Part], answer: Answer) {
+  report = @report(id) else return
+  for part in parts {
+    if report.answer(part) == :unknown { @record(id, :part(part, answer)) }
   }
 }
 
@@ -37,6 +53,9 @@ pub fn Incident.record(edit self, id: Int, finding: Finding) {
   claim @reports == with_finding(old @reports, id, finding)
 
   @reports = with_finding(@reports, id, finding)
+
+  // If this answer is taken back later, the question is worth asking again.
+  @put_off.retain(unknown => unknown != Unknown { report_id: id, topic: topic_of(finding) })
 }
 
 pub fn with_finding(reports: [Report], id: Int, finding: Finding) -> List<Report> {

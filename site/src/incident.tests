@@ -1,4 +1,5 @@
 import json
+import ./interview { Topic }
 import ./samples { noon }
 
 fn two_reports() -> Incident {
@@ -30,4 +31,15 @@ test "a new report doesn't take the id of one that's open" {
 
 test "an incident reads back from JSON" (incident: Incident) {
   expect json.try_decode<Incident>(json.encode(incident)) == incident
+}
+
+test "a question stays put off until it's answered, or its report is withdrawn" {
+  var incident = two_reports()
+  incident.put_off = [(1, Topic.start), (1, Topic.workaround), (2, Topic.start)].map(
+    ((report_id, topic)) => Unknown { report_id, topic }
+  )
+  incident.record(1, :start(noon))
+  expect incident.put_off.map(it => (it.report_id, it.topic)) == [(1, :workaround), (2, :start)]
+  incident.withdraw(2)
+  expect incident.put_off == [Unknown { report_id: 1, topic: :workaround }]
 }

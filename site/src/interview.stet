@@ -1,7 +1,7 @@
 // Which question to ask next.
 import ./customers { Feature, Group, groups }
 import ./impact { is_hit }
-import ./report { Part, Report, feature_parts, region_parts, version_parts }
+import ./report { Finding, Part, Report, feature_parts, region_parts, version_parts }
 
 pub type Topic = part(Part) | workaround | start
 
@@ -15,7 +15,15 @@ const topics: List<Topic> = (feature_parts + region_parts + version_parts).map(
   part => Topic.part(part)
 ) + [Topic.workaround, Topic.start]
 
-pub fn is_unknown(report: Report, topic: Topic) -> Bool {
+pub fn topic_of(finding: Finding) -> Topic {
+  match finding {
+    :part(part, _) => :part(part)
+    :workaround(_) => :workaround
+    :start(_) => :start
+  }
+}
+
+fn is_unknown(report: Report, topic: Topic) -> Bool {
   match topic {
     :part(part) => report.answer(part) == :unknown
     :workaround => report.workaround == :unknown

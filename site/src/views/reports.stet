@@ -4,11 +4,15 @@ import ../clock
 import ../desk
 import ../impact
 import ../report { Part, Report, feature_parts, region_parts, version_parts }
+import ./editor
 
 pub view Reports() {
   <section id="reports" class="panel" aria-label="Reports" tabindex="-1">
     <header>
       <h2>"Reports"</h2>
+      <button class="small" on.click={editor.start_adding()}>
+        <Icon name={icons.plus}/>"Add a report"
+      </button>
     </header>
     <Overlap/>
     if desk.reports.is_empty() { <p class="muted">"No team has reported anything yet."</p> }
@@ -40,16 +44,24 @@ view ReportCard(report: Report) {
       <span class="reach">
         if report.is_ruled_out() { "Ruled out" } else { "{@affected.text()} affected" }
       </span>
+      <button
+        class="small ghost"
+        aria-label="Edit {report.title()}"
+        on.click={editor.open(report.id)}
+      >
+        <Icon name={icons.pencil}/>
+        "Edit"
+      </button>
     </header>
     if not report.summary.is_blank() { <p class="summary">{report.summary}</p> }
     <dl>
       <Chips label="Features" parts={feature_parts} report={report}/>
       <Chips label="Regions" parts={region_parts} report={report}/>
       <Chips label="Versions" parts={version_parts} report={report}/>
-      <dt>"Since"</dt>
+      <dt>"Details"</dt>
       <dd class="circumstances">
         if report.started_at is some(start) {
-          <span class="chip">{clock.show(start, clock.now)}</span>
+          <span class="chip">"Since {clock.show(start, clock.now)}"</span>
         } else {
           <span class="chip" data-answer="unknown">"Start unknown"</span>
         }

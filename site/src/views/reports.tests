@@ -18,7 +18,7 @@ test "a report shows what is failing and what is unknown, and follows the interv
   expect tab.texts(css("#report-1 [data-answer=unknown] .name"))
     == ["Order tracking", "Asia-Pacific", "8.1"]
   expect tab.texts(css(".circumstances .chip")) == [
-    "8:35 AM", "Workaround unknown", "8:20 AM", "Has a workaround", "Start unknown",
+    "Since 8:35 AM", "Workaround unknown", "Since 8:20 AM", "Has a workaround", "Start unknown",
     "Workaround unknown",
   ]
   tab.click("Yes, it's failing")

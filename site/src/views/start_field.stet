@@ -5,6 +5,7 @@ import ../report { Minute, Report }
 pub view StartField(report: Report, on.set: Minute) {
   var typed: Moment? = clock.moment_of(report.started_at else report.reported_at)
   var problem = ""
+  var is_pending = false
 
   fn submit() {
     moment = @typed else {
@@ -16,6 +17,7 @@ pub view StartField(report: Report, on.set: Minute) {
     if start > report.reported_at {
       @problem = "It was reported at {clock.show(report.reported_at, clock.now)}, so it can't have begun later."
     } else {
+      @is_pending = false
       on.set(start)
     }
   }
@@ -25,9 +27,13 @@ pub view StartField(report: Report, on.set: Minute) {
       type="datetime-local"
       aria-label="When it began"
       value={edit @typed}
-      on.input={@problem = ""}
+      on.input={(@problem, @is_pending) = ("", true)}
     />
-    <button>"Use this time"</button>
-    if not @problem.is_empty() { <p class="danger" role="alert">{@problem}</p> }
+    <button class.primary={@is_pending}>"Use this time"</button>
+    if not @problem.is_empty() {
+      <p class="danger" role="alert">{@problem}</p>
+    } else if @is_pending {
+      <p class="warning">"This time isn't in use yet."</p>
+    }
   </form>
 }

@@ -1,0 +1,197 @@
+// The dialogs in which a report is added, and in which any of its answers can be changed.
+import widgets/dialog
+import ../clock
+import ../desk
+import ../impact
+import ../report { Answer, Part, Report, Workaround, feature_parts, region_parts, version_parts }
+import ../severity { level }
+import ./start_field { StartField }
+
+type Open = nothing | adding | editing(report_id: Int)
+
+var shown = Open.nothing
+
+pub fn start_adding() { @shown = :adding }
+
+pub fn open(report_id: Int) { @shown = :editing(report_id) }
+
+fn close() { @shown = :nothing }
+
+pub view ReportDialogs() {
+  match @shown {
+    :nothing => {}
+    :adding => <NewReport/>
+    :editing(id) => if desk.find_report(id) is some(report) { <Editor key={id} report={report}/> }
+  }
+}
+
+view NewReport() {
+  var team = ""
+  var summary = ""
+
+  <dialog.Dialog aria-label="New report" on.close={close()}>
+    <form
+      on.submit={if not @team.is_blank() { open(desk.add_report(@team.trim(), @summary.trim())) }}
+    >
+      <h2>"New report"</h2>
+      <label>
+        "Team" <input autofocus maxlength="40" placeholder="Payments" value={edit @team}/>
+      </label>
+      <label>
+        "What they see"
+        <input maxlength="160" placeholder="Card payments time out." value={edit @summary}/>
+      </label>
+      <p class="muted">
+        "Every answer starts as unknown, so the report counts at its worst until you narrow it down."
+      </p>
+      <footer>
+        <button type="button" on.click={close()}>"Cancel"</button>
+        <button class="primary" disabled={@team.is_blank()}>"Add report"</button>
+      </footer>
+    </form>
+  </dialog.Dialog>
+}
+
+// Each answer takes effect as it's given, so that its effect on the verdict can be seen.
+view Editor(report: Report) {
+  <dialog.Sheet side={:right} class="editor" aria-label="Edit report" on.close={close()}>
+    <Summary/>
+    <div class="notes">
+      <label>
+        "Team"
+        <input maxlength="40" value={report.team} on.input={desk.write(report.id, :team, value)}/>
+      </label>
+      <label>
+        "What they see"
+        <input
+          maxlength="160"
+          value={report.summary}
+          on.input={desk.write(report.id, :summary, value)}
+        />
+      </label>
+    </div>
+    <Parts noun="features" parts={feature_parts} report={report}/>
+    <Parts noun="regions" parts={region_parts} report={report}/>
+    <Parts noun="versions" parts={version_parts} report={report}/>
+    <Start report={report}/>
+    <WorkaroundFields report={report}/>
+    <button class="ghost danger withdraw" on.click={withdraw(report.id)}>
+      "Withdraw this report"
+    </button>
+  </dialog.Sheet>
+}
+
+fn withdraw(report_id: Int) {
+  desk.withdraw(report_id)
+  close()
+}
+
+// The sheet covers the verdict, so this repeats it.
+view Summary() {
+  live severity = level(desk.reports, :possible, clock.now)
+
+  <div class="summary">
+    <span class="severity-tag" data-severity={@severity.name}>{@severity.label}</span>
+    <span class="total">"{impact.range(desk.reports, :affected).text()} affected in all"</span>
+    <button class="primary small" on.click={close()}>"Done"</button>
+  </div>
+}
+
+table answer_label(answer: Answer) -> Str {
+  :failing => "Failing"
+  :unknown => "Unknown"
+  :working => "Working"
+}
+
+view Parts(noun: Str, parts: [Part], report: Report) {
+  live has_unknowns = parts.any(part => report.answer(part) == :unknown)
+
+  <section>
+    <div class="heading">
+      <h3>"Which {noun}?"</h3>
+      <span class="muted">"The unknown ones are"</span>
+      for answer in [Answer.failing, Answer.working] {
+        <button
+          class="link"
+          aria-label="The unknown {noun} are {answer.name}"
+          disabled={not @has_unknowns}
+          on.click={desk.record_rest(report.id, parts, answer)}
+        >
+          {answer.name}
+        </button>
+      }
+    </div>
+    for part in parts key part {
+      <div class="line">
+        <span>{part.label()}</span>
+        <div class="segmented" role="group" aria-label={part.label()}>
+          for answer in Answer.all {
+            <button
+              data-answer={answer.name}
+              aria-label="{part.label()} is {answer.name}"
+              aria-pressed={report.answer(part) == answer}
+              on.click={desk.record(report.id, :part(part, answer))}
+            >
+              {answer_label(answer)}
+            </button>
+          }
+        </div>
+      </div>
+    }
+  </section>
+}
+
+view Start(report: Report) {
+  <section>
+    <div class="heading">
+      <h3>"Since when?"</h3>
+      if report.started_at is some(start) {
+        <span class="start">{clock.show(start, clock.now)}</span>
+        <button class="link" on.click={desk.record(report.id, :start(none))}>
+          "Mark as unknown"
+        </button>
+      } else {
+        <span class="start muted">"Unknown"</span>
+      }
+    </div>
+    <StartField report={report} on.set={desk.record(report.id, :start(value))}/>
+  </section>
+}
+
+table workaround_label(workaround: Workaround) -> Str {
+  :unavailable => "None"
+  :unknown     => "Unknown"
+  :available   => "Available"
+}
+
+view WorkaroundFields(report: Report) {
+  <section>
+    <div class="line">
+      <h3>"Any workaround?"</h3>
+      <div class="segmented" role="group" aria-label="Workaround">
+        for workaround in Workaround.all {
+          <button
+            data-answer={workaround.name}
+            aria-label="Workaround: {workaround_label(workaround)}"
+            aria-pressed={report.workaround == workaround}
+            on.click={desk.record(report.id, :workaround(workaround))}
+          >
+            {workaround_label(workaround)}
+          </button>
+        }
+      </div>
+    </div>
+    if report.workaround == :available {
+      <label>
+        "What customers should do"
+        <input
+          maxlength="240"
+          aria-label="What customers should do"
+          value={report.advice}
+          on.input={desk.write(report.id, :advice, value)}
+        />
+        <small>"This goes into the public message word for word."</small>
+      </label>
+    }
+  </section>
+}

@@ -1,0 +1,96 @@
+import test_tabs { css, open_tab }
+import ../pages { customers_of, question_of, read, severity_of }
+
+with test_tabs
+
+test "a new report counts at its worst, until it's narrowed down" {
+  tab = open_tab("/")
+  tab.click("Add a report")
+  tab.type("Team", "Support")
+  tab.click("Add report")
+  expect severity_of(tab) == "SEV-1" and customers_of(tab) == "39,400 to 200,000"
+
+  for answer in ["Support chat", "North America", "7.9"] { tab.click("{answer} is failing") }
+  for noun in ["features", "regions", "versions"] { tab.click("The unknown {noun} are working") }
+  expect read(tab, ".editor .total") == "41,200 to 112,200 affected in all"
+  expect read(tab, ".editor .severity-tag") == "SEV-2"
+  tab.click("Done")
+  expect read(tab, "#report-4 .reach") == "1,800 affected"
+}
+
+test "a report needs a team, and one that's abandoned leaves nothing behind" {
+  tab = open_tab("/")
+  tab.click("Add a report")
+  tab.type("Team", "  ")
+  tab.type("What they see", "Smoke")
+  tab.press_in("What they see", "enter")
+  expect tab.is_disabled("Add report")
+  tab.press("escape")
+  expect tab.count(css("#reports article")) == 3
+  tab.click("Add a report")
+  expect tab.value("What they see") == ""
+}
+
+test "an answer that's taken back is asked again, and leaves the message" {
+  tab = open_tab("/")
+  tab.click("Edit Payments")
+  expect tab.attribute("Checkout is failing", "aria-pressed") == "true"
+  tab.click("Checkout is unknown")
+  expect tab.attribute("Checkout is failing", "aria-pressed") == "false"
+  tab.click("Done")
+  expect customers_of(tab) == "34,200 to 110,400"
+  expect question_of(tab) == "Payments: Is Order tracking failing?"
+  expect not read(tab, "#status blockquote").contains("Checkout")
+}
+
+test "changing the start moves the escalation, and not knowing it is taken at its worst" {
+  tab = open_tab("/")
+  tab.click("Edit Payments")
+  expect tab.value("When it began") == "2027-03-01T08:35"
+  tab.type("When it began", "2027-03-01T08:10")
+  expect tab.is_visible("This time isn't in use yet.")
+  tab.click("Use this time")
+  expect not tab.is_visible("This time isn't in use yet.")
+  expect read(tab, "#escalation .figure") == "9:10 AM in 10 min"
+  tab.click("Mark as unknown")
+  expect severity_of(tab) == "SEV-1"
+}
+
+test "a workaround unblocks customers, and its advice is published only while it stands" {
+  tab = open_tab("/")
+  tab.click("Edit Payments")
+  tab.click("Workaround: Available")
+  tab.type("What customers should do", "Pay in cash.")
+  expect read(tab, "#customers b") == "0"
+  expect read(tab, "#status blockquote").contains("Workaround: Pay in cash.")
+  tab.click("Workaround: None")
+  expect not read(tab, "#status blockquote").contains("cash")
+}
+
+test "what's typed is kept when the sheet is dismissed, and stays out of the message" {
+  tab = open_tab("/")
+  tab.click("Edit Payments")
+  tab.type("What they see", "Maybe a breach?")
+  tab.type("Team", "")
+  tab.press("escape")
+  expect read(tab, "#interview .source") == "Report 1 reported: “Maybe a breach?”"
+  expect not read(tab, "#status").contains("breach")
+}
+
+test "withdrawing a report keeps the customers whom other reports hit" {
+  tab = open_tab("/")
+  tab.click("Edit Discovery")
+  tab.click("Withdraw this report")
+  expect tab.texts(css("#reports h3")) == ["Payments", "Identity"]
+  expect customers_of(tab) == "29,400 to 98,600"
+}
+
+test "a report that's working in every region is ruled out" {
+  tab = open_tab("/")
+  tab.click("Edit Payments")
+  tab.click("Europe is working")
+  tab.click("The unknown regions are working")
+  expect tab.is_disabled("The unknown regions are working")
+  expect read(tab, "#report-1 .reach") == "Ruled out"
+  expect read(tab, "#interview header span") == "6 unknowns"
+}
