@@ -20,18 +20,6 @@ html, body { background: var(--sidebar) }
 .page { max-width: 84rem; margin-inline: auto; padding: 0 clamp(0.75rem, 2vw, 1.5rem) 2.5rem }
 .page > main { display: grid; grid-template-columns: minmax(0, 1fr); gap: 1rem }
 
-.masthead {
-  display: flex;
-  flex-wrap: wrap;
-  align-items: center;
-  justify-content: space-between;
-  gap: 0.5rem 1rem;
-  padding-block: 0.8rem;
-}
-
-.masthead h1 { display: flex; align-items: center; gap: 0.5rem; font-size: 1.25rem }
-.masthead h1 svg { color: var(--blocked) }
-
 .workspace { display: grid; grid-template-columns: minmax(0, 5fr) minmax(0, 7fr); gap: 1rem }
 
 .panel {

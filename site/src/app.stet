@@ -1,7 +1,9 @@
-import icons { Icon }
+import widgets/dialog
 import widgets/toasts
+import widgets/tooltips
 import ./views/dot_map { DotMap }
 import ./views/editor { ReportDialogs }
+import ./views/masthead { Masthead }
 import ./views/question { Interview }
 import ./views/reports { Reports }
 import ./views/status { StatusDraft }
@@ -9,9 +11,7 @@ import ./views/verdict { Verdict }
 
 view Page() {
   <div class="page">
-    <header class="masthead">
-      <h1><Icon name={icons.siren}/>"How serious is this incident?"</h1>
-    </header>
+    <Masthead/>
     <main>
       <Verdict/>
       <div class="workspace">
@@ -22,6 +22,8 @@ view Page() {
       </div>
     </main>
     <ReportDialogs/>
+    <dialog.ConfirmDialog/>
     <toasts.ToastList/>
+    <tooltips.Tooltips/>
   </div>
 }

@@ -1,31 +1,87 @@
-// The incident that's being worked on.
+// The incident that's being worked on. It's kept in the browser, and each change can be undone.
+import storage
+import extra/undo
 import ./clock
 import ./drill
-import ./incident { Note }
+import ./incident { Incident, Note }
 import ./interview { Unknown }
 import ./report { Answer, Finding, Part, Report }
 
-var current = drill.starting_at(clock.minute_of(Clock.now()))
+var opened_at = clock.minute_of(Clock.now())
+var history = undo.History<Incident>.new()
 
-pub live reports = @current.reports
-pub live is_drill = @current.is_drill
+// The text that was last typed into, so that a run of keystrokes is undone as one step.
+var typing_in: (Int, Note)? = none
+
+live saved =
+  storage.slot("incident", drill.starting_at(@opened_at), on.outside_change: forget_history())
+
+pub live reports = @saved.value.reports
+pub live is_drill = @saved.value.is_drill
+pub live is_unreadable = @saved.is_unreadable
+pub live has_work = @saved.found is not none and not @reports.is_empty()
+pub live can_undo = @history.can_undo()
+pub live can_redo = @history.can_redo()
+
 pub live open_questions = interview.open_questions(@reports)
-pub live agenda = interview.agenda(@open_questions, @current.put_off)
+pub live agenda = interview.agenda(@open_questions, @saved.value.put_off)
 
-pub fn find_report(id: Int) -> Report? { @current.report(id) }
+pub fn find_report(id: Int) -> Report? { @saved.value.report(id) }
 
-pub fn record(id: Int, finding: Finding) { @current.record(id, finding) }
+pub fn record(id: Int, finding: Finding) { change(it => it.record(id, finding)) }
 
 pub fn record_rest(id: Int, parts: [Part], answer: Answer) {
-  @current.record_rest(id, parts, answer)
+  change(it => it.record_rest(id, parts, answer))
 }
 
-pub fn write(id: Int, note: Note, text: Str) { @current.write(id, note, text) }
+pub fn write(id: Int, note: Note, text: Str) {
+  if @typing_in == (id, note) {
+    @saved.change(it => it.write(id, note, text))
+  } else {
+    change(it => it.write(id, note, text))
+    @typing_in = (id, note)
+  }
+}
 
-pub fn add_report(team: Str, summary: Str) -> Int { @current.add(team, summary, clock.now) }
+// This returns the new report's id.
+pub fn add_report(team: Str, summary: Str) -> Int {
+  now = clock.now
+  change(it => it.add(team, summary, now))
+}
 
-pub fn withdraw(id: Int) { @current.withdraw(id) }
+pub fn withdraw(id: Int) { change(it => it.withdraw(id)) }
 
-pub fn put_off(unknown: Unknown) { @current.put_off.push(unknown) }
+pub fn put_off(unknown: Unknown) { change(it => it.put_off.push(unknown)) }
 
-pub fn ask_again() { @current.put_off.clear() }
+pub fn ask_again() { change(it => it.put_off.clear()) }
+
+pub fn start_over(incident: Incident) { change(it => it = copy incident) }
+
+pub fn step_back() {
+  var incident = copy @saved.value
+  if @history.undo(edit incident) { restore(incident) }
+}
+
+pub fn step_forward() {
+  var incident = copy @saved.value
+  if @history.redo(edit incident) { restore(incident) }
+}
+
+fn restore(incident: Incident) {
+  @typing_in = none
+  @saved.set(incident)
+}
+
+fn change<R: Owned>(make_change: pure fn(edit Incident) -> R) -> R {
+  @typing_in = none
+  before = @saved.value
+  result = @saved.change(make_change)
+  if @saved.value != before { @history.record(before) }
+  result
+}
+
+// Another tab has changed the incident, and an undo here would erase its work.
+fn forget_history() {
+  @history.clear()
+  @typing_in = none
+}

@@ -6,7 +6,7 @@ import ./words
 
 // These go from the mildest to the worst.
 pub table Severity | label: Str | meaning: Str | response: Str {
-  clear            | "None"     | "No impact"  | "No report reaches any customer."
+  clear            | "None"     | "so far"     | "No report reaches any customer."
   sev4             | "SEV-4"    | "Minor"      | "The team that owns it fixes it in working hours."
   sev3             | "SEV-3"    | "Moderate"   | "Page the team that owns it, and tell Support."
   sev2             | "SEV-2"    | "Major"      | "Name an incident lead, and post a public status."

@@ -17,6 +17,13 @@ pub fn open(report_id: Int) { @shown = :editing(report_id) }
 
 fn close() { @shown = :nothing }
 
+// Another tab may withdraw the report that's being edited here.
+task close_when_withdrawn {
+  run while @shown is :editing(id) and desk.find_report(id) is none
+
+  close()
+}
+
 pub view ReportDialogs() {
   match @shown {
     :nothing => {}

@@ -8,6 +8,7 @@ import ../incident { with_finding }
 import ../interview { Question }
 import ../report { Report }
 import ../severity { level }
+import ./editor
 import ./start_field { StartField }
 
 pub view Interview() {
@@ -102,7 +103,14 @@ view Finished() {
   live left = desk.open_questions.size
 
   <div class="finished">
-    if @left > 0 {
+    if desk.reports.is_empty() {
+      <Icon name={icons.megaphone}/>
+      <h2>"Who is reporting trouble?"</h2>
+      <p>
+        "Add each team's report, however vague. You'll be asked about the largest unknown first."
+      </p>
+      <button class="primary" on.click={editor.start_adding()}>"Add the first report"</button>
+    } else if @left > 0 {
       <Icon name={icons.hourglass}/>
       <h2>"{@left.with_noun("question is", "questions are")} still open"</h2>
       <p>"What nobody could answer stays in the range, and is taken at its worst."</p>

@@ -1,0 +1,86 @@
+import test_tabs { css, open_tab, role, wait }
+import ./pages { customers_of, question_of, read, severity_of }
+
+with test_tabs
+
+test "answers and the escalation time outlast a reload" {
+  tab = open_tab("/")
+  tab.click("Yes, it's failing")
+  tab.click("Don't know yet")
+  asked = question_of(tab)
+  wait(10m)
+  tab.reload()
+  expect customers_of(tab) == "50,600 to 110,400" and question_of(tab) == asked
+  expect read(tab, "#escalation .figure") == "9:35 AM in 25 min"
+}
+
+test "an answer can be undone and redone" {
+  tab = open_tab("/")
+  expect tab.is_disabled("Undo")
+  tab.click("No, it's working")
+  tab.click("Undo")
+  expect customers_of(tab) == "39,400 to 110,400" and tab.is_disabled("Undo")
+  tab.click("Redo")
+  expect customers_of(tab) == "39,400 to 85,800" and tab.is_disabled("Redo")
+}
+
+test "a run of typing is one step, and an answer that changes nothing is none" {
+  tab = open_tab("/")
+  tab.click("Edit Payments")
+  tab.type("Team", "Bill")
+  tab.type("Team", "Billing")
+  tab.click("Checkout is failing")
+  tab.click("Done")
+  tab.click("Undo")
+  expect read(tab, "#report-1 h3") == "Payments" and tab.is_disabled("Undo")
+}
+
+test "a new incident starts empty, and asks before it clears any work" {
+  tab = open_tab("/")
+  tab.click("Yes, it's failing")
+  tab.click("New incident")
+  tab.click("Cancel")
+  expect customers_of(tab) == "50,600 to 110,400"
+
+  tab.click("New incident")
+  tab.click("Clear it")
+  expect severity_of(tab) == "None" and customers_of(tab) == "0"
+  expect tab.is_visible("Add the first report") and tab.is_disabled("Copy message")
+  tab.click("Undo")
+  expect customers_of(tab) == "50,600 to 110,400"
+}
+
+test "the drill starts again from the present" {
+  tab = open_tab("/")
+  wait(5m + 2s)
+  tab.click("Restart the drill")
+  expect read(tab, "#escalation .figure") == "9:40 AM in 35 min"
+}
+
+test "two tabs work on one incident, and neither undoes the other's answers" {
+  (first, second) = (open_tab("/"), open_tab("/"))
+  first.click("Edit Identity")
+  second.click("Yes, it's failing")
+  first.click("North America is working")
+  first.click("Done")
+  expect customers_of(first) == "50,600 to 86,800" and customers_of(second) == "50,600 to 86,800"
+  expect second.is_disabled("Undo")
+  first.click("Undo")
+  expect customers_of(second) == "50,600 to 110,400"
+}
+
+test "the editor closes for good when another tab withdraws its report" {
+  (first, second) = (open_tab("/"), open_tab("/"))
+  first.click("Edit Identity")
+  second.click("Edit Identity")
+  second.click("Withdraw this report")
+  second.click("Undo")
+  expect first.count(css(".editor")) == 0 and first.count(css("#reports article")) == 3
+}
+
+test "a saved incident that can't be read is owned up to" {
+  tab = open_tab("/")
+  tab.store(:local, "incident", `{"reports":[{"id":1,"team":"A","reported_at":5,"started_at":9}]}`)
+  tab.reload()
+  expect tab.texts(role(:alert)) == ["The saved incident couldn't be read, so this is the drill."]
+}
