@@ -3,6 +3,7 @@
 @palette { color: #3d56c9; gray: cool; buttons: ink }
 
 :root {
+  --background: var(--card);
   --blocked: light-dark(#b3172f, #ff5d6e);
   --affected: light-dark(#f0861c, #f9a23f);
   --in-doubt: light-dark(#c46a0c, #d8903e);

@@ -1,8 +1,9 @@
 import widgets/dialog
 import widgets/toasts
 import widgets/tooltips
-import ./views/dot_map { DotMap }
+
 import ./views/editor { ReportDialogs }
+import ./views/evidence { Evidence }
 import ./views/masthead { Masthead }
 import ./views/question { Interview }
 import ./views/reports { Reports }
@@ -16,7 +17,7 @@ view Page() {
       <Verdict/>
       <div class="workspace">
         <Interview/>
-        <section class="panel"><DotMap/></section>
+        <Evidence/>
         <StatusDraft/>
         <Reports/>
       </div>

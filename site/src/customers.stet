@@ -25,14 +25,7 @@ pub table Version | label: Str {
 }
 
 // A way of using the app. A failure only reaches the customers who use the failing feature.
-pub table Habit | label: Str {
-  browsers      | "Browsers"
-  regulars      | "Regulars"
-  explorers     | "Explorers"
-  newcomers     | "Newcomers"
-  worriers      | "Worriers"
-  devotees      | "Devotees"
-}
+pub type Habit = browsers | regulars | explorers | newcomers | worriers | devotees
 
 pub table relies_on(habit: Habit, feature: Feature) -> Bool {
   :browsers  | :sign_in or :search               => true
@@ -42,6 +35,11 @@ pub table relies_on(habit: Habit, feature: Feature) -> Bool {
   :worriers  | :tracking or :chat                => true
   :devotees  | _                                 => true
   _          | _                                 => false
+}
+
+pub fn Habit.text(self) -> Text {
+  used = Feature.all.filter(feature => relies_on(self, feature))
+  if used.size == Feature.all.size { "Every feature" } else { used.map(it => it.label).join(", ") }
 }
 
 pub type Headcount = Int where 1 <= it <= customer_total

@@ -4,7 +4,7 @@ import ../desk
 import ../impact { Standing }
 import ../interview
 
-const customers_per_dot = 200
+pub const customers_per_dot = 200
 const dots_per_row = 16
 const dot_pitch = 10
 
@@ -46,7 +46,9 @@ view Dots(group: Group, first: Int) {
   live standing = impact.standing(desk.reports, group)
 
   <g data-standing={@standing.name} class.asked={is_asked_about(group)}>
-    <title>"{group.customers.with_commas()} {group.habit.label}: {@standing.label}"</title>
+    <title>
+      "{group.customers.with_commas()} customers ({group.habit.text()}): {@standing.label}"
+    </title>
     for dot in first..first + dots_in([group]) {
       <circle
         cx={dot % dots_per_row * dot_pitch + dot_pitch / 2}

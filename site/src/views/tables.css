@@ -1,0 +1,7 @@
+.filters { display: flex; flex-wrap: wrap; align-items: center; gap: 0.4rem }
+.sum { margin-inline-start: auto; font-weight: 600; font-variant-numeric: tabular-nums }
+
+.groups { max-height: 20rem }
+:is(.groups, .rules) :global(:is(td, th)) { height: auto; padding: 0.22rem 0.4rem; font-size: 0.82rem }
+
+.note { margin: auto 0 0; font-size: 0.8rem; color: var(--muted-foreground) }
