@@ -2,6 +2,7 @@ import widgets/dialog
 import widgets/toasts
 import widgets/tooltips
 
+import ./keys
 import ./views/editor { ReportDialogs }
 import ./views/evidence { Evidence }
 import ./views/masthead { Masthead }
@@ -11,7 +12,7 @@ import ./views/status { StatusDraft }
 import ./views/verdict { Verdict }
 
 view Page() {
-  <div class="page">
+  <div class="page" on.keydown={keys.press(event)}>
     <Masthead/>
     <main>
       <Verdict/>

@@ -24,6 +24,7 @@ pub view Masthead() {
         class="ghost icon"
         aria-label="Undo"
         data-tip="Undo"
+        data-tip-keys="Ctrl+Z"
         disabled={not desk.can_undo}
         on.click={desk.step_back()}
       >
@@ -33,6 +34,7 @@ pub view Masthead() {
         class="ghost icon"
         aria-label="Redo"
         data-tip="Redo"
+        data-tip-keys="Ctrl+Shift+Z"
         disabled={not desk.can_redo}
         on.click={desk.step_forward()}
       >

@@ -19,7 +19,7 @@
 
 .choice:hover { border-color: var(--primary-text); background: var(--selected) }
 .choice b { margin-inline-end: auto }
-.unsure { border-style: dashed; box-shadow: none }
+.unsure { border: 1px dashed var(--input); background: none }
 .outcome { font-size: 0.82rem; font-weight: 400; color: var(--muted-foreground); font-variant-numeric: tabular-nums }
 
 .coming-up { margin-top: auto; font-size: 0.85rem }
@@ -32,3 +32,8 @@
 .finished { display: grid; justify-items: center; gap: 0.6rem; margin: auto; padding: 2rem 1rem; text-align: center }
 .finished > :global(svg) { width: 2.5rem; height: 2.5rem; color: var(--primary-text) }
 .finished p { max-width: 24rem; color: var(--muted-foreground) }
+
+@media (max-width: 600px) {
+  .choice > :global(kbd) { display: none }
+  .outcome { order: 1; flex-basis: 100%; text-align: start }
+}

@@ -1,11 +1,13 @@
 // The interview: the next question, what each answer would lead to, and what comes after it.
 import icons { Icon }
+import widgets/shortcuts
 import ../asking { Choice }
 import ../clock
 import ../desk
 import ../impact
 import ../incident { with_finding }
 import ../interview { Question }
+import ../keys
 import ../report { Report }
 import ../severity { level }
 import ./editor
@@ -54,6 +56,7 @@ view Asking(question: Question, report: Report) {
       aria-label="Don't know yet"
       on.click={if event.click_count < 2 { desk.put_off(question.about) }}
     >
+      <shortcuts.KeyCaps keys={keys.put_off_keys}/>
       <b>"Don't know yet"</b>
       <span class="outcome">"It stays in the range"</span>
     </button>
@@ -70,6 +73,7 @@ view Answer(choice: Choice, report_id: Int) {
     aria-label={choice.label}
     on.click={if event.click_count < 2 { desk.record(report_id, choice.finding) }}
   >
+    <shortcuts.KeyCaps keys={choice.keys}/>
     <b>{choice.label}</b>
     <span class="outcome">
       match choice.finding {

@@ -1,0 +1,43 @@
+// The keyboard shortcuts, so that the interview can be run during a call.
+import widgets/shortcuts { Command }
+import ./asking
+import ./desk
+import ./interview { Unknown }
+import ./report { Finding }
+
+pub const put_off_keys = "d"
+
+type Move = answer(report_id: Int, finding: Finding) | put_off(Unknown) | undo | redo
+
+var listener = shortcuts.Listener()
+
+pub fn press(stroke: KeyEvent) {
+  // A key that's held down would answer one question after another.
+  if stroke.repeat { return }
+  move = @listener.press(stroke, commands()) else return
+  match move {
+    :answer(report_id, finding) => desk.record(report_id, finding)
+    :put_off(unknown) => desk.put_off(unknown)
+    :undo => desk.step_back()
+    :redo => desk.step_forward()
+  }
+}
+
+fn commands() -> List<Command<Move>> {
+  var all: List<Command<Move>> = [
+    Command { id: :undo, label: "Undo", keys: "mod+z" },
+    Command { id: :redo, label: "Redo", keys: "mod+shift+z" },
+  ]
+  about = desk.agenda.first()?.about else return all
+  report = desk.find_report(about.report_id) else return all
+  all.push(Command { id: :put_off(about), label: "Don't know yet", keys: put_off_keys })
+  for choice in asking.choices(about.topic, report) {
+    all.push(Command {
+      id: :answer(report.id, choice.finding),
+      label: choice.label,
+      keys: choice.keys,
+    })
+  }
+
+  all
+}

@@ -1,0 +1,42 @@
+import test_tabs { css, open_tab }
+import ./pages { customers_of, question_of, read, skip_to }
+
+with test_tabs
+
+test "the keys answer, put off, undo and redo" {
+  tab = open_tab("/")
+  tab.press("d")
+  expect question_of(tab) == "Identity: Is it failing in North America?"
+  tab.press("y")
+  expect customers_of(tab) == "58,600 to 110,400"
+  tab.press("ctrl+z")
+  tab.press("n")
+  expect customers_of(tab) == "39,400 to 86,800"
+  tab.press("ctrl+z")
+  tab.press("ctrl+shift+z")
+  expect customers_of(tab) == "39,400 to 86,800"
+}
+
+test "a start is picked by its number, and yes doesn't answer it" {
+  tab = open_tab("/")
+  skip_to(tab, "Discovery: When did it begin?")
+  tab.press("y")
+  tab.press_in("When it began", "1")
+  expect question_of(tab) == "Discovery: When did it begin?"
+  tab.focus("Don't know yet")
+  tab.press("2")
+  expect tab.texts(css("#report-3 .circumstances .chip"))[0] == "Since 8:43 AM"
+}
+
+test "a key in a dialog doesn't answer the question behind it" {
+  tab = open_tab("/")
+  tab.click("Edit Identity")
+  tab.press_in("Done", "y")
+  expect read(tab, ".editor .total") == "39,400 to 110,400 affected in all"
+
+  // This button is disabled by its own click, and so loses the focus.
+  tab.click("The unknown regions are failing")
+  tab.press("y")
+  expect read(tab, ".editor .total") == "58,600 to 110,400 affected in all"
+  expect read(tab, "#interview header span") == "9 unknowns"
+}
