@@ -7,7 +7,7 @@ pub data Choice { key label: Text, finding: Finding, keys: Text }
 
 pub fn prompt(topic: Topic) -> Text {
   match topic {
-    :part(:feature(feature)) => "Is {feature.label} failing?"
+    :part(:feature(feature)) => "Is it breaking {feature.label}?"
     :part(:region(region)) => "Is it failing in {region.label}?"
     :part(:version(version)) => "Is it failing on app version {version.label}?"
     :workaround => "Is there a workaround?"

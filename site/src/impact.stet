@@ -50,7 +50,7 @@ pub fn count_shared(reports: [Report]) -> Int {
 // The worst that's known about a group.
 pub table Standing | label: Str {
   blocked          | "Blocked"
-  affected         | "Others affected"
+  affected         | "Affected"
   in_doubt         | "In doubt"
   clear            | "Not hit"
 }

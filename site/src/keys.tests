@@ -35,7 +35,7 @@ test "a key in a dialog doesn't answer the question behind it" {
   expect read(tab, ".editor .total") == "39,400 to 110,400 affected in all"
 
   // This button is disabled by its own click, and so loses the focus.
-  tab.click("The unknown regions are failing")
+  tab.click("The rest of the regions are failing")
   tab.press("y")
   expect read(tab, ".editor .total") == "58,600 to 110,400 affected in all"
   expect read(tab, "#interview header span") == "9 unknowns"

@@ -54,13 +54,9 @@ fn workaround(failure: Failure) -> Text {
 }
 
 fn extent(facts: Facts) -> Text {
-  count = "{facts.customers.with_commas()} customers are affected"
+  count = "At least {facts.customers.with_commas()} customers are affected"
   if facts.customers == 0 { return "We are still working out who is affected." }
-  if facts.is_extent_known {
-    "We estimate that {count}."
-  } else {
-    "At least {count}, and we are checking for others."
-  }
+  if facts.is_extent_known { "{count}." } else { "{count}, and we are checking for others." }
 }
 
 // The message is read in every time zone, and perhaps on a later day.

@@ -14,7 +14,7 @@ fn body(reports: [Report]) -> List<Text> {
 test "a report with every answer is stated in full" {
   expect body([checkout]) == [
     "Checkout is failing for customers in Europe on app version 8.2. This began at about 12:00 UTC on 8 January. There is no workaround yet.",
-    "We estimate that 14,600 customers are affected.",
+    "At least 14,600 customers are affected.",
   ]
   expect body([checkout, checkout]) == body([checkout])
 }

@@ -20,9 +20,14 @@ pub data Rule { severity: Severity, harm: Harm, customers: Int, minutes: u16 = 0
 
 const percent = customer_total / 100
 
-// Gives words such as "10% of customers blocked for 1 h".
+// Gives words such as "at least 10% of customers blocked for 1 h".
 pub fn Rule.text(self) -> Text {
-  who = if @customers == 1 { "any customer" } else { "{@customers / percent}% of customers" }
+  who = if @customers == 1 {
+    "any customer"
+  } else {
+    "at least {@customers / percent}% of customers"
+  }
+
   wait = if @minutes == 0 { "" } else { " for {words.duration(@minutes)}" }
   "{who} {@harm.name}{wait}"
 }

@@ -1,4 +1,4 @@
-.map { display: grid; grid-template-columns: 4.2rem repeat(4, minmax(0, 1fr)); gap: 0.4rem 0.8rem }
+.map { display: grid; grid-template-columns: 4.2rem repeat(4, minmax(0, 1fr)); gap: 0.6rem 0.8rem }
 .map b { font-size: 0.78rem; font-weight: 600; line-height: 1.25 }
 
 .cell svg { display: block; width: 100%; height: auto }
@@ -12,7 +12,7 @@ circle { stroke: transparent; stroke-width: 1.3; transition: fill 0.6s, stroke 0
 [data-standing="clear"] circle { fill: var(--clear) }
 .asked[data-standing] circle { stroke: var(--primary-text); stroke-width: 2 }
 
-.legend { display: flex; flex-wrap: wrap; gap: 0.2rem 1rem; margin: auto 0 0; padding: 0; font-size: 0.8rem; list-style: none }
+.legend { display: flex; flex-wrap: wrap; gap: 0.2rem 1rem; margin: 0.3rem 0 0; padding: 0; font-size: 0.8rem; list-style: none }
 .legend li { display: flex; align-items: center; gap: 0.3rem; margin: 0 }
 .legend svg { width: 0.8rem; height: 0.8rem }
 

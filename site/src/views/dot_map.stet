@@ -72,16 +72,18 @@ view Legend() {
         <svg viewBox="0 0 10 10" aria-hidden="true" data-standing={standing.name}>
           <circle cx="5" cy="5" r="3.4"/>
         </svg>
-        "{standing.label} "
+        if standing == :affected { "Others affected " } else { "{standing.label} " }
         <b>{customers_who_are(standing).with_commas()}</b>
       </li>
     }
-    <li class="muted">
-      <svg viewBox="0 0 10 10" aria-hidden="true" class="asked" data-standing="in_doubt">
-        <circle cx="5" cy="5" r="3.4"/>
-      </svg>
-      "At stake in this question"
-    </li>
+    if not desk.agenda.is_empty() {
+      <li class="muted">
+        <svg viewBox="0 0 10 10" aria-hidden="true" class="asked" data-standing="in_doubt">
+          <circle cx="5" cy="5" r="3.4"/>
+        </svg>
+        "At stake in this question"
+      </li>
+    }
   </ul>
 }
 

@@ -16,6 +16,8 @@
 
 .notes { display: grid; grid-template-columns: minmax(0, 1fr) minmax(0, 2fr); gap: 0.6rem }
 
+.scope { margin-block: -0.4rem 0.8rem; font-size: 0.8rem; color: var(--muted-foreground) }
+
 section { display: grid; gap: 0.25rem }
 h3 { margin: 0; font-size: 0.95rem }
 
@@ -24,7 +26,7 @@ h3 { margin: 0; font-size: 0.95rem }
 .heading .link { font-size: inherit }
 .heading h3, .line > :first-child { flex: 1; white-space: nowrap }
 
-.segmented button { width: 4.9rem; min-height: 1.7rem; padding: 0; font-size: 0.8rem }
+.segmented button { width: min(4.9rem, 18vw); min-height: 1.7rem; padding: 0; font-size: 0.8rem }
 [aria-pressed="true"]:is([data-answer="failing"], [data-answer="unavailable"]) { color: var(--destructive-foreground); background: var(--destructive-fill) }
 [aria-pressed="true"][data-answer="unknown"] { color: var(--warning) }
 [aria-pressed="true"]:is([data-answer="working"], [data-answer="available"]) { color: var(--success) }

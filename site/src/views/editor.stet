@@ -77,6 +77,9 @@ view Editor(report: Report) {
         />
       </label>
     </div>
+    <p class="scope">
+      "Answer for this failure alone. “Working” here doesn't overrule another team's report."
+    </p>
     <Parts noun="features" parts={feature_parts} report={report}/>
     <Parts noun="regions" parts={region_parts} report={report}/>
     <Parts noun="versions" parts={version_parts} report={report}/>
@@ -116,11 +119,11 @@ view Parts(noun: Str, parts: [Part], report: Report) {
   <section>
     <div class="heading">
       <h3>"Which {noun}?"</h3>
-      <span class="muted">"The unknown ones are"</span>
+      <span class="muted">"The rest are"</span>
       for answer in [Answer.failing, Answer.working] {
         <button
           class="link"
-          aria-label="The unknown {noun} are {answer.name}"
+          aria-label="The rest of the {noun} are {answer.name}"
           disabled={not @has_unknowns}
           on.click={desk.record_rest(report.id, parts, answer)}
         >

@@ -11,7 +11,10 @@ test "a new report counts at its worst, until it's narrowed down" {
   expect severity_of(tab) == "SEV-1" and customers_of(tab) == "39,400 to 200,000"
 
   for answer in ["Support chat", "North America", "7.9"] { tab.click("{answer} is failing") }
-  for noun in ["features", "regions", "versions"] { tab.click("The unknown {noun} are working") }
+  for noun in ["features", "regions", "versions"] {
+    tab.click("The rest of the {noun} are working")
+  }
+
   expect read(tab, ".editor .total") == "41,200 to 112,200 affected in all"
   expect read(tab, ".editor .severity-tag") == "SEV-2"
   tab.click("Done")
@@ -39,7 +42,7 @@ test "an answer that's taken back is asked again, and leaves the message" {
   expect tab.attribute("Checkout is failing", "aria-pressed") == "false"
   tab.click("Done")
   expect customers_of(tab) == "34,200 to 110,400"
-  expect question_of(tab) == "Payments: Is Order tracking failing?"
+  expect question_of(tab) == "Payments: Is it breaking Order tracking?"
   expect not read(tab, "#status blockquote").contains("Checkout")
 }
 
@@ -89,8 +92,8 @@ test "a report that's working in every region is ruled out" {
   tab = open_tab("/")
   tab.click("Edit Payments")
   tab.click("Europe is working")
-  tab.click("The unknown regions are working")
-  expect tab.is_disabled("The unknown regions are working")
+  tab.click("The rest of the regions are working")
+  expect tab.is_disabled("The rest of the regions are working")
   expect read(tab, "#report-1 .reach") == "Ruled out"
   expect read(tab, "#interview header span") == "6 unknowns"
 }

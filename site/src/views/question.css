@@ -18,6 +18,7 @@
 }
 
 .choice:hover { border-color: var(--primary-text); background: var(--selected) }
+.choice :global(kbd kbd) { background: var(--card) }
 .choice b { margin-inline-end: auto }
 .unsure { border: 1px dashed var(--input); background: none }
 .outcome { font-size: 0.82rem; font-weight: 400; color: var(--muted-foreground); font-variant-numeric: tabular-nums }

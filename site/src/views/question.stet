@@ -124,9 +124,7 @@ view Finished() {
     } else {
       <Icon name={icons.clipboard_check}/>
       <h2>"There's nothing left to ask"</h2>
-      <p>
-        "The count and the severity are settled for these reports. If a team finds more, edit its report."
-      </p>
+      <p>"The count is settled for these reports. If a team finds more, edit its report."</p>
     }
   </div>
 }

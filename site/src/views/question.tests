@@ -30,7 +30,7 @@ test "an answer's severity is shown before it's given" {
   expect tab.texts(css(".outcome"))[..2] == ["0 blocked", "14,600 to 48,000 blocked"]
   tab.click("No, there's none")
   expect read(tab, "#severity h2") == "Severity"
-  expect read(tab, "#severity .reason") == "Confirmed: 5% of customers blocked."
+  expect read(tab, "#severity .reason") == "Confirmed: at least 5% of customers blocked."
 }
 
 test "not knowing changes no figure, and the question can be asked again" {

@@ -35,7 +35,7 @@ pub view GroupTable() {
       "{@table.matching_rows().sum(row => row.customers).with_commas()} customers"
     </span>
   </div>
-  <data_table.Table table={@table} label="Customer groups" class="groups">
+  <data_table.Table table={@table} label="Customer groups" cards={false} class="groups">
     view cell(row, field) {
       if field == "customers" {
         {row.customers.with_commas()}
@@ -77,7 +77,7 @@ pub view RuleTable() {
   live rows = rules.map(rule => rule_row(rule, desk.reports, clock.now))
   live table = data_table.table(@rows, row => row.rule, @columns)
 
-  <data_table.Table table={@table} label="Severity rules" class="rules">
+  <data_table.Table table={@table} label="Severity rules" cards={false} class="rules">
     view cell(row, field) {
       match field {
         "severity" => <span class="severity-tag" data-severity={row.severity.name}>

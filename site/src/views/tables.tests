@@ -11,7 +11,7 @@ test "the rules show what each needs and has" {
   tab = open_tab("/")
   tab.click("Severity rules")
   expect cells(tab, 1)[..4] == ["SEV-1", "SEV-1", "SEV-1", "SEV-2"]
-  expect cells(tab, 2)[1] == "10% of customers blocked for 1 h"
+  expect cells(tab, 2)[1] == "at least 10% of customers blocked for 1 h"
   expect cells(tab, 3)[..4] == ["50,000", "20,000", "100,000", "10,000"]
 
   // Only Discovery's failure, whose start is unknown, may have lasted for two hours.

@@ -16,7 +16,8 @@
 
 .verdict > div:last-child { border-inline-start: 1px solid var(--border) }
 
-.lead {
+.verdict > .lead {
+  gap: 0.2rem;
   color: var(--on-severity);
   background: var(--severity);
   transition: background-color 0.4s;
@@ -34,7 +35,7 @@ h2 {
 .figure span { margin-inline-start: 0.3rem; font-size: 1.15rem; white-space: nowrap }
 .lead .figure strong { font-size: 3.2rem; font-weight: 850 }
 
-.reason { margin-top: auto; font-size: 0.85rem; color: var(--muted-foreground) }
+.reason { min-height: 2lh; margin-top: auto; font-size: 0.85rem; color: var(--muted-foreground) }
 .reason b { color: var(--foreground); white-space: nowrap }
 .lead :is(h2, .reason, .reason b) { color: inherit }
 
@@ -62,7 +63,7 @@ h2 {
   overflow: hidden;
   font-weight: 650;
   line-height: 1.25rem;
-  text-indent: 0.4rem;
+  padding-inline: 0.4rem;
   white-space: nowrap;
   color: var(--on-severity);
   background: var(--severity);

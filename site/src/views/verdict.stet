@@ -11,6 +11,9 @@ import ../words
 pub view Verdict() {
   live assigned = level(desk.reports, :possible, clock.now)
 
+  <title>
+    "{if @assigned == :clear { "" } else { "{@assigned.label} · " }}How serious is this incident?"
+  </title>
   <section class="verdict" data-severity={@assigned.name} aria-label="Verdict">
     <SeverityPanel assigned={@assigned}/>
     <CustomersPanel/>
@@ -106,7 +109,7 @@ view EscalationPanel(assigned: Severity) {
     </div>
     <p class="reason">
       if @rise is some(rise) and deciding_rule(desk.reports, :possible, rise.at) is some(rule) {
-        "Unless it's fixed or ruled out, that's when we reach {rule.text()}."
+        "Unless it's fixed or ruled out, we then assume {rule.text()}."
       } else if assigned == :sev1 {
         "There's no higher level."
       } else {

@@ -7,7 +7,7 @@ test "the drill opens with a range of customers, a severity and the time that it
   tab = open_tab("/")
   expect severity_of(tab) == "SEV-2"
   expect read(tab, "#severity .reason")
-    == "Not ruled out: 5% of customers blocked. SEV-3 is confirmed."
+    == "Not ruled out: at least 5% of customers blocked. SEV-3 is confirmed."
   expect customers_of(tab) == "39,400 to 110,400"
   expect read(tab, "#customers b") == "0 to 48,000"
   expect read(tab, "#escalation h2") == "Rises to SEV-1 at"
