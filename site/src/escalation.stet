@@ -27,7 +27,6 @@ pub fn next(reports: [Report], bound: Bound, now: Int) -> Escalation? {
   current = level(reports, bound, now)
   var at = now
   loop {
-    invariant at >= now
     invariant every minute in now..=at { level(reports, bound, minute) == current }
 
     deadline = next_deadline(reports, bound, at)
@@ -52,10 +51,7 @@ fn next_deadline(reports: [Report], bound: Bound, now: Int) -> Int? {
   claim every report in reports { comes_first(result, report, bound, now) }
 
   var soonest: Int? = none
-  for i, report in reports {
-    invariant if soonest is some(deadline) { deadline > now }
-    invariant every done in reports[..i] { comes_first(soonest, done, bound, now) }
-
+  for report in reports {
     deadline = deadline_of(report, bound, now) else continue
     soonest = min(deadline, soonest else deadline)
   }

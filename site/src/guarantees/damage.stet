@@ -28,10 +28,6 @@ pub proof fn damage_never_lowers(
   claim not level(reports, bound, now)
     .is_above(level(with_finding(reports, id, finding), bound, now))
 
-  prove every report in reports {
-    if report.id == id { hits_as_many(report.updated(finding), bound, report, bound) }
-  }
-
   level_grows(reports, bound, now, with_finding(reports, id, finding), bound, now)
 }
 

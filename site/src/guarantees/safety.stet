@@ -16,8 +16,4 @@ pub proof fn nobody_is_overlooked(reports: [Report], now: Int) {
   require count(reports, :affected, :possible) > 0
 
   claim level(reports, :possible, now) != :clear
-
-  rule = rules[rules.size - 1]
-  prove rule.ripe(reports, :possible, now) == reports
-  prove rule.is_met(reports, :possible, now)
 }

@@ -28,9 +28,6 @@ pub proof fn answers_only_narrow(earlier: [Report], later: [Report], harm: Harm,
   claim not level(earlier, :confirmed, now).is_above(level(later, :confirmed, now))
   claim not level(later, :possible, now).is_above(level(earlier, :possible, now))
 
-  prove every i in 0..earlier.size { hits_as_many(later[i], :confirmed, earlier[i], :confirmed) }
-  prove every i in 0..earlier.size { hits_as_many(earlier[i], :possible, later[i], :possible) }
-
   count_grows(groups, earlier, :confirmed, later, :confirmed, harm)
   count_grows(groups, later, :possible, earlier, :possible, harm)
   level_grows(earlier, :confirmed, now, later, :confirmed, now)
@@ -76,8 +73,6 @@ pub proof fn full_answers_close_the_range(reports: [Report], harm: Harm, now: In
 
   claim count(reports, harm, :possible) <= count(reports, harm, :confirmed)
   claim not level(reports, :possible, now).is_above(level(reports, :confirmed, now))
-
-  prove every report in reports { hits_as_many(report, :confirmed, report, :possible) }
 
   count_grows(groups, reports, :possible, reports, :confirmed, harm)
   level_grows(reports, :possible, now, reports, :confirmed, now)
