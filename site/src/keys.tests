@@ -40,3 +40,11 @@ test "a key in a dialog doesn't answer the question behind it" {
   expect read(tab, ".editor .total") == "58,600 to 110,400 affected in all"
   expect read(tab, "#interview header span") == "9 unknowns"
 }
+
+test "a key that's held down answers once" {
+  tab = open_tab("/")
+  tab.key_down("y")
+  tab.key_repeat("y")
+  tab.key_up("y")
+  expect read(tab, "#interview header span") == "9 unknowns"
+}

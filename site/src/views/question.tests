@@ -80,3 +80,25 @@ test "the interview ends with a single number" {
   expect read(tab, "#interview h2") == "There's nothing left to ask"
   expect customers_of(tab) == "110,400"
 }
+
+test "the answers' severities differ when the answer would decide it" {
+  tab = open_tab("/")
+  tab.click("Edit Payments")
+  tab.click("North America is unknown")
+  tab.click("Done")
+  expect severity_of(tab) == "SEV-1"
+  skip_to(tab, "Payments: Is it failing in North America?")
+  expect tab.texts(css(".choice .severity-tag")) == ["SEV-1", "SEV-2"]
+  tab.click("No, it's working")
+  expect severity_of(tab) == "SEV-2"
+}
+
+test "the workaround and the start say whom they concern" {
+  tab = open_tab("/")
+  skip_to(tab, "Discovery: When did it begin?")
+  expect read(tab, "#interview .reason").starts_with("23,000 customers are hit by this.")
+  skip_to(tab, "Payments: Is there a workaround?")
+  expect read(tab, "#interview .reason").starts_with("14,600 customers are hit by this, and")
+  skip_to(tab, "Discovery: Is there a workaround?")
+  expect read(tab, "#interview .reason") == "Until we know, we assume that there's none."
+}

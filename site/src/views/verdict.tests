@@ -1,4 +1,4 @@
-import test_tabs { css, open_tab, wait }
+import test_tabs { css, open_blank_tab, open_tab, wait }
 import ../pages { customers_of, read, severity_of }
 
 with test_tabs
@@ -33,4 +33,24 @@ test "the severity rises by itself at the time that was given" {
   wait(32s)
   expect severity_of(tab) == "SEV-1"
   expect read(tab, "#escalation .figure") == "At the top"
+}
+
+test "the forecast places each rise within the next three hours" {
+  tab = open_tab("/")
+  expect tab.attribute(css("[data-bound=possible] span:first-child"), "style") == "width: 19%;"
+  expect tab.attribute(css("[data-bound=confirmed] span:first-child"), "style") == "width: 52%;"
+}
+
+test "times are in the reader's zone, with a date when it isn't today's" {
+  tab = open_blank_tab()
+
+  // It's 1:00 in the night there.
+  tab.set_time_zone("America/Los_Angeles")
+  tab.visit("/")
+  expect read(tab, "#escalation .figure") == "1:35 AM in 35 min"
+  tab.click("Edit Discovery")
+  tab.type("When it began", "2027-02-28T23:30")
+  tab.click("Use this time")
+  expect read(tab, ".editor .start") == "Feb 28, 11:30 PM"
+  expect read(tab, "#status blockquote").contains("07:30 UTC on 1 March")
 }
