@@ -1,8 +1,9 @@
 // What would hurt the people who rely on the verdict, whatever the rules may say.
 import ../customers { Group, groups }
 import ../impact { count, is_hit }
-import ../report { Report }
-import ../severity { level, rules }
+import ../report { Bound, Report }
+import ../severity { Severity, level, rules }
+import ./counting { count_grows }
 
 // A report that's dropped from the interview and the message can't be reaching anyone.
 pub proof fn ruled_out_reaches_nobody(report: Report, group: Group) {
@@ -16,4 +17,33 @@ pub proof fn nobody_is_overlooked(reports: [Report], now: Int) {
   require count(reports, :affected, :possible) > 0
 
   claim level(reports, :possible, now) != :clear
+}
+
+// Whoever is blocked is affected too, so the page never shows more blocked than affected.
+pub proof fn blocked_are_affected(reports: [Report], bound: Bound) {
+  claim every group: Group {
+    if is_hit(reports, group, :blocked, bound) { is_hit(reports, group, :affected, bound) }
+  }
+
+  claim count(reports, :blocked, bound) <= count(reports, :affected, bound)
+}
+
+// There's a severity just when someone is harmed, at either end of the range and whatever the clock
+// says. So confirmed harm always gives a confirmed severity, and nobody is paged for no harm.
+pub proof fn harm_gives_a_severity(reports: [Report], bound: Bound, now: Int) {
+  claim (level(reports, bound, now) != :clear) == (count(reports, :affected, bound) > 0)
+
+  blocked_are_affected(reports, bound)
+  prove every rule in rules {
+    rule.reach(reports, bound, now) <= count(reports, rule.harm, bound)
+  } by {
+    count_grows(groups, rule.ripe(reports, bound, now), bound, reports, bound, rule.harm)
+  }
+}
+
+// A customer who can't order is never left to wait for working hours.
+pub proof fn blocking_pages_someone(reports: [Report], bound: Bound, now: Int) {
+  require count(reports, :blocked, bound) > 0
+
+  claim level(reports, bound, now).is_above(:sev4)
 }
