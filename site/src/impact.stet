@@ -59,6 +59,10 @@ pub fn standing(reports: [Report], group: Group) -> Standing {
   // A group is shown as not hit only if every report has ruled it out.
   claim (result == :clear) == (not is_hit(reports, group, :affected, :possible))
 
+  // The map marks as harmed just the customers who are in the lower counts.
+  claim (result == :blocked) == is_hit(reports, group, :blocked, :confirmed)
+  claim (result is :blocked | :affected) == is_hit(reports, group, :affected, :confirmed)
+
   if is_hit(reports, group, :blocked, :confirmed) { return :blocked }
   if is_hit(reports, group, :affected, :confirmed) { return :affected }
   if is_hit(reports, group, :affected, :possible) { :in_doubt } else { :clear }
