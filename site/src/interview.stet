@@ -15,6 +15,8 @@ const topics: List<Topic> = (feature_parts + region_parts + version_parts).map(
   part => Topic.part(part)
 ) + [Topic.workaround, Topic.start]
 
+proof fn every_topic_is_listed(topic: Topic) { claim topics.has(topic) }
+
 pub fn topic_of(finding: Finding) -> Topic {
   match finding {
     :part(part, _) => :part(part)
@@ -31,8 +33,34 @@ fn is_unknown(report: Report, topic: Topic) -> Bool {
   }
 }
 
+// The report stands, and nobody has given this answer for it.
+pub spec fn is_open(report: Report, topic: Topic) -> Bool {
+  not report.is_ruled_out() and match topic {
+    :part(part) => report.answer(part) is not :failing | :working
+    :workaround => report.workaround is not :available | :unavailable
+    :start => report.started_at is none
+  }
+}
+
+pub spec fn asks_about(questions: [Question], report_id: Int, topic: Topic) -> Bool {
+  any question in questions { question.about == Unknown { report_id, topic } }
+}
+
 // The unknowns of all the reports that could still reach someone, with the largest first.
 pub fn open_questions(reports: [Report]) -> List<Question> {
+  // Every unknown of a report that stands gets a question, and nothing else does.
+  claim every report in reports {
+    every topic: Topic {
+      if is_open(report, topic) { asks_about(result, report.id, topic) }
+    }
+  }
+
+  claim every question in result {
+    any report in reports {
+      report.id == question.about.report_id and is_open(report, question.about.topic)
+    }
+  }
+
   claim every later in 0..result.size {
     every earlier in 0..later { result[earlier].stake >= result[later].stake }
   }
@@ -42,6 +70,10 @@ pub fn open_questions(reports: [Report]) -> List<Question> {
 
 // The questions to ask now. One that has been put off is still unknown, and still widens the range.
 pub fn agenda(open: [Question], put_off: [Unknown]) -> List<Question> {
+  claim every question: Question {
+    result.has(question) == (open.has(question) and not put_off.has(question.about))
+  }
+
   open.filter(question => not put_off.has(question.about))
 }
 
@@ -55,6 +87,15 @@ pub proof fn largest_is_asked_first(reports: [Report], put_off: [Unknown]) {
 }
 
 fn questions_on(report: Report, reports: [Report]) -> List<Question> {
+  claim every topic: Topic {
+    if is_open(report, topic) { asks_about(result, report.id, topic) }
+  }
+
+  claim every question in result {
+    question.about.report_id == report.id and is_open(report, question.about.topic)
+  }
+
+  prove every topic: Topic { topics.has(topic) } by { every_topic_is_listed(topic) }
   if report.is_ruled_out() { return [] }
   topics.filter(topic => is_unknown(report, topic)).map(topic => {
     stake = groups.sum(group => if is_at_stake(group, report, topic, reports) {

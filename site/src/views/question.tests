@@ -81,6 +81,23 @@ test "the interview ends with a single number" {
   expect customers_of(tab) == "110,400"
 }
 
+test "there's something left to ask until the last unknown is answered, even if it was put off" {
+  tab = open_tab("/")
+  tab.click("Don't know yet")
+  for _ in 0..9 { tab.click(css(".choice:nth-child(2)")) }
+  expect read(tab, "#interview h2") == "1 question is still open"
+  expect customers_of(tab) == "39,400 to 50,600"
+
+  tab.click("Ask again")
+  tab.click("No, it's working")
+  expect read(tab, "#interview h2") == "There's nothing left to ask"
+  expect customers_of(tab) == "39,400" and read(tab, "#customers b") == "14,600"
+  expect read(tab, "#severity h2") == "Severity"
+  expect tab.texts(css("[data-bound=possible] span"))
+    == tab.texts(css("[data-bound=confirmed] span"))
+  expect read(tab, "#status blockquote p:last-child") == "At least 39,400 customers are affected."
+}
+
 test "the answers' severities differ when the answer would decide it" {
   tab = open_tab("/")
   tab.click("Edit Payments")
