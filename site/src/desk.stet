@@ -51,9 +51,9 @@ pub fn add_report(team: Str, summary: Str) -> Int {
 
 pub fn withdraw(id: Int) { change(it => it.withdraw(id)) }
 
-pub fn put_off(unknown: Unknown) { change(it => it.put_off.push(unknown)) }
+pub fn put_off(unknown: Unknown) { change(it => it.postpone(unknown)) }
 
-pub fn ask_again() { change(it => it.put_off.clear()) }
+pub fn ask_again() { change(it => it.ask_again()) }
 
 pub fn start_over(incident: Incident) { change(it => it = copy incident) }
 

@@ -84,3 +84,15 @@ test "a saved incident that can't be read is owned up to" {
   tab.reload()
   expect tab.texts(role(:alert)) == ["The saved incident couldn't be read, so this is the drill."]
 }
+
+test "saved reports that share an id aren't used, since an answer to one would change both" {
+  tab = open_tab("/")
+  stored = `{"reports":[{"id":1,"team":"A","reported_at":5},{"id":2,"team":"B","reported_at":5}]}`
+  tab.store(:local, "incident", stored)
+  tab.reload()
+  expect tab.texts(css("#reports h3")) == ["A", "B"] and tab.count(role(:alert)) == 0
+
+  tab.store(:local, "incident", stored.replace(`"id":2`, `"id":1`))
+  tab.reload()
+  expect tab.texts(role(:alert)) == ["The saved incident couldn't be read, so this is the drill."]
+}

@@ -3,7 +3,7 @@ import ./incident { Incident }
 import ./report { Answer, Minute, Part, Report }
 
 pub fn starting_at(now: Minute) -> Incident {
-  Incident { reports: [payments(now), identity(now), discovery(now)], is_drill: true }
+  Incident.drill([payments(now), identity(now), discovery(now)])
 }
 
 fn payments(now: Minute) -> Report {

@@ -3,11 +3,30 @@ import json { Json }
 import ./interview { Unknown, topic_of }
 import ./report { Answer, Finding, Minute, Part, Report }
 
-pub data Incident is Json {
-  reports: List<Report> = [],
+// Other files can't write these fields, so every change is one of the functions below.
+pub type Incident {
+  pub readonly reports: List<Report> = [],
   // The questions that nobody could answer when they were asked.
-  put_off: List<Unknown> = [],
-  is_drill: Bool = false,
+  pub readonly put_off: List<Unknown> = [],
+  pub readonly is_drill: Bool = false,
+}
+  // Each change finds its report by id, and would otherwise land on another team's too.
+  claim have_own_ids(@reports)
+
+pub Incident is Json
+
+pub fn have_own_ids(reports: [Report]) -> Bool {
+  every later in 0..reports.size {
+    every earlier in 0..later { reports[earlier].id != reports[later].id }
+  }
+}
+
+pub fn Incident.new() -> Incident { Incident {} }
+
+pub fn Incident.drill(take reports: List<Report>) -> Incident {
+  proved require have_own_ids(reports)
+
+  Incident { reports, is_drill: true }
 }
 
 pub fn Incident.report(self, id: Int) -> Report? { @reports.first_where(report => report.id == id) }
@@ -23,6 +42,10 @@ pub fn Incident.add(edit self, team: Str, summary: Str, now: Minute) -> Int {
 }
 
 pub fn Incident.withdraw(edit self, id: Int) {
+  // The other reports stay as they were and in their order, and so do their put-off questions.
+  claim identical(@reports, (old @reports).filter(report => report.id != id))
+  claim @put_off == (old @put_off).filter(unknown => unknown.report_id != id)
+
   @reports.retain(report => report.id != id)
   @put_off.retain(unknown => unknown.report_id != id)
 }
@@ -31,6 +54,23 @@ pub fn Incident.withdraw(edit self, id: Int) {
 pub type Note = team | summary | advice
 
 pub fn Incident.write(edit self, id: Int, note: Note, text: Str) {
+  // Only that note of that report changes.
+  claim @reports.size == old @reports.size and @put_off == old @put_off
+  claim every i, was in old @reports {
+    identical(
+      @reports[i],
+      if was.id != id {
+        was
+      } else {
+        match note {
+          :team => Report { ..was, team: text }
+          :summary => Report { ..was, summary: text }
+          :advice => Report { ..was, advice: text }
+        }
+      },
+    )
+  }
+
   for edit report in @reports {
     if report.id != id { continue }
     match note {
@@ -43,14 +83,41 @@ pub fn Incident.write(edit self, id: Int, note: Note, text: Str) {
 
 // Gives this answer for each of the parts that's still unknown.
 pub fn Incident.record_rest(edit self, id: Int, parts: [Part], answer: Answer) {
+  claim @reports.size == old @reports.size
+  claim every i, was in old @reports {
+    if was.id == id {
+      is_filled_in(@reports[i], was, parts, answer)
+    } else {
+      identical(@reports[i], was)
+    }
+  }
+
   report = @report(id) else return
-  for part in parts {
+  for at, part in parts {
+    invariant @reports.size == old @reports.size
+    invariant every i, was in old @reports {
+      if was.id == id {
+        is_filled_in(@reports[i], was, parts[..at], answer)
+      } else {
+        identical(@reports[i], was)
+      }
+    }
+
     if report.answer(part) == :unknown { @record(id, :part(part, answer)) }
   }
 }
 
+// The listed parts that were unknown have the answer, and nothing else about the report has
+// changed.
+spec fn is_filled_in(report: Report, was: Report, parts: [Part], answer: Answer) -> Bool {
+  identical(report, Report { ..was, answers: report.answers }) and every part: Part {
+    is_rest = parts.has(part) and was.answer(part) == :unknown
+    report.answer(part) == if is_rest { answer } else { was.answer(part) }
+  }
+}
+
 pub fn Incident.record(edit self, id: Int, finding: Finding) {
-  claim @reports == with_finding(old @reports, id, finding)
+  claim identical(@reports, with_finding(old @reports, id, finding))
 
   @reports = with_finding(@reports, id, finding)
 
@@ -58,6 +125,24 @@ pub fn Incident.record(edit self, id: Int, finding: Finding) {
   @put_off.retain(unknown => unknown != Unknown { report_id: id, topic: topic_of(finding) })
 }
 
+// "Don't know yet" changes no report, so the unknown stays in the range.
+pub fn Incident.postpone(edit self, unknown: Unknown) {
+  claim identical(@reports, old @reports) and @put_off == old @put_off + [unknown]
+
+  @put_off.push(unknown)
+}
+
+pub fn Incident.ask_again(edit self) {
+  claim identical(@reports, old @reports) and @put_off.is_empty()
+
+  @put_off.clear()
+}
+
 pub fn with_finding(reports: [Report], id: Int, finding: Finding) -> List<Report> {
+  claim result.size == reports.size
+  claim every i, was in reports {
+    identical(result[i], if was.id == id { was.updated(finding) } else { was })
+  }
+
   reports.map(report => if report.id == id { report.updated(finding) } else { report })
 }

@@ -57,6 +57,18 @@ pub type Finding = part(Part, Answer) | start(Minute?) | workaround(Workaround)
 
 // A start that's later than the report itself is turned down.
 pub fn Report.updated(take self, finding: Finding) -> Report {
+  // It sets the one answer that the finding is about, and leaves the rest of the report as it was.
+  claim match finding {
+    :part(part, answer) => result.answer(part) == answer
+      and identical(result, Report { ..old self, answers: result.answers })
+      and every other: Part {
+        other == part or result.answer(other) == (old self).answer(other)
+      }
+    :start(some(start)) if start > old @reported_at => identical(result, old self)
+    :start(start) => identical(result, Report { ..old self, started_at: start })
+    :workaround(workaround) => identical(result, Report { ..old self, workaround })
+  }
+
   match finding {
     :part(part, answer) => @answers[part] = answer
     :start(start) => if (start else @reported_at) <= @reported_at { @started_at = start }

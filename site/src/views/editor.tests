@@ -97,3 +97,21 @@ test "a report that's working in every region is ruled out" {
   expect read(tab, "#report-1 .reach") == "Ruled out"
   expect read(tab, "#interview header span") == "6 unknowns"
 }
+
+test "“the rest” answers just the unknowns of its own list and report, and is undone as one step" {
+  tab = open_tab("/")
+  tab.click("Edit Payments")
+  tab.click("Latin America is unknown")
+  before = tab.texts(css("#reports .part .sr-only"))
+  answer = each("failing", "working")
+  tab.click("The rest of the regions are {answer}")
+  tab.click("Done")
+
+  // Payments' chips come first: five features, and then North America, Europe and these two.
+  var expected = copy before
+  (expected[7], expected[8]) = (answer, answer)
+  expect before[5..9] == ["working", "failing", "unknown", "unknown"]
+  expect tab.texts(css("#reports .part .sr-only")) == expected
+  tab.click("Undo")
+  expect tab.texts(css("#reports .part .sr-only")) == before
+}

@@ -46,7 +46,7 @@ pub view Masthead() {
       >
         if desk.is_drill { "Restart the drill" } else { "Run the drill" }
       </button>
-      <button on.click={if await may_replace() { desk.start_over(Incident {}) }}>
+      <button on.click={if await may_replace() { desk.start_over(Incident()) }}>
         "New incident"
       </button>
     </div>
