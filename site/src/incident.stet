@@ -1,5 +1,6 @@
 // All the reports that are open, and the changes that can be made to them.
 import json { Json }
+import ./guarantees/notes { have_same_figures, notes_change_no_figure }
 import ./interview { Unknown, topic_of }
 import ./report { Answer, Finding, Minute, Part, Report }
 
@@ -54,6 +55,10 @@ pub fn Incident.withdraw(edit self, id: Int) {
 pub type Note = team | summary | advice
 
 pub fn Incident.write(edit self, id: Int, note: Note, text: Str) {
+  claim have_same_figures(@reports, old @reports) by {
+    notes_change_no_figure(@reports, old @reports)
+  }
+
   // Only that note of that report changes.
   claim @reports.size == old @reports.size and @put_off == old @put_off
   claim every i, was in old @reports {

@@ -46,6 +46,12 @@ pub spec fn asks_about(questions: [Question], report_id: Int, topic: Topic) -> B
   any question in questions { question.about == Unknown { report_id, topic } }
 }
 
+pub spec fn is_question_on(question: Question, report: Report, reports: [Report]) -> Bool {
+  question.about.report_id == report.id
+    and is_open(report, question.about.topic)
+    and question.stake == stake(report, question.about.topic, reports)
+}
+
 // The unknowns of all the reports that could still reach someone, with the largest first.
 pub fn open_questions(reports: [Report]) -> List<Question> {
   // Every unknown of a report that stands gets a question, and nothing else does.
@@ -56,9 +62,7 @@ pub fn open_questions(reports: [Report]) -> List<Question> {
   }
 
   claim every question in result {
-    any report in reports {
-      report.id == question.about.report_id and is_open(report, question.about.topic)
-    }
+    any report in reports { is_question_on(question, report, reports) }
   }
 
   claim every later in 0..result.size {
@@ -91,21 +95,20 @@ fn questions_on(report: Report, reports: [Report]) -> List<Question> {
     if is_open(report, topic) { asks_about(result, report.id, topic) }
   }
 
-  claim every question in result {
-    question.about.report_id == report.id and is_open(report, question.about.topic)
-  }
+  claim every question in result { is_question_on(question, report, reports) }
 
   prove every topic: Topic { topics.has(topic) } by { every_topic_is_listed(topic) }
   if report.is_ruled_out() { return [] }
   topics.filter(topic => is_unknown(report, topic)).map(topic => {
-    stake = groups.sum(group => if is_at_stake(group, report, topic, reports) {
-      group.customers
-    } else {
-      0
-    })
-
-    Question { about: Unknown { report_id: report.id, topic }, stake }
+    Question {
+      about: Unknown { report_id: report.id, topic },
+      stake: stake(report, topic, reports),
+    }
   })
+}
+
+pub fn stake(report: Report, topic: Topic, reports: [Report]) -> Int {
+  groups.sum(group => if is_at_stake(group, report, topic, reports) { group.customers } else { 0 })
 }
 
 // A part puts at stake the customers who are in doubt because of it. The workaround and the start
