@@ -38,8 +38,11 @@ pub fn write(id: Int, note: Note, text: Str) {
   if @typing_in == (id, note) {
     @saved.change(it => it.write(id, note, text))
   } else {
+    before = @saved.value
     change(it => it.write(id, note, text))
-    @typing_in = (id, note)
+
+    // A keystroke that changes nothing makes no step for the next ones to join.
+    if @saved.value != before { @typing_in = (id, note) }
   }
 }
 

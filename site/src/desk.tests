@@ -96,3 +96,17 @@ test "saved reports that share an id aren't used, since an answer to one would c
   tab.reload()
   expect tab.texts(role(:alert)) == ["The saved incident couldn't be read, so this is the drill."]
 }
+
+test "typing is a step of its own, even if its first keystroke changes nothing" {
+  tab = open_tab("/")
+  tab.click("Edit Payments")
+  tab.type("Team", "P")
+  tab.click("8.1 is failing")
+
+  // The first key types a P over the P that's there.
+  tab.type("Team", "Pay")
+  tab.click("Done")
+  tab.click("Undo")
+  expect read(tab, "#report-1 h3") == "P"
+  expect customers_of(tab) == "50,600 to 110,400"
+}
