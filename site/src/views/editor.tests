@@ -1,4 +1,4 @@
-import test_tabs { css, open_tab }
+import test_tabs { css, open_tab, role }
 import ../pages { customers_of, question_of, read, severity_of }
 
 with test_tabs
@@ -114,4 +114,13 @@ test "“the rest” answers just the unknowns of its own list and report, and i
   expect tab.texts(css("#reports .part .sr-only")) == expected
   tab.click("Undo")
   expect tab.texts(css("#reports .part .sr-only")) == before
+}
+
+test "a start that's too early to keep is refused, and isn't published as some other time" {
+  tab = open_tab("/")
+  tab.click("Edit Payments")
+  tab.type("When it began", "1969-12-31T23:59")
+  tab.click("Use this time")
+  expect tab.texts(role(:alert)) == ["That's too long ago. Check the year."]
+  expect read(tab, "#status blockquote").contains("8.2. This began at about 08:35 UTC on 1 March.")
 }

@@ -14,7 +14,9 @@ pub view StartField(report: Report, on.set: Minute) {
     }
 
     start = clock.minute_of(moment)
-    if start > report.reported_at {
+    if moment < clock.moment_of(0) {
+      @problem = "That's too long ago. Check the year."
+    } else if start > report.reported_at {
       @problem = "It was reported at {clock.show(report.reported_at, clock.now)}, so it can't have begun later."
     } else {
       @is_pending = false
