@@ -32,6 +32,15 @@ pub fn confirmed(reports: [Report]) -> Facts? {
     }
   }
 
+  // No report that has a confirmed failure is left out.
+  claim if result is some(facts) {
+    every report in reports {
+      if is_public(report) {
+        any failure in facts.failures { states_what_is_confirmed(failure, report) }
+      }
+    }
+  }
+
   claim if result is some(facts) {
     facts.failures.size == reports.count(report => is_public(report))
   }
@@ -45,7 +54,7 @@ pub fn confirmed(reports: [Report]) -> Facts? {
   }
 }
 
-fn is_public(report: Report) -> Bool {
+pub fn is_public(report: Report) -> Bool {
   claim result
     == (not report.is_ruled_out() and any it: Feature { report.answer(:feature(it)) == :failing })
 
@@ -65,18 +74,12 @@ fn failure_in(report: Report) -> Failure {
   }
 }
 
-spec fn states_what_is_confirmed(failure: Failure, report: Report) -> Bool {
-  (every it: Feature {
-    failure.features.has(it) == (report.answer(:feature(it)) == :failing)
-  })
-    and (every it: Region {
-      failure.regions.has(it) == (report.answer(:region(it)) == :failing)
-    })
-    and (every it: Version {
-      failure.versions.has(it) == (report.answer(:version(it)) == :failing)
-    })
+// Each list has just the parts that are marked as failing, once each and in the page's order.
+pub spec fn states_what_is_confirmed(failure: Failure, report: Report) -> Bool {
+  failure.features == Feature.all.filter(it => report.answer(:feature(it)) == :failing)
+    and failure.regions == Region.all.filter(it => report.answer(:region(it)) == :failing)
+    and failure.versions == Version.all.filter(it => report.answer(:version(it)) == :failing)
     and failure.started_at == report.started_at
     and failure.workaround == report.workaround
-    and (failure.advice == ""
-      or (report.workaround == :available and failure.advice == report.advice))
+    and failure.advice == if report.workaround == :available { report.advice } else { "" }
 }

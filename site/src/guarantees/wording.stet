@@ -1,0 +1,123 @@
+// The public message states only confirmed facts, word for word. The message is written out again
+// here from the reports' own answers, so that nothing can slip in between them and the text.
+import time
+import ../customers { Feature, Region, Version }
+import ../facts { Facts, Failure, confirmed, is_public, states_what_is_confirmed }
+import ../impact { count }
+import ../message { paragraphs }
+import ../report { Minute, Part, Report }
+
+spec fn is_failing(report: Report, part: Part) -> Bool { report.answer(part) == :failing }
+
+spec fn in_words(names: [Text]) -> [u8] {
+  if names.size == 0 { return "" }
+  if names.size == 1 { return names[0] }
+  names[..names.size - 1].join(", ") + " and " + names[names.size - 1]
+}
+
+spec fn what_fails(report: Report) -> [u8] {
+  features = Feature.all.filter(it => is_failing(report, :feature(it)))
+  in_words(features.map(it => Text(it.label))) + if features.size == 1 { " is" } else { " are" }
+}
+
+pub spec fn for_whom(report: Report) -> [u8] {
+  is_placed = (any it: Region { is_failing(report, :region(it)) })
+    and any it: Version { is_failing(report, :version(it)) }
+  if is_placed { "customers" } else { "some customers" }
+}
+
+pub spec fn in_regions(report: Report) -> [u8] {
+  if every it: Region { is_failing(report, :region(it)) } { return " in all regions" }
+  regions = Region.all.filter(it => is_failing(report, :region(it)))
+  if regions.is_empty() { "" } else { " in " + in_words(regions.map(it => Text(it.label))) }
+}
+
+pub spec fn on_versions(report: Report) -> [u8] {
+  if every it: Version { is_failing(report, :version(it)) } { return " on all app versions" }
+  versions = Version.all.filter(it => is_failing(report, :version(it)))
+  if versions.is_empty() { return "" }
+  (if versions.size == 1 { " on app version " } else { " on app versions " })
+    + in_words(versions.map(it => Text(it.label)))
+}
+
+spec fn two_digits(number: Int) -> [u8] {
+  (if number < 10 { "0" } else { "" }) + signed_decimal(number)
+}
+
+pub spec fn utc_time(minute: Minute) -> [u8] {
+  date = time.date(Moment.from_seconds(Int(minute) * 60))
+  two_digits(minute / 60 % 24)
+    + ":"
+    + two_digits(minute % 60)
+    + " UTC on "
+    + signed_decimal(date.day)
+    + " "
+    + time.month_names[date.month - 1]
+}
+
+spec fn since_when(report: Report) -> [u8] {
+  if report.started_at is some(start) {
+    " This began at about " + utc_time(start) + "."
+  } else {
+    ""
+  }
+}
+
+spec fn what_to_do(report: Report) -> [u8] {
+  if report.workaround == :unavailable { return " There is no workaround yet." }
+  if report.workaround != :available { return "" }
+  if report.advice.is_blank() {
+    " A workaround is available."
+  } else {
+    " Workaround: " + report.advice.trim()
+  }
+}
+
+spec fn statement(report: Report) -> [u8] {
+  opaque
+
+  what_fails(report)
+    + " failing for "
+    + for_whom(report)
+    + in_regions(report)
+    + on_versions(report)
+    + "."
+    + since_when(report)
+    + what_to_do(report)
+}
+
+spec fn how_many(reports: [Report]) -> [u8] {
+  lower = count(reports, :affected, :confirmed)
+  if lower == 0 { return "We are still working out who is affected." }
+  is_open = lower != count(reports, :affected, :possible)
+  "At least "
+    + decimal_with_commas(lower)
+    + " customers are affected"
+    + if is_open { ", and we are checking for others." } else { "." }
+}
+
+// The text is the statement of any report that these facts could have come from.
+pub spec fn tells_of(text: [u8], failure: Failure) -> Bool {
+  every report: Report {
+    if states_what_is_confirmed(failure, report) { text == statement(report) }
+  }
+}
+
+// Between the opening and the number of customers, each paragraph is the statement of one report
+// that has a confirmed failure, and each such report has its paragraph.
+pub proof fn message_states_what_is_confirmed(reports: [Report], facts: Facts) {
+  require confirmed(reports) == some(facts)
+
+  spec text = paragraphs(facts)
+  claim text[0] == "We are investigating reports of a problem with Tiffin."
+  claim text[text.size - 1] == how_many(reports)
+  claim every i in 1..text.size - 1 {
+    any report in reports { is_public(report) and text[i] == statement(report) }
+  }
+
+  claim every report in reports {
+    if is_public(report) {
+      any paragraph in text { paragraph == statement(report) }
+    }
+  }
+}
