@@ -1,7 +1,8 @@
 import ./customers { Feature }
 import ./facts { confirmed }
-import ./report { Report }
-import ./samples { blank, noon, outage, unsure_of }
+import ./impact
+import ./report { Report, feature_parts, last_minute, region_parts, version_parts }
+import ./samples { Sketch, blank, noon, outage, report_of, unsure_of }
 
 const checkout: Report = outage([:checkout], [:europe], [:v8_2])
 
@@ -73,4 +74,61 @@ test "a feature is named just when a report that stands has confirmed it" (repor
       reports.any(it => it.answer(:feature(feature)) == :failing and not it.is_ruled_out())
     expect text.contains(feature.label) == is_confirmed
   }
+}
+
+// The labels that a reader would take the paragraph to name.
+fn named_in(paragraph: Str) -> List<Text> {
+  features = feature_parts.filter(it => paragraph.contains(it.label()))
+  regions =
+    region_parts.filter(it => paragraph.contains(it.label()) or paragraph.contains("all regions"))
+  versions = version_parts.filter(
+    it => paragraph.contains(it.label()) or paragraph.contains("all app versions")
+  )
+  (features + regions + versions).map(it => it.label())
+}
+
+test "a paragraph reads back as just what its report has confirmed" (sketch: Sketch) {
+  report = Report { ..report_of(sketch), team: "SECRET", summary: "SECRET", advice: "Pay in cash." }
+  [paragraph, _] = body([report]) else {
+    expect report.is_ruled_out() or not sketch.answers[..5].has(:failing)
+    return
+  }
+
+  parts = feature_parts + region_parts + version_parts
+  expect named_in(paragraph)
+    == parts.filter(it => report.answer(it) == :failing).map(it => it.label())
+  expect paragraph.contains("There is no workaround") == (sketch.workaround == :unavailable)
+  expect paragraph.contains("Workaround: Pay in cash.") == (sketch.workaround == :available)
+  expect not paragraph.contains("SECRET")
+
+  (_, start) = paragraph.cut_text("began at about ")
+  minute_of_day = start.map(it => number_in(it[..2]) * 60 + number_in(it[3..5]))
+  expect minute_of_day == sketch.lead.map(lead => 12 * 60 - sketch.reported_ago - lead)
+}
+
+fn number_in(text: Str) -> Int {
+  text.replace(",", "").to_int() else panic("not a number: {text}")
+}
+
+test "the number reads back as the lower count, and says if there may be more" (
+  sketches: [Sketch; 2],
+) {
+  reports = sketches.map(sketch => report_of(sketch))
+  range = impact.range(reports, :affected)
+  last = body(reports).last() else {
+    expect range.upper == 0
+    return
+  }
+
+  number = last.strip_prefix("At least ").map(rest => number_in(rest.cut(' ').0))
+  expect number == if range.lower > 0 { some(range.lower) } else { none }
+  expect last.ends_with("are affected.") == (range.lower == range.upper)
+}
+
+test in_utc {
+  0           => "00:00 UTC on 1 January"
+  29_979_359  => "23:59 UTC on 31 December"
+  29_979_360  => "00:00 UTC on 1 January"
+  30_590_465  => "09:05 UTC on 29 February"
+  last_minute => "23:59 UTC on 31 December"
 }

@@ -2,24 +2,9 @@
 import ./customers { Feature, Region, Version, groups, relies_on }
 import ./escalation
 import ./impact
-import ./report { Answer, Bound, Report, Workaround, feature_parts, region_parts, version_parts }
-import ./samples { noon }
+import ./report { Bound }
+import ./samples { Sketch, noon, report_of }
 import ./severity { level }
-
-type Age = Int where 0 <= it <= 130
-
-data Sketch { answers: [Answer; 13], workaround: Workaround, reported_ago: Age, lead: Age? }
-
-fn report_of(sketch: Sketch) -> Report {
-  var report = Report { id: 1, team: "Any", reported_at: noon - sketch.reported_ago }
-  for i, part in feature_parts + region_parts + version_parts {
-    report.answers[part] = sketch.answers[i]
-  }
-
-  report.workaround = sketch.workaround
-  if sketch.lead is some(lead) { report.started_at = report.reported_at - lead }
-  report
-}
 
 // How long one group has been affected and blocked at noon, in minutes.
 data Suffering { customers: Int, affected: Int? = none, blocked: Int? = none }

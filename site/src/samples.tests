@@ -1,6 +1,6 @@
 // Reports for the tests to share.
 import ./customers { Feature, Region, Version }
-import ./report { Answer, Minute, Part, Report }
+import ./report { Answer, Minute, Part, Report, Workaround, feature_parts, region_parts, version_parts }
 
 pub const noon: Minute = 29_990_160
 
@@ -23,4 +23,20 @@ pub fn unsure_of(take report: Report, part: Part) -> Report {
 
 fn answer_for(is_failing: Bool) -> Answer {
   if is_failing { :failing } else { :working }
+}
+
+pub type Age = Int where 0 <= it <= 130
+
+// A generated Report has few answers, so generated tests start from this, which has them all.
+pub data Sketch { answers: [Answer; 13], workaround: Workaround, reported_ago: Age, lead: Age? }
+
+pub fn report_of(sketch: Sketch) -> Report {
+  var report = Report { id: 1, team: "Any", reported_at: noon - sketch.reported_ago }
+  for i, part in feature_parts + region_parts + version_parts {
+    report.answers[part] = sketch.answers[i]
+  }
+
+  report.workaround = sketch.workaround
+  if sketch.lead is some(lead) { report.started_at = report.reported_at - lead }
+  report
 }
