@@ -1,5 +1,5 @@
 // The words of each question, and the answers that it offers.
-import ./interview { Topic }
+import ./interview { Topic, is_open, topic_of }
 import ./report { Finding, Part, Report }
 import ./words
 
@@ -30,6 +30,12 @@ pub fn reason(topic: Topic, stake: Int) -> Text {
 }
 
 pub fn choices(topic: Topic, report: Report) -> List<Choice> {
+  // Every question can be answered, and each choice settles the question that was asked.
+  claim result.size >= 2
+  claim every choice in result {
+    topic_of(choice.finding) == topic and not is_open(report.updated(choice.finding), topic)
+  }
+
   match topic {
     :part(part) => part_choices(part)
     :workaround => [

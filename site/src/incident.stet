@@ -1,8 +1,10 @@
 // All the reports that are open, and the changes that can be made to them.
 import json { Json }
+import ./guarantees/growth { level_grows }
 import ./guarantees/notes { have_same_figures, notes_change_no_figure }
 import ./interview { Unknown, topic_of }
-import ./report { Answer, Finding, Minute, Part, Report }
+import ./report { Answer, Bound, Finding, Minute, Part, Report }
+import ./severity { level }
 
 // Other files can't write these fields, so every change is one of the functions below.
 pub type Incident {
@@ -88,6 +90,17 @@ pub fn Incident.write(edit self, id: Int, note: Note, text: Str) {
 
 // Gives this answer for each of the parts that's still unknown.
 pub fn Incident.record_rest(edit self, id: Int, parts: [Part], answer: Answer) {
+  // "The rest are failing" confirms damage, so it never lowers the severity.
+  claim every bound: Bound {
+    every now: Int {
+      if answer == :failing {
+        not level(old @reports, bound, now).is_above(level(@reports, bound, now))
+      }
+    }
+  } by {
+    level_grows(old @reports, bound, now, @reports, bound, now)
+  }
+
   claim @reports.size == old @reports.size
   claim every i, was in old @reports {
     if was.id == id {

@@ -1,6 +1,8 @@
 // Reports for the tests to share.
 import ./customers { Feature, Region, Version }
-import ./report { Answer, Minute, Part, Report, Workaround, feature_parts, region_parts, version_parts }
+import ./report {
+  Answer, Minute, Part, Report, Workaround, feature_parts, region_parts, version_parts,
+}
 
 pub const noon: Minute = 29_990_160
 

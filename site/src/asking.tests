@@ -1,0 +1,34 @@
+import ./escalation
+import ./impact
+import ./incident { Incident }
+import ./interview { agenda, open_questions }
+import ./report { Harm }
+import ./samples { Sketch, noon, report_of }
+
+test "any interview comes to an end, on one figure within the first range" (
+  sketches: [Sketch; 2],
+  picks: [u8; 30],
+) {
+  set_time_limit(120s)
+  first = [report_of(sketches[0]), Report { ..report_of(sketches[1]), id: 2 }]
+  var incident = Incident.drill(first)
+
+  // Each report has 15 unknowns at most, and one that had to be asked twice would be left over.
+  for pick in picks {
+    question = agenda(open_questions(incident.reports), incident.put_off).first() else break
+    report = incident.report(question.about.report_id) else panic("asked about no report")
+    offered = choices(question.about.topic, report)
+    incident.record(report.id, offered[Int(pick) % offered.size].finding)
+  }
+
+  expect open_questions(incident.reports).is_empty()
+  for harm in Harm.all {
+    (before, after) = (impact.range(first, harm), impact.range(incident.reports, harm))
+    expect before.lower <= after.lower
+      and after.lower == after.upper
+      and after.upper <= before.upper
+  }
+
+  expect escalation.next(incident.reports, :possible, noon)
+    == escalation.next(incident.reports, :confirmed, noon)
+}

@@ -1,0 +1,123 @@
+// What answering a question does to the range.
+import ../customers { Group, groups }
+import ../impact { count, count_among, is_hit }
+import ../incident { have_own_ids, with_finding }
+import ../interview { is_at_stake, is_open, stake, topic_of }
+import ../report { Answer, Finding, Harm, Part, Report }
+import ../severity { level }
+import ./unknowns { answers_only_narrow }
+
+// No answer to an open question widens the range. So giving a start, however recent, never lowers
+// the confirmed severity.
+pub proof fn an_answer_never_widens(
+  reports: [Report],
+  id: Int,
+  finding: Finding,
+  harm: Harm,
+  now: Int,
+) {
+  require every report in reports {
+    if report.id == id { is_open(report, topic_of(finding)) }
+  }
+
+  spec after = with_finding(reports, id, finding)
+  claim count(reports, harm, :confirmed) <= count(after, harm, :confirmed)
+  claim count(after, harm, :possible) <= count(reports, harm, :possible)
+  claim not level(reports, :confirmed, now).is_above(level(after, :confirmed, now))
+  claim not level(after, :possible, now).is_above(level(reports, :possible, now))
+
+  answers_only_narrow(reports, after, harm, now)
+}
+
+// No answer about a feature, a region or a version moves either end of the affected range by more
+// than its stake. So it's true when the page says of a question, "It won't narrow the count".
+pub proof fn stake_limits_the_move(reports: [Report], at: Int, part: Part, answer: Answer) {
+  require 0 <= at < reports.size and have_own_ids(reports)
+  require is_open(reports[at], :part(part))
+
+  spec after = with_finding(reports, reports[at].id, :part(part, answer))
+  spec most = stake(reports[at], :part(part), reports)
+  claim count(after, :affected, :confirmed) - count(reports, :affected, :confirmed) <= most
+  claim count(reports, :affected, :possible) - count(after, :affected, :possible) <= most
+
+  prove every i in 0..reports.size { i == at or identical(after[i], reports[i]) }
+  prove every group in groups {
+    is_at_stake(group, reports[at], :part(part), reports) or is_unmoved(group, reports, after)
+  } by {
+    only_the_stake_moves(group, reports, after, at, part, answer)
+  }
+
+  moves_add_up(groups, reports, after, reports[at], part)
+}
+
+spec fn stake_among(among: [Group], report: Report, part: Part, reports: [Report]) -> Int {
+  among.sum(group => if is_at_stake(group, report, :part(part), reports) {
+    group.customers
+  } else {
+    0
+  })
+}
+
+proof fn moves_add_up(
+  among: [Group],
+  before: [Report],
+  after: [Report],
+  report: Report,
+  part: Part,
+) {
+  require every group in among {
+    is_at_stake(group, report, :part(part), before) or is_unmoved(group, before, after)
+  }
+
+  spec most = stake_among(among, report, part, before)
+  claim count_among(among, after, :affected, :confirmed)
+      - count_among(among, before, :affected, :confirmed)
+    <= most
+  claim count_among(among, before, :affected, :possible)
+      - count_among(among, after, :affected, :possible)
+    <= most
+
+  if among.size > 0 {
+    moves_add_up(among[..among.size - 1], before, after, report, part)
+  }
+}
+
+spec fn is_unmoved(group: Group, before: [Report], after: [Report]) -> Bool {
+  is_hit(after, group, :affected, :confirmed) == is_hit(before, group, :affected, :confirmed)
+    and is_hit(after, group, :affected, :possible) == is_hit(before, group, :affected, :possible)
+}
+
+proof fn only_the_stake_moves(
+  group: Group,
+  before: [Report],
+  after: [Report],
+  at: Int,
+  part: Part,
+  answer: Answer,
+) {
+  require 0 <= at < before.size == after.size and is_open(before[at], :part(part))
+  require every i in 0..before.size { i == at or identical(after[i], before[i]) }
+  require identical(after[at], before[at].updated(:part(part, answer)))
+
+  claim is_at_stake(group, before[at], :part(part), before) or is_unmoved(group, before, after)
+}
+
+// Such a stake is never more than the customers who are still in doubt.
+pub proof fn stake_is_in_doubt(reports: [Report], at: Int, part: Part) {
+  require 0 <= at < reports.size
+
+  claim stake(reports[at], :part(part), reports)
+    <= count(reports, :affected, :possible) - count(reports, :affected, :confirmed)
+
+  doubts_add_up(groups, reports, at, part)
+}
+
+proof fn doubts_add_up(among: [Group], reports: [Report], at: Int, part: Part) {
+  require 0 <= at < reports.size
+
+  claim stake_among(among, reports[at], part, reports)
+    <= count_among(among, reports, :affected, :possible)
+      - count_among(among, reports, :affected, :confirmed)
+
+  if among.size > 0 { doubts_add_up(among[..among.size - 1], reports, at, part) }
+}
