@@ -32,3 +32,9 @@ test "any interview comes to an end, on one figure within the first range" (
   expect escalation.next(incident.reports, :possible, noon)
     == escalation.next(incident.reports, :confirmed, noon)
 }
+
+test "only a question with nobody at stake is said not to narrow the count" {
+  topic = Topic.part(:region(:europe))
+  expect reason(topic, 200) == "It bears on 200 customers who are still in doubt."
+  expect reason(topic, 0).starts_with("It won't narrow the count")
+}

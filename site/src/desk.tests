@@ -110,3 +110,36 @@ test "typing is a step of its own, even if its first keystroke changes nothing" 
   expect read(tab, "#report-1 h3") == "P"
   expect customers_of(tab) == "50,600 to 110,400"
 }
+
+test "typing in another field, or after an undo, is a new step" {
+  tab = open_tab("/")
+  tab.click("Edit Payments")
+  tab.type("Team", "Billing")
+  tab.type("What they see", "Smoke")
+  tab.click("Done")
+  tab.click("Undo")
+  expect read(tab, "#report-1 h3") == "Billing"
+  expect read(tab, "#report-1 .summary") == "Card payments time out at the last step."
+
+  tab.click("Edit Billing")
+  tab.type("What they see", "Fire")
+  tab.click("Done")
+  tab.click("Undo")
+  tab.click("Edit Billing")
+  tab.type("What they see", "Flood")
+  tab.click("Done")
+  expect tab.is_disabled("Redo")
+  tab.click("Undo")
+  expect read(tab, "#report-1 h3") == "Billing"
+}
+
+test "typing that goes on after another tab's answer is undone without that answer" {
+  (first, second) = (open_tab("/"), open_tab("/"))
+  first.click("Edit Payments")
+  first.type("Team", "Bill")
+  second.click("Yes, it's failing")
+  first.type("Team", "Billing")
+  first.click("Done")
+  first.click("Undo")
+  expect read(first, "#report-1 h3") == "Bill" and customers_of(first) == "50,600 to 110,400"
+}

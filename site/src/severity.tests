@@ -53,3 +53,20 @@ test "a clock that is set back doesn't hide a failure" {
 }
 
 test "with no reports there is no severity" { expect level([], each(Bound.all), noon) == :clear }
+
+// Few outages land just on a threshold, so a small slip in one would get past the other tests.
+test "each rule asks for exactly the customers that its words say" {
+  expect rules.map(rule => "{rule.severity.label}: {rule.text()} ({rule.customers})") == [
+    "SEV-1: at least 25% of customers blocked (50000)",
+    "SEV-1: at least 10% of customers blocked for 1 h (20000)",
+    "SEV-1: at least 50% of customers affected for 2 h (100000)",
+    "SEV-2: at least 5% of customers blocked (10000)",
+    "SEV-2: at least 1% of customers blocked for 1 h (2000)",
+    "SEV-2: at least 25% of customers affected (50000)",
+    "SEV-2: at least 10% of customers affected for 2 h (20000)",
+    "SEV-3: any customer blocked (1)",
+    "SEV-3: at least 5% of customers affected (10000)",
+    "SEV-3: at least 1% of customers affected for 2 h (2000)",
+    "SEV-4: any customer affected (1)",
+  ]
+}

@@ -124,3 +124,11 @@ test "a start that's too early to keep is refused, and isn't published as some o
   expect tab.texts(role(:alert)) == ["That's too long ago. Check the year."]
   expect read(tab, "#status blockquote").contains("8.2. This began at about 08:35 UTC on 1 March.")
 }
+
+test "a failure may have begun in the very minute that it was reported" {
+  tab = open_tab("/")
+  tab.click("Edit Payments")
+  tab.type("When it began", "2027-03-01T08:51")
+  tab.click("Use this time")
+  expect read(tab, ".editor .start") == "8:51 AM"
+}

@@ -28,3 +28,18 @@ test "only a yes adds to the draft" {
   expect after[2].contains("in North America, Europe and Latin America on")
   expect after[4].starts_with("At least 58,600 customers")
 }
+
+test "a report that's added joins the draft once it has a confirmed failure" {
+  tab = open_tab("/")
+  tab.click("Add a report")
+  tab.type("Team", "Support")
+  tab.click("Add report")
+  expect tab.texts(css("#status blockquote p")) == draft
+
+  for part in ["Support chat", "North America", "7.9"] { tab.click("{part} is failing") }
+  expect tab.texts(css("#status blockquote p"))
+    == draft[..4] + [
+      "Support chat is failing for customers in North America on app version 7.9.",
+      "At least 41,200 customers are affected, and we are checking for others.",
+    ]
+}

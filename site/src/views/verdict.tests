@@ -54,3 +54,30 @@ test "times are in the reader's zone, with a date when it isn't today's" {
   expect read(tab, ".editor .start") == "Feb 28, 11:30 PM"
   expect read(tab, "#status blockquote").contains("07:30 UTC on 1 March")
 }
+
+test "a confirmed severity gives a confirmed reason, and not one that's only possible" {
+  tab = open_tab("/")
+  tab.click("Yes, it's failing")
+  expect read(tab, "#customers b") == "0 to 48,000"
+  expect read(tab, "#severity .reason") == "Confirmed: at least 25% of customers affected."
+}
+
+test "a severity that time won't raise isn't called the top, and is in the tab's title" {
+  tab = open_tab("/")
+  expect tab.title() == "SEV-2 · How serious is this incident?"
+  for team in ["Payments", "Discovery"] {
+    tab.click("Edit {team}")
+    tab.click("Withdraw this report")
+  }
+
+  // This leaves 4,000 customers in Latin America, who have a workaround.
+  tab.click("Edit Identity")
+  tab.click("Europe is working")
+  tab.click("The rest of the regions are working")
+  tab.click("The rest of the versions are working")
+  tab.click("Done")
+  expect customers_of(tab) == "4,000" and read(tab, "#escalation h2") == "Rises to SEV-3 at"
+  expect tab.title() == "SEV-4 · How serious is this incident?"
+  wait(80m + 2s)
+  expect severity_of(tab) == "SEV-3" and read(tab, "#escalation .figure") == "None is due"
+}
