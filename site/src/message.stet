@@ -20,11 +20,6 @@ pub fn paragraphs(facts: Facts) -> List<Text> {
 
   var written: List<Text> = [opening]
   for at, failure in facts.failures {
-    invariant written.size >= 1 and written[0] == opening
-    invariant every i in 1..written.size {
-      any it in facts.failures { wording.tells_of(written[i], it) }
-    }
-
     invariant every it in facts.failures[..at] {
       any text in written { wording.tells_of(text, it) }
     }

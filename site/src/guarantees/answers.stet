@@ -40,7 +40,6 @@ pub proof fn stake_limits_the_move(reports: [Report], at: Int, part: Part, answe
   claim count(after, :affected, :confirmed) - count(reports, :affected, :confirmed) <= most
   claim count(reports, :affected, :possible) - count(after, :affected, :possible) <= most
 
-  prove every i in 0..reports.size { i == at or identical(after[i], reports[i]) }
   prove every group in groups {
     is_at_stake(group, reports[at], :part(part), reports) or is_unmoved(group, reports, after)
   } by {

@@ -70,14 +70,6 @@ proof fn stake_is_kept(reports: [Report], were: [Report], at: Int, topic: Topic)
   claim stake(reports[at], topic, reports) == stake(were[at], topic, were)
 
   prove every group in groups {
-    is_hit(reports, group, :affected, :confirmed) == is_hit(were, group, :affected, :confirmed)
-  }
-
-  prove every group in groups {
-    is_hit(reports, group, :blocked, :confirmed) == is_hit(were, group, :blocked, :confirmed)
-  }
-
-  prove every group in groups {
     is_at_stake(group, reports[at], topic, reports) == is_at_stake(group, were[at], topic, were)
   }
 }

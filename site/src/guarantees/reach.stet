@@ -35,21 +35,6 @@ spec fn suffers(group: Group, harm: Harm, report: Report, bound: Bound) -> Bool 
   }
 }
 
-proof fn hits_is_exact(report: Report, group: Group, harm: Harm, bound: Bound) {
-  claim report.hits(group, harm, bound) == suffers(group, harm, report, bound)
-}
-
-proof fn is_hit_is_exact(reports: [Report], group: Group, harm: Harm, bound: Bound) {
-  claim is_hit(reports, group, harm, bound)
-    == any report in reports { suffers(group, harm, report, bound) }
-
-  prove every report in reports {
-    report.hits(group, harm, bound) == suffers(group, harm, report, bound)
-  } by {
-    hits_is_exact(report, group, harm, bound)
-  }
-}
-
 // A count is the customers whom at least one report harms: all of them, and each of them once.
 pub proof fn count_is_exact(reports: [Report], harm: Harm, bound: Bound) {
   claim count(reports, harm, bound) == groups.sum(group => {
@@ -60,8 +45,6 @@ pub proof fn count_is_exact(reports: [Report], harm: Harm, bound: Bound) {
   prove every group in groups {
     is_hit(reports, group, harm, bound)
       == any report in reports { suffers(group, harm, report, bound) }
-  } by {
-    is_hit_is_exact(reports, group, harm, bound)
   }
 }
 
