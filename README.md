@@ -40,34 +40,66 @@ The page opens on a drill. **New incident** starts an empty one.
   harmed them in that way.
 - **A question's stake** is the customers who are in doubt because of it. For a start or a
   workaround, it's those confirmed to be hit whose wait, or whose being blocked, is in doubt.
-- **Times** are in your zone on the page, and in UTC in the message.
+- **Times** are in your zone on the page, and in UTC in the message. Neither gives the year. A start
+  can't be later than its report, or before 1970.
 
 ## The rules, and what's proved
 
-These are proved for any reports, at any time. Most of the claims are in site/src/guarantees/.
+These are proved for any reports, at any time. The claims are in site/src/guarantees/, and on the
+functions that they're about.
 
-1. **A customer hit by several failures is counted once.** The count for two sets of reports is
-   their two counts less the customers that they share, and never exceeds the whole breakdown.
+1. **A customer hit by several failures is counted once.** A count is exactly the customers whom at
+   least one report harms, as set out above. The count for two sets of reports is their two counts
+   less the customers that they share, and never exceeds the whole breakdown. A blocked customer is
+   always among the affected.
 2. **An unknown answer widens the range, and is never read as healthy.** However the unknowns turn
    out, the counts and the severity stay within the range that was given. An unknown feature, region
-   or version gives the same upper count and severity to act on as a failing one. With no unknowns,
-   the range closes. While anyone may be affected, there's a severity.
-3. **Confirming more damage never lowers the severity,** whether it's the confirmed one or the one
-   to act on. That covers marking something as failing, finding that there's no workaround, moving a
-   known start earlier, adding a report, and time passing.
-4. **The public message is given only confirmed facts.** Each failure that's passed to it has just
-   the features, regions and versions that one report marks as failing, with that report's start and
-   workaround. Its number of customers is the lower count. Putting those facts into English is only
-   tested, and the advice that you type for a workaround is published as you typed it.
-5. **The escalation time is exact.** The severity rises at that minute and not before, and if no
+   or version gives the same upper count and severity to act on as a failing one.
+3. **Harm always gives a severity.** There's one to act on just when someone may be affected, and a
+   confirmed one just when someone is confirmed to be. Anyone blocked makes it SEV-3 or worse. It's
+   the worst rule that's met, and a rule counts just the customers who have waited long enough.
+4. **Confirming more damage never lowers the severity,** whether it's the confirmed one or the one
+   to act on. That covers marking something or "the rest" as failing, finding that there's no
+   workaround, moving a known start earlier, adding a report, and time passing. Giving a start that
+   was unknown never lowers the confirmed one.
+5. **The public message states only confirmed facts, word for word.** After a fixed opening, each
+   paragraph gives one report's failing features, regions and versions, and its start and workaround
+   if they're known. Every report that isn't ruled out and has a failing feature gets one. The last
+   paragraph gives the lower count, if that isn't zero, and says whether there may be more. The
+   advice that you type for a workaround is published as you typed it, less any spaces around it.
+6. **The escalation time is exact.** The severity rises at that minute and not before, and if no
    time is given, time alone never raises it.
-6. **Of the questions that are waiting, one with the largest stake is asked first.** Listing the
-   questions and working out their stakes is only tested.
+7. **Every unknown gets a question,** unless its report is ruled out and so reaches nobody. Nothing
+   else is asked, and of the questions that aren't put off, one with the largest stake comes first.
+   Each answer that's offered settles its question, and none widens the range. When there's nothing
+   left to ask, each count is one number, and the two severities agree, now and later.
+8. **A stake limits what an answer can change.** An answer about a feature, a region or a version
+   moves neither end of the affected range by more than its stake, which is never more than the
+   customers in doubt.
+9. **An edit changes only what it's about.** No two reports share an id. An answer changes that one
+   answer. "The rest are failing / working" fills in just the unknowns of that list in that report.
+   Typing a note changes no count, severity, question or stake. Withdrawing a report leaves the
+   others as they were, and "Don't know yet" changes no report.
+
+**Where the proofs stop.** They're about the plain functions, and not about what the page passes to
+them or draws from them. They speak of calls that return, and don't show that a call ends or never
+panics. They take the tables of customers, labels and severity rules as given. The message's proof
+shares its calendar with the code.
+
+## What's checked as it runs
+
+A saved incident is checked each time that it's read. If two of its reports share an id, or one began
+after it was reported, the page says that it couldn't be read and shows the drill.
 
 ## What's only tested
 
-- Which customers a report hits, and the thresholds of the severity rules. These are compared with
-  answers worked out by hand, and with a plain model on generated reports (site/src/model.tests).
+- The customer breakdown and the thresholds of the severity rules. These are compared with answers
+  worked out by hand, and the thresholds with a plain model on generated reports
+  (site/src/model.tests).
+- The exact size of each stake, the number of customers that reports share, the day and month in the
+  message, and that two reports which say the same get one paragraph.
+- The words of the questions, and that each button gives the answer that it names.
+- Undo, saving, the clock, and the field for a start.
 - All that the page draws and does. Page tests read back the figures, the map, the tables and the
   message, and try undo, reloading, two tabs at once, the keys and a phone's width.
 
