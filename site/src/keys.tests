@@ -48,3 +48,11 @@ test "a key that's held down answers once" {
   tab.key_up("y")
   expect read(tab, "#interview header span") == "9 unknowns"
 }
+
+test "N for North America, typed in the filter's list, doesn't answer “No, it's working”" {
+  tab = open_tab("/")
+  tab.click("Customer groups")
+  tab.click("Filter by Region")
+  tab.press("n")
+  expect customers_of(tab) == "39,400 to 110,400"
+}
