@@ -56,3 +56,39 @@ test "N for North America, typed in the filter's list, doesn't answer “No, it'
   tab.press("n")
   expect customers_of(tab) == "39,400 to 110,400"
 }
+
+test "no key changes the incident from inside anything that opens over the page" {
+  set_time_limit(120s)
+  tab = open_tab("/")
+
+  // This leaves a step to undo and one to redo.
+  for key in ["d", "d", "ctrl+z"] { tab.press(key) }
+  before = tab.stored(:local, "incident")
+  tab.click("Customer groups")
+  opener = each(
+    "Filter by Region",
+    "Filter by App",
+    "Filter by Standing",
+    "Edit Identity",
+    "Add a report",
+    "New incident",
+  )
+  tab.click(opener)
+  for _ in 0..3 {
+    // A note's field takes the letters as typing.
+    if tab.count(css(".notes :focus")) == 0 {
+      for key in ["y", "n", "d", "ctrl+z", "ctrl+shift+z"] {
+        tab.press(key)
+        expect tab.stored(:local, "incident") == before
+      }
+    }
+
+    tab.press("tab")
+  }
+
+  // The keys are back once it's closed.
+  tab.press("escape")
+  tab.click("Map")
+  tab.press("y")
+  expect customers_of(tab) == "58,600 to 110,400"
+}
