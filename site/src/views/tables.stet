@@ -27,7 +27,8 @@ pub view GroupTable() {
     is_paged: false,
   )
 
-  <div class="filters">
+  // As in a dialog, keys stay here. N for North America would otherwise answer "No, it's working".
+  <div class="filters" tabindex="-1" on.keydown={event.stop_propagation()}>
     for field in ["region", "version", "standing"] {
       <data_table.Filter table={@table} field={field}/>
     }
