@@ -132,3 +132,12 @@ test "a failure may have begun in the very minute that it was reported" {
   tab.click("Use this time")
   expect read(tab, ".editor .start") == "8:51 AM"
 }
+
+test "long advice that's pasted is published whole, down to its phone number" {
+  tab = open_tab("/")
+  tab.click("Edit Identity")
+  tab.type("What customers should do", "")
+  advice = "Close the app and open it again. ".repeat(7) + "Or call 0800 123 456."
+  tab.paste("What customers should do", advice)
+  expect read(tab, "#status blockquote p:nth-child(3)").cut_text("Workaround: ").1 == advice
+}
