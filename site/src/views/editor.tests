@@ -141,3 +141,26 @@ test "long advice that's pasted is published whole, down to its phone number" {
   tab.paste("What customers should do", advice)
   expect read(tab, "#status blockquote p:nth-child(3)").cut_text("Workaround: ").1 == advice
 }
+
+test "every note is kept whole, however long it is" {
+  text = "x".repeat(each(10, 100, 1000, 10_000))
+  tab = open_tab("/")
+  tab.click("Add a report")
+  for field in ["Team", "What they see"] { tab.paste(field, text) }
+  tab.click("Add report")
+  tab.click("Done")
+
+  tab.click("Edit Identity")
+  for field in ["Team", "What they see", "What customers should do"] {
+    tab.type(field, "")
+    tab.paste(field, text)
+  }
+
+  tab.reload()
+  for note in ["#report-4 h3", "#report-4 .summary", "#report-2 h3", "#report-2 .summary"] {
+    expect read(tab, note) == text
+  }
+
+  tab.click("Copy message")
+  expect (tab.copied() else "").contains("Workaround: {text}\n")
+}
