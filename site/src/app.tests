@@ -20,6 +20,23 @@ test "the tables and the editor fit a phone too" {
   expect not tab.overflows_horizontally(css(".editor"))
 }
 
+test "long notes fit a phone, even with no space to break at" {
+  tab = open_tab("/")
+  tab.resize(360, 740)
+  for team in ["Identity", "Payments"] {
+    tab.click("Edit {team}")
+    tab.click("Workaround: Available")
+    for field in ["Team", "What they see", "What customers should do"] {
+      tab.paste(field, "x".repeat(500))
+    }
+
+    expect not tab.overflows_horizontally(css(".editor"))
+    tab.click("Done")
+  }
+
+  expect not tab.overflows_horizontally(css("html"))
+}
+
 test "random use never breaks the page" {
   set_time_limit(120s)
   tab = open_tab("/")

@@ -42,11 +42,11 @@ view NewReport() {
     >
       <h2>"New report"</h2>
       <label>
-        "Team" <input autofocus maxlength="40" placeholder="Payments" value={edit @team}/>
+        "Team" <input autofocus placeholder="Payments" value={edit @team}/>
       </label>
       <label>
         "What they see"
-        <input maxlength="160" placeholder="Card payments time out." value={edit @summary}/>
+        <input placeholder="Card payments time out." value={edit @summary}/>
       </label>
       <p class="muted">
         "Every answer starts as unknown, so the report counts at its worst until you narrow it down."
@@ -66,15 +66,11 @@ view Editor(report: Report) {
     <div class="notes">
       <label>
         "Team"
-        <input maxlength="40" value={report.team} on.input={desk.write(report.id, :team, value)}/>
+        <input value={report.team} on.input={desk.write(report.id, :team, value)}/>
       </label>
       <label>
         "What they see"
-        <input
-          maxlength="160"
-          value={report.summary}
-          on.input={desk.write(report.id, :summary, value)}
-        />
+        <input value={report.summary} on.input={desk.write(report.id, :summary, value)}/>
       </label>
     </div>
     <p class="scope">
@@ -195,7 +191,6 @@ view WorkaroundFields(report: Report) {
       <label>
         "What customers should do"
         <input
-          maxlength="240"
           aria-label="What customers should do"
           value={report.advice}
           on.input={desk.write(report.id, :advice, value)}

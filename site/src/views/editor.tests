@@ -143,6 +143,7 @@ test "long advice that's pasted is published whole, down to its phone number" {
 }
 
 test "every note is kept whole, however long it is" {
+  set_time_limit(120s)
   text = "x".repeat(each(10, 100, 1000, 10_000))
   tab = open_tab("/")
   tab.click("Add a report")
