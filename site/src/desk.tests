@@ -143,3 +143,16 @@ test "typing that goes on after another tab's answer is undone without that answ
   first.click("Undo")
   expect read(first, "#report-1 h3") == "Bill" and customers_of(first) == "50,600 to 110,400"
 }
+
+test "advice that's replaced on a later visit to the editor can be got back" {
+  tab = open_tab("/")
+  for advice in ["Use the web site.", "Oops"] {
+    tab.click("Edit Identity")
+    tab.type("What customers should do", advice)
+    tab.click("Done")
+  }
+
+  tab.click("Undo")
+  expect read(tab, "#status blockquote p:nth-child(3)").cut_text("Workaround: ").1
+    == "Use the web site."
+}
