@@ -1,4 +1,4 @@
-import test_tabs { css, open_tab, role, wait }
+import test_tabs { BrowserTab, css, open_tab, role, wait }
 import ./pages { customers_of, question_of, read, severity_of }
 
 with test_tabs
@@ -155,4 +155,44 @@ test "advice that's replaced on a later visit to the editor can be got back" {
   tab.click("Undo")
   expect read(tab, "#status blockquote p:nth-child(3)").cut_text("Workaround: ").1
     == "Use the web site."
+}
+
+// What someone does on one visit to the editor.
+type Visit = types(Note) | presses(Press)
+
+table Press | label: Str {
+  failing   | "North America is failing"
+  working   | "North America is working"
+}
+
+fn pay_visit(tab: BrowserTab, visit: Visit, text: Str) {
+  tab.click(css("#report-2 button"))
+  match visit {
+    :types(:team) => tab.type("Team", text)
+    :types(:summary) => tab.type("What they see", text)
+    :types(:advice) => tab.type("What customers should do", text)
+    :presses(press) => tab.click(press.label)
+  }
+
+  tab.click("Done")
+}
+
+fn on_show(tab: BrowserTab) -> Text { read(tab, "#report-2") + read(tab, "#status blockquote") }
+
+test "Undo goes back through just the states that the editor was left in" (visits: [Visit; 3]) {
+  set_time_limit(120s)
+  tab = open_tab("/")
+  var states: List<Text> = [on_show(tab)]
+  for i, visit in visits {
+    pay_visit(tab, visit, "v{i}")
+    state = on_show(tab)
+    if states.last() != state { states.push(state) }
+  }
+
+  for state in reverse states[..states.size - 1] {
+    tab.click("Undo")
+    expect on_show(tab) == state
+  }
+
+  expect tab.is_disabled("Undo")
 }
