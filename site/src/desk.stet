@@ -46,6 +46,9 @@ pub fn write(id: Int, note: Note, text: Str) {
   }
 }
 
+// Whatever is typed next is a step of its own, even in the same note.
+pub fn end_typing() { @typing_in = none }
+
 // This returns the new report's id.
 pub fn add_report(team: Str, summary: Str) -> Int {
   now = clock.now
@@ -71,12 +74,12 @@ pub fn step_forward() {
 }
 
 fn restore(incident: Incident) {
-  @typing_in = none
+  end_typing()
   @saved.set(incident)
 }
 
 fn change<R: Owned>(make_change: pure fn(edit Incident) -> R) -> R {
-  @typing_in = none
+  end_typing()
   before = @saved.value
   result = @saved.change(make_change)
   if @saved.value != before { @history.record(before) }
@@ -86,5 +89,5 @@ fn change<R: Owned>(make_change: pure fn(edit Incident) -> R) -> R {
 // Another tab has changed the incident, and an undo here would erase its work.
 fn forget_history() {
   @history.clear()
-  @typing_in = none
+  end_typing()
 }

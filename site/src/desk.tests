@@ -179,8 +179,10 @@ fn pay_visit(tab: BrowserTab, visit: Visit, text: Str) {
 
 fn on_show(tab: BrowserTab) -> Text { read(tab, "#report-2") + read(tab, "#status blockquote") }
 
-test "Undo goes back through just the states that the editor was left in" (visits: [Visit; 3]) {
+test "Undo goes back through just the states that the editor was left in" {
   set_time_limit(120s)
+  kinds = Note.all.map(it => Visit.types(it)) + Press.all.map(it => Visit.presses(it))
+  visits = [kinds[each(0..kinds.size)], kinds[each(0..kinds.size)]]
   tab = open_tab("/")
   var states: List<Text> = [on_show(tab)]
   for i, visit in visits {

@@ -13,7 +13,10 @@ var shown = Open.nothing
 
 pub fn start_adding() { @shown = :adding }
 
-pub fn open(report_id: Int) { @shown = :editing(report_id) }
+pub fn open(report_id: Int) {
+  desk.end_typing()
+  @shown = :editing(report_id)
+}
 
 fn close() { @shown = :nothing }
 
