@@ -165,3 +165,13 @@ test "every note is kept whole, however long it is" {
   tab.click("Copy message")
   expect (tab.copied() else "").contains("Workaround: {text}\n")
 }
+
+test "a start that's a year out doesn't pass for this year's, on the page or in the message" {
+  tab = open_tab("/")
+  tab.click("Edit Payments")
+  tab.type("When it began", "2026-03-01T08:35")
+  tab.click("Use this time")
+  expect severity_of(tab) == "SEV-1"
+  expect read(tab, ".editor .start") == "Mar 1, 2026, 8:35 AM"
+  expect read(tab, "#status blockquote").contains("began at about 08:35 UTC on 1 March 2026.")
+}
