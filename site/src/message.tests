@@ -132,3 +132,14 @@ test in_utc {
   30_590_465  => "09:05 UTC on 29 February"
   last_minute => "23:59 UTC on 31 December"
 }
+
+// The message may be read on any later day, so its words alone have to fix the time.
+test "a start reads back from the message as the very minute that was given" (start: Minute) {
+  paragraph = body([Report { ..checkout, reported_at: start, started_at: start }])[0]
+  written = (paragraph.cut_text("began at about ").1 else "").cut('.').0
+  [clock, "UTC", "on", day, month, year] =
+    written.split(' ').list() else panic("not a whole date: {written}")
+  month_number = (time.month_names.find(month) else panic("not a month: {month}")) + 1
+  date = "{year}-{month_number.zero_pad(2)}-{number_in(day).zero_pad(2)}"
+  expect time.parse("{date}T{clock}:00Z") == Moment.from_seconds(Int(start) * 60)
+}
