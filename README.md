@@ -41,8 +41,8 @@ The page opens on a drill. **New incident** starts an empty one.
   harmed them in that way.
 - **A question's stake** is the customers who are in doubt because of it. For a start or a
   workaround, it's those confirmed to be hit whose wait, or whose being blocked, is in doubt.
-- **Times** are in your zone on the page, and in UTC in the message. Neither gives the year. A start
-  can't be later than its report, or before 1970.
+- **Times** are in your zone on the page, with the year if it isn't this one. The message gives UTC
+  and the whole date. A start can't be later than its report, or before 1970.
 
 ## The rules, and what's proved
 
@@ -97,7 +97,7 @@ after it was reported, the page says that it couldn't be read and shows the dril
 - The customer breakdown and the thresholds of the severity rules. These are compared with answers
   worked out by hand, and the thresholds with a plain model on generated reports
   (site/src/model.tests).
-- The exact size of each stake, the number of customers that reports share, the day and month in the
+- The exact size of each stake, the number of customers that reports share, the date in the
   message, and that two reports which say the same get one paragraph.
 - The words of the questions, and that each button gives the answer that it names.
 - Undo, saving, the clock, and the field for a start.

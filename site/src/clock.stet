@@ -16,10 +16,12 @@ pub fn minute_of(moment: Moment) -> Minute { moment.seconds().floor_div(60).clam
 
 pub fn moment_of(minute: Int) -> Moment { Moment.from_seconds(minute * 60) }
 
-// The date is left out if it's today's.
-pub fn show(minute: Int, today: Minute) -> Text {
+// The date is left out if it's today's, and the year if it's this one.
+pub fn show(minute: Int, now: Minute) -> Text {
   moment = moment_of(minute)
-  is_today = locale.local_date(moment) == locale.local_date(moment_of(today))
+  (day, today) = (locale.local_date(moment), locale.local_date(moment_of(now)))
   time = locale.moment_time(moment)
-  if is_today { time } else { "{locale.moment_date(moment, :month_and_day)}, {time}" }
+  if day == today { return time }
+  date = locale.moment_date(moment, if day?.year == today?.year { :month_and_day } else { :medium })
+  "{date}, {time}"
 }

@@ -101,5 +101,6 @@ fn in_utc(minute: Minute) -> Text {
 
   moment = Moment.from_seconds(Int(minute) * 60)
   (clock, date) = (time.time_of_day(moment), time.date(moment))
-  "{clock.hour.zero_pad(2)}:{clock.minute.zero_pad(2)} UTC on {date.day} {time.month_names[date.month - 1]}"
+  month = time.month_names[date.month - 1]
+  "{clock.hour.zero_pad(2)}:{clock.minute.zero_pad(2)} UTC on {date.day} {month} {date.year}"
 }

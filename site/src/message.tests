@@ -14,7 +14,7 @@ fn body(reports: [Report]) -> List<Text> {
 
 test "a report with every answer is stated in full" {
   expect body([checkout]) == [
-    "Checkout is failing for customers in Europe on app version 8.2. This began at about 12:00 UTC on 8 January. There is no workaround yet.",
+    "Checkout is failing for customers in Europe on app version 8.2. This began at about 12:00 UTC on 8 January 2027. There is no workaround yet.",
     "At least 14,600 customers are affected.",
   ]
   expect body([checkout, checkout]) == body([checkout])
@@ -55,10 +55,10 @@ test "lists read as English" {
 test "advice is given only while the workaround is confirmed" {
   report = Report { ..checkout, advice: " Pay by card. ", started_at: noon }
   expect body([Report { ..report, workaround: :available }])[0]
-    .ends_with("January. Workaround: Pay by card.")
-  expect body([Report { ..report, workaround: :unknown }])[0].ends_with("January.")
+    .ends_with("January 2027. Workaround: Pay by card.")
+  expect body([Report { ..report, workaround: :unknown }])[0].ends_with("January 2027.")
   expect body([Report { ..checkout, workaround: :available }])[0]
-    .ends_with("January. A workaround is available.")
+    .ends_with("January 2027. A workaround is available.")
 }
 
 test "a report that has been ruled out isn't announced" {
@@ -126,11 +126,11 @@ test "the number reads back as the lower count, and says if there may be more" (
 }
 
 test in_utc {
-  0           => "00:00 UTC on 1 January"
-  29_979_359  => "23:59 UTC on 31 December"
-  29_979_360  => "00:00 UTC on 1 January"
-  30_590_465  => "09:05 UTC on 29 February"
-  last_minute => "23:59 UTC on 31 December"
+  0           => "00:00 UTC on 1 January 1970"
+  29_979_359  => "23:59 UTC on 31 December 2026"
+  29_979_360  => "00:00 UTC on 1 January 2027"
+  30_590_465  => "09:05 UTC on 29 February 2028"
+  last_minute => "23:59 UTC on 31 December 9999"
 }
 
 // The message may be read on any later day, so its words alone have to fix the time.

@@ -53,6 +53,8 @@ pub spec fn utc_time(minute: Minute) -> [u8] {
     + signed_decimal(date.day)
     + " "
     + time.month_names[date.month - 1]
+    + " "
+    + signed_decimal(date.year)
 }
 
 spec fn since_when(report: Report) -> [u8] {

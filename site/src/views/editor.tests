@@ -122,7 +122,8 @@ test "a start that's too early to keep is refused, and isn't published as some o
   tab.type("When it began", "1969-12-31T23:59")
   tab.click("Use this time")
   expect tab.texts(role(:alert)) == ["That's too long ago. Check the year."]
-  expect read(tab, "#status blockquote").contains("8.2. This began at about 08:35 UTC on 1 March.")
+  expect read(tab, "#status blockquote")
+    .contains("8.2. This began at about 08:35 UTC on 1 March 2027.")
 }
 
 test "a failure may have begun in the very minute that it was reported" {

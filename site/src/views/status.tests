@@ -4,8 +4,8 @@ with test_tabs
 
 const draft: List<Text> = [
   "We are investigating reports of a problem with Tiffin.",
-  "Checkout is failing for customers in Europe on app version 8.2. This began at about 08:35 UTC on 1 March.",
-  "Sign-in is failing for customers in Europe and Latin America on app versions 8.2 and 8.1. This began at about 08:20 UTC on 1 March. Workaround: Sign in with your password instead of a code.",
+  "Checkout is failing for customers in Europe on app version 8.2. This began at about 08:35 UTC on 1 March 2027.",
+  "Sign-in is failing for customers in Europe and Latin America on app versions 8.2 and 8.1. This began at about 08:20 UTC on 1 March 2027. Workaround: Sign in with your password instead of a code.",
   "Search is failing for customers in Europe and Asia-Pacific on app version 8.2.",
   "At least 39,400 customers are affected, and we are checking for others.",
 ]
