@@ -198,3 +198,13 @@ test "Undo goes back through just the states that the editor was left in" {
 
   expect tab.is_disabled("Undo")
 }
+
+test "pressing Unknown on what nobody has answered leaves Redo as it was" {
+  tab = open_tab("/")
+  tab.click("Yes, it's failing")
+  tab.click("Undo")
+  tab.click("Edit Payments")
+  tab.click("Order tracking is unknown")
+  tab.click("Done")
+  expect tab.is_disabled("Undo") and tab.is_enabled("Redo")
+}
