@@ -162,6 +162,7 @@ type Visit = types(Note) | presses(Press)
 
 table Press | label: Str {
   failing   | "North America is failing"
+  unknown   | "North America is unknown"
   working   | "North America is working"
 }
 

@@ -69,6 +69,9 @@ pub fn Report.updated(take self, finding: Finding) -> Report {
     :workaround(workaround) => identical(result, Report { ..old self, workaround })
   }
 
+  // A finding that's no news leaves nothing behind, not even a step to undo.
+  claim if (old self).already_says(finding) { identical(result, old self) }
+
   match finding {
     :part(part, answer) => @answers[part] = answer
     :start(start) => if (start else @reported_at) <= @reported_at { @started_at = start }
@@ -76,6 +79,14 @@ pub fn Report.updated(take self, finding: Finding) -> Report {
   }
 
   self
+}
+
+spec fn Report.already_says(self, finding: Finding) -> Bool {
+  match finding {
+    :part(part, answer) => @answer(part) == answer
+    :start(start) => @started_at == start
+    :workaround(workaround) => @workaround == workaround
+  }
 }
 
 // A part that nobody has been asked about is unknown.
