@@ -73,7 +73,7 @@ pub fn Report.updated(take self, finding: Finding) -> Report {
   claim if (old self).already_says(finding) { identical(result, old self) }
 
   match finding {
-    :part(part, answer) => @answers[part] = answer
+    :part(part, answer) => if @answer(part) != answer { @answers[part] = answer }
     :start(start) => if (start else @reported_at) <= @reported_at { @started_at = start }
     :workaround(workaround) => @workaround = workaround
   }
