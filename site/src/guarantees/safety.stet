@@ -1,5 +1,5 @@
 // What would hurt the people who rely on the verdict, whatever the rules may say.
-import ../customers { Group, groups }
+import ../customers { Group, Region, Version, groups }
 import ../impact { count, is_hit }
 import ../report { Bound, Report }
 import ../severity { Severity, level, rules }
@@ -10,6 +10,20 @@ pub proof fn ruled_out_reaches_nobody(report: Report, group: Group) {
   require report.is_ruled_out()
 
   claim not report.hits(group, :affected, :possible)
+}
+
+// The converse: a report that reaches nobody is never announced or asked about.
+pub proof fn standing_report_may_reach_someone(report: Report) {
+  require not report.is_ruled_out()
+
+  claim any group in groups { report.hits(group, :affected, :possible) }
+
+  // Devotees use every feature, and there are some in each region on each version.
+  prove Region.all.all(region => Version.all.all(version => has_devotees(region, version)))
+}
+
+spec fn has_devotees(region: Region, version: Version) -> Bool {
+  groups.any(it => it.region == region and it.version == version and it.habit == :devotees)
 }
 
 // The page never says that there's no severity while some customer may be affected.
