@@ -12,6 +12,28 @@ server, and keeps the incident in your browser.
     stet test           # runs the tests
     stet prove          # proves the claims
 
+## Open questions for the owner
+
+The spec doesn't settle these. Each gives what the page does today, and then the alternative.
+
+1. **Should the largest unknown count who may be blocked?** A feature, region or version is ranked
+   only by who may be *affected*. Say that Search and Order tracking are failing in North America,
+   and nobody knows whether a Checkout failure reaches there. That decides 51,600 blocked customers,
+   and SEV-1 or SEV-2. Yet it shows 0 at stake, and comes after a question about 800. Counting them
+   would change the order of the questions, and rule 8 below.
+2. **Should a report that contradicts itself be dropped?** If Checkout is confirmed to fail in
+   Europe, and then all four versions are said to work, the report is ruled out. The severity falls
+   to None, and the message goes. The page could query the last answer.
+3. **Should withdrawing a fixed failure restart its customers' wait?** If one failure has blocked
+   them for 70 minutes and another for 20, withdrawing the first turns SEV-1 into SEV-2, though
+   they're still blocked. The alternative is to keep a report, marked as fixed.
+4. **May giving a start lower the severity to act on?** It can, since an unknown start counts as
+   long ago. The alternative is to act on the confirmed severity.
+5. **Should Done use a start that was typed but not set?** The editor warns that the time isn't in
+   use until **Use this time** is pressed, and drops it on closing. Its other fields apply at once.
+6. **Should a drill that nobody has touched keep its clock?** It isn't saved, so a reload starts it
+   again, even from SEV-1. If it were saved, a later visit would open on a stale drill.
+
 ## Using it
 
 The page opens on a drill. **New incident** starts an empty one.
@@ -39,10 +61,13 @@ The page opens on a drill. **New incident** starts an empty one.
 - **A customer is blocked** when Sign-in or Checkout fails for them with no workaround. The rules
   count blocked and affected customers, and each customer's wait runs from the first failure that
   harmed them in that way.
-- **A question's stake** is the customers who are in doubt because of it. For a start or a
-  workaround, it's those confirmed to be hit whose wait, or whose being blocked, is in doubt.
+- **A question's stake** is a number of customers. For a feature, a region or a version, it's those
+  who may or may not be affected because of it. For a workaround, it's those whom the report is
+  confirmed to hit and who may or may not be blocked. For a start, it's all whom it's confirmed to
+  hit.
 - **Times** are in your zone on the page, with the year if it isn't this one. The message gives UTC
-  and the whole date. A start can't be later than its report, or before 1970.
+  and the whole date. A start can't be later than its report, or before 1970. When the clocks go
+  back, a time that comes twice is taken as the earlier one.
 
 ## The rules, and what's proved
 
@@ -70,17 +95,19 @@ functions that they're about.
    advice that you type for a workaround is published as you typed it, less any spaces around it.
 6. **The escalation time is exact.** The severity rises at that minute and not before, and if no
    time is given, time alone never raises it.
-7. **Every unknown gets a question,** unless its report is ruled out and so reaches nobody. Nothing
-   else is asked, and of the questions that aren't put off, one with the largest stake comes first.
-   Each answer that's offered settles its question, and none widens the range. When there's nothing
-   left to ask, each count is one number, and the two severities agree, now and later.
+7. **Every unknown gets a question,** unless its report is ruled out, which it is just when it can
+   reach nobody. Nothing else is asked, and of the questions that aren't put off, one with the
+   largest stake comes first. Each answer that's offered settles its question, and none widens the
+   range. When there's nothing left to ask, each count is one number, and the two severities agree,
+   now and later.
 8. **A stake limits what an answer can change.** An answer about a feature, a region or a version
    moves neither end of the affected range by more than its stake, which is never more than the
-   customers in doubt.
+   width of that range. The stake sets no limit on the blocked count or the severity.
 9. **An edit changes only what it's about.** No two reports share an id. An answer changes that one
-   answer. "The rest are failing / working" fills in just the unknowns of that list in that report.
-   Typing a note changes no count, severity, question or stake. Withdrawing a report leaves the
-   others as they were, and "Don't know yet" changes no report.
+   answer, and giving it again leaves the report as it was. "The rest are failing / working" fills
+   in just the unknowns of that list in that report. Typing a note changes no count, severity,
+   question or stake. Withdrawing a report leaves the others as they were, and "Don't know yet"
+   changes no report.
 
 **Where the proofs stop.** They're about the plain functions, and not about what the page passes to
 them or draws from them. They speak of calls that return, and don't show that a call ends or never
@@ -100,7 +127,7 @@ after it was reported, the page says that it couldn't be read and shows the dril
 - The exact size of each stake, the number of customers that reports share, the date in the
   message, and that two reports which say the same get one paragraph.
 - The words of the questions, and that each button gives the answer that it names.
-- Undo, saving, the clock, and the field for a start.
+- Undo, saving, the clock, the field for a start, and that notes are kept whole.
 - All that the page draws and does. Page tests read back the figures, the map, the tables and the
   message, and try undo, reloading, two tabs at once, the keys and a phone's width.
 
