@@ -24,15 +24,8 @@ The spec doesn't settle these. Each gives what the page does today, and then the
 2. **Should a report that contradicts itself be dropped?** If Checkout is confirmed to fail in
    Europe, and then all four versions are said to work, the report is ruled out. The severity falls
    to None, and the message goes. The page could query the last answer.
-3. **Should withdrawing a fixed failure restart its customers' wait?** If one failure has blocked
-   them for 70 minutes and another for 20, withdrawing the first turns SEV-1 into SEV-2, though
-   they're still blocked. The alternative is to keep a report, marked as fixed.
-4. **May giving a start lower the severity to act on?** It can, since an unknown start counts as
-   long ago. The alternative is to act on the confirmed severity.
-5. **Should Done use a start that was typed but not set?** The editor warns that the time isn't in
+3. **Should Done use a start that was typed but not set?** The editor warns that the time isn't in
    use until **Use this time** is pressed, and drops it on closing. Its other fields apply at once.
-6. **Should a drill that nobody has touched keep its clock?** It isn't saved, so a reload starts it
-   again, even from SEV-1. If it were saved, a later visit would open on a stale drill.
 
 ## Using it
 
@@ -49,9 +42,9 @@ The page opens on a drill. **New incident** starts an empty one.
 
 ## Choices that the brief left open
 
-- **The severity to act on is the worst that hasn't been ruled out.** The confirmed severity is
-  shown beside it. So a new report, in which everything is unknown, counts as SEV-1 until it's
-  narrowed down.
+- **The severity to act on is the worst that hasn't been ruled out.** It's the headline, and the
+  confirmed severity is shown beside it. So a new report, in which everything is unknown, counts as
+  SEV-1 until it's narrowed down, and giving a start may lower the headline.
 - **An unknown workaround counts as none, and an unknown start as long ago.** Giving a recent start
   can therefore lower the severity to act on, since it rules out a long outage. It never lowers the
   confirmed one, which counts an unknown start from the time of the report.
@@ -61,6 +54,10 @@ The page opens on a drill. **New incident** starts an empty one.
 - **A customer is blocked** when Sign-in or Checkout fails for them with no workaround. The rules
   count blocked and affected customers, and each customer's wait runs from the first failure that
   harmed them in that way.
+- **Withdrawing a report means that it never counted,** so waits are worked out without it. If one
+  failure has blocked customers for 70 minutes and another for 20, withdrawing the first leaves them
+  with a wait of 20.
+- **A drill that nobody has touched isn't saved,** so a reload starts it again.
 - **A question's stake** is a number of customers. For a feature, a region or a version, it's those
   who may or may not be affected because of it. For a workaround, it's those whom the report is
   confirmed to hit and who may or may not be blocked. For a start, it's all whom it's confirmed to

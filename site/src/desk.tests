@@ -1,5 +1,6 @@
 import test_tabs { BrowserTab, css, open_tab, role, wait }
-import ./pages { customers_of, question_of, read, severity_of }
+import ./customers { Version }
+import ./pages { customers_of, nine_o_clock, open_with, question_of, read, reported, severity_of }
 
 with test_tabs
 
@@ -55,6 +56,26 @@ test "the drill starts again from the present" {
   wait(5m + 2s)
   tab.click("Restart the drill")
   expect read(tab, "#escalation .figure") == "9:40 AM in 35 min"
+}
+
+test "a drill that nobody has touched starts again on a reload" {
+  tab = open_tab("/")
+  wait(5m + 2s)
+  expect read(tab, "#escalation .figure") == "9:35 AM in 30 min"
+  tab.reload()
+  expect read(tab, "#escalation .figure") == "9:40 AM in 35 min"
+}
+
+test "a report that's withdrawn never counted toward its customers' wait" {
+  checkout = reported("Payments", [:checkout], [:europe], Version.all)
+  tab = open_with([
+    Report { ..checkout, team: "Cards", started_at: nine_o_clock - 70 },
+    Report { ..checkout, started_at: nine_o_clock - 20 },
+  ])
+  expect severity_of(tab) == "SEV-1"
+  tab.click("Edit Cards")
+  tab.click("Withdraw this report")
+  expect severity_of(tab) == "SEV-2" and read(tab, "#escalation .figure") == "9:40 AM in 40 min"
 }
 
 test "two tabs work on one incident, and neither undoes the other's answers" {

@@ -1,5 +1,30 @@
 // Helpers for the page tests, whose clock starts at 9:00 on 1 March.
-import test_tabs { BrowserTab, css }
+import json
+import test_tabs { BrowserTab, css, open_blank_tab }
+import ./customers { Feature, Region, Version }
+import ./report { Minute, Report }
+import ./samples { outage }
+
+pub const nine_o_clock: Minute = 30_064_860
+
+// An outage that was reported at 9:00, began at 8:50 and has no workaround.
+pub fn reported(team: Str, features: [Feature], regions: [Region], versions: [Version]) -> Report {
+  Report {
+    ..outage(features, regions, versions),
+    team,
+    reported_at: nine_o_clock,
+    started_at: nine_o_clock - 10,
+  }
+}
+
+// Opens the page on these reports, numbered from 1.
+pub fn open_with(reports: [Report]) -> BrowserTab {
+  numbered = List.filled_by(reports.size, i => Report { ..reports[i], id: i + 1 })
+  tab = open_blank_tab()
+  tab.store(:local, "incident", "\{\"reports\":{json.encode(numbered)}}")
+  tab.visit("/")
+  tab
+}
 
 // The text of the one element that the selector finds.
 pub fn read(tab: BrowserTab, selector: Str) -> Text {
