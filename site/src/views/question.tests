@@ -1,5 +1,8 @@
 import test_tabs { css, open_tab, role }
-import ../pages { customers_of, question_of, read, severity_of, skip_to }
+import ../customers { Version }
+import ../pages { customers_of, open_with, question_of, read, reported, severity_of, skip_to }
+import ../report { Workaround }
+import ../samples { unsure_of }
 
 with test_tabs
 
@@ -118,4 +121,29 @@ test "the workaround and the start say whom they concern" {
   expect read(tab, "#interview .reason").starts_with("14,600 customers are hit by this, and")
   skip_to(tab, "Discovery: Is there a workaround?")
   expect read(tab, "#interview .reason") == "Until we know, we assume that there's none."
+}
+
+// All who check out in North America are already affected, by Discovery's failure.
+fn three_reports(payments_workaround: Workaround) -> List<Report> {
+  payments = unsure_of(reported("Payments", [:checkout], [], Version.all), :region(:north_america))
+  [
+    reported("Discovery", [:search, :tracking], [:north_america], Version.all),
+    Report { ..payments, workaround: payments_workaround },
+    unsure_of(reported("Support", [:chat], [:latin_america], [:v8_2]), :version(:v7_9)),
+  ]
+}
+
+test "the question that decides who is blocked comes first, though it changes nobody affected" {
+  tab = open_with(three_reports(:unavailable))
+  expect question_of(tab) == "Payments: Is it failing in North America?"
+  expect read(tab, "#interview .reason") == "It bears on 51,600 customers who are still in doubt."
+  expect read(tab, ".coming-up b") == "Support" and read(tab, ".coming-up .number") == "1,400"
+  expect tab.texts(css(".choice .severity-tag")) == ["SEV-1", "SEV-2"]
+}
+
+test "a failure with a workaround puts nobody in doubt of being blocked" {
+  tab = open_with(three_reports(:available))
+  expect question_of(tab) == "Support: Is it failing on app version 7.9?"
+  expect read(tab, "#interview .reason") == "It bears on 1,400 customers who are still in doubt."
+  expect read(tab, ".coming-up b") == "Payments" and read(tab, ".coming-up .number") == "0"
 }
