@@ -1,6 +1,6 @@
 import ./customers { Version }
 import ./incident { with_finding }
-import ./report { Answer }
+import ./report { Answer, Harm }
 import ./samples { blank, outage, unsure_of }
 
 const checkout: Report = outage([:checkout], [:europe], [:v8_2])
@@ -50,16 +50,17 @@ test "nothing is asked about a report that has been ruled out" {
   expect open_questions([unsure_of(outage([:checkout], [], [:v8_2]), :feature(:search))]).is_empty()
 }
 
-test "no answer moves either end of the range by more than its stake" (
+test "no answer moves either end of either range by more than its stake" (
   first: Report,
   second: Report,
+  harm: Harm,
 ) {
   reports = [Report { ..first, id: 1 }, Report { ..second, id: 2 }]
-  before = impact.range(reports, :affected)
+  before = impact.range(reports, harm)
   question = open_questions(reports).last_where(it => it.about.topic is :part(_)) else return
   :part(part) = question.about.topic else return
   answered = with_finding(reports, question.about.report_id, :part(part, each(Answer.all)))
-  after = impact.range(answered, :affected)
+  after = impact.range(answered, harm)
   expect after.lower - before.lower <= question.stake
     and before.upper - after.upper <= question.stake
 }

@@ -1,8 +1,9 @@
-// Compares the counts, the severity and the escalation time with a slow, plain model.
+// Compares the counts, the severity, the escalation time and the stakes with a slow, plain model.
 import ./customers { Feature, Region, Version, groups, relies_on }
 import ./escalation
 import ./impact
-import ./report { Bound }
+import ./interview { stake }
+import ./report { Answer, Bound, feature_parts, region_parts, version_parts }
 import ./samples { Sketch, noon, report_of }
 import ./severity { level }
 
@@ -65,4 +66,39 @@ test "three reports give what the plain model does" (sketches: [Sketch; 3], boun
   rise = escalation.next(reports, bound, noon)
   expect rise.map(it => it.at - noon)
     == labels.find_where(label => label != labels[0]).map(it => Int(it))
+}
+
+// The customers for whom this answer could decide whether the first report harms them, in a way
+// that no report is confirmed to. It decides the most when the other unknowns are at their worst,
+// except that a second failing feature would hide the first.
+fn decided_by(asked: Int, sketches: [Sketch]) -> Int {
+  var sketch = copy sketches[0]
+  for i in 0..5 {
+    if asked < 5 and sketch.answers[i] == :unknown { sketch.answers[i] = :working }
+  }
+
+  sketch.answers[asked] = :failing
+  yes = suffering([sketch], true)
+  sketch.answers[asked] = :working
+  no = suffering([sketch], true)
+
+  var total = 0
+  for i, sure in suffering(sketches, false) {
+    decides_affected = sure.affected is none and yes[i].affected != no[i].affected
+    decides_blocked = sure.blocked is none and yes[i].blocked != no[i].blocked
+    if decides_affected or decides_blocked { total += sure.customers }
+  }
+
+  total
+}
+
+test "a part's stake is the customers whom the plain model says it could decide" (
+  sketches: [Sketch; 3],
+) {
+  set_time_limit(120s)
+  reports = sketches.map(sketch => report_of(sketch))
+  for i, part in feature_parts + region_parts + version_parts {
+    if sketches[0].answers[i] != :unknown { continue }
+    expect stake(reports[0], :part(part), reports) == decided_by(i, sketches)
+  }
 }

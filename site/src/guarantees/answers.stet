@@ -29,24 +29,31 @@ pub proof fn an_answer_never_widens(
   answers_only_narrow(reports, after, harm, now)
 }
 
-// No answer about a feature, a region or a version moves either end of the affected range by more
-// than its stake. So it's true when the page says of a question, "It won't narrow the count".
-pub proof fn stake_limits_the_move(reports: [Report], at: Int, part: Part, answer: Answer) {
+// No answer about a feature, a region or a version moves either end of the affected range, or of the
+// blocked range, by more than its stake. So it's true when the page says of a question, "It won't
+// narrow the count".
+pub proof fn stake_limits_the_move(
+  reports: [Report],
+  at: Int,
+  part: Part,
+  answer: Answer,
+  harm: Harm,
+) {
   require 0 <= at < reports.size and have_own_ids(reports)
   require is_open(reports[at], :part(part))
 
   spec after = with_finding(reports, reports[at].id, :part(part, answer))
   spec most = stake(reports[at], :part(part), reports)
-  claim count(after, :affected, :confirmed) - count(reports, :affected, :confirmed) <= most
-  claim count(reports, :affected, :possible) - count(after, :affected, :possible) <= most
+  claim count(after, harm, :confirmed) - count(reports, harm, :confirmed) <= most
+  claim count(reports, harm, :possible) - count(after, harm, :possible) <= most
 
   prove every group in groups {
-    is_at_stake(group, reports[at], :part(part), reports) or is_unmoved(group, reports, after)
+    is_at_stake(group, reports[at], :part(part), reports) or is_unmoved(group, reports, after, harm)
   } by {
-    only_the_stake_moves(group, reports, after, at, part, answer)
+    only_the_stake_moves(group, reports, after, at, part, answer, harm)
   }
 
-  moves_add_up(groups, reports, after, reports[at], part)
+  moves_add_up(groups, reports, after, reports[at], part, harm)
 }
 
 spec fn stake_among(among: [Group], report: Report, part: Part, reports: [Report]) -> Int {
@@ -63,27 +70,26 @@ proof fn moves_add_up(
   after: [Report],
   report: Report,
   part: Part,
+  harm: Harm,
 ) {
   require every group in among {
-    is_at_stake(group, report, :part(part), before) or is_unmoved(group, before, after)
+    is_at_stake(group, report, :part(part), before) or is_unmoved(group, before, after, harm)
   }
 
   spec most = stake_among(among, report, part, before)
-  claim count_among(among, after, :affected, :confirmed)
-      - count_among(among, before, :affected, :confirmed)
+  claim count_among(among, after, harm, :confirmed) - count_among(among, before, harm, :confirmed)
     <= most
-  claim count_among(among, before, :affected, :possible)
-      - count_among(among, after, :affected, :possible)
+  claim count_among(among, before, harm, :possible) - count_among(among, after, harm, :possible)
     <= most
 
   if among.size > 0 {
-    moves_add_up(among[..among.size - 1], before, after, report, part)
+    moves_add_up(among[..among.size - 1], before, after, report, part, harm)
   }
 }
 
-spec fn is_unmoved(group: Group, before: [Report], after: [Report]) -> Bool {
-  is_hit(after, group, :affected, :confirmed) == is_hit(before, group, :affected, :confirmed)
-    and is_hit(after, group, :affected, :possible) == is_hit(before, group, :affected, :possible)
+spec fn is_unmoved(group: Group, before: [Report], after: [Report], harm: Harm) -> Bool {
+  is_hit(after, group, harm, :confirmed) == is_hit(before, group, harm, :confirmed)
+    and is_hit(after, group, harm, :possible) == is_hit(before, group, harm, :possible)
 }
 
 proof fn only_the_stake_moves(
@@ -93,12 +99,14 @@ proof fn only_the_stake_moves(
   at: Int,
   part: Part,
   answer: Answer,
+  harm: Harm,
 ) {
   require 0 <= at < before.size == after.size and is_open(before[at], :part(part))
   require every i in 0..before.size { i == at or identical(after[i], before[i]) }
   require identical(after[at], before[at].updated(:part(part, answer)))
 
-  claim is_at_stake(group, before[at], :part(part), before) or is_unmoved(group, before, after)
+  claim is_at_stake(group, before[at], :part(part), before)
+    or is_unmoved(group, before, after, harm)
 }
 
 // Such a stake is never more than the customers who are still in doubt.
