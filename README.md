@@ -16,15 +16,10 @@ server, and keeps the incident in your browser.
 
 The spec doesn't settle these. Each gives what the page does today, and then the alternative.
 
-1. **Should the largest unknown count who may be blocked?** A feature, region or version is ranked
-   only by who may be *affected*. Say that Search and Order tracking are failing in North America,
-   and nobody knows whether a Checkout failure reaches there. That decides 51,600 blocked customers,
-   and SEV-1 or SEV-2. Yet it shows 0 at stake, and comes after a question about 800. Counting them
-   would change the order of the questions, and rule 8 below.
-2. **Should a report that contradicts itself be dropped?** If Checkout is confirmed to fail in
+1. **Should a report that contradicts itself be dropped?** If Checkout is confirmed to fail in
    Europe, and then all four versions are said to work, the report is ruled out. The severity falls
    to None, and the message goes. The page could query the last answer.
-3. **Should Done use a start that was typed but not set?** The editor warns that the time isn't in
+2. **Should Done use a start that was typed but not set?** The editor warns that the time isn't in
    use until **Use this time** is pressed, and drops it on closing. Its other fields apply at once.
 
 ## Using it
@@ -59,9 +54,15 @@ The page opens on a drill. **New incident** starts an empty one.
   with a wait of 20.
 - **A drill that nobody has touched isn't saved,** so a reload starts it again.
 - **A question's stake** is a number of customers. For a feature, a region or a version, it's those
-  who may or may not be affected because of it. For a workaround, it's those whom the report is
-  confirmed to hit and who may or may not be blocked. For a start, it's all whom it's confirmed to
-  hit.
+  who, because of it, may or may not be affected, or may or may not be blocked, each counted once. A
+  customer is in doubt of being blocked when this report may block them, and no report is confirmed
+  to. A feature bears on that only if it's Sign-in or Checkout, they use it, and this report doesn't
+  already have the other one failing for them. For a workaround, the stake is those whom the report
+  is confirmed to hit and who may or may not be blocked. For a start, it's all whom it's confirmed
+  to hit.
+- **A stake doesn't count waits.** An answer that only changes how long customers have waited can
+  move the severity with nothing at stake. That happens when one report is confirmed to harm them,
+  and an older one may have done so too.
 - **Times** are in your zone on the page, with the year if it isn't this one. The message gives UTC
   and the whole date. A start can't be later than its report, or before 1970. When the clocks go
   back, a time that comes twice is taken as the earlier one.
@@ -98,8 +99,8 @@ functions that they're about.
    range. When there's nothing left to ask, each count is one number, and the two severities agree,
    now and later.
 8. **A stake limits what an answer can change.** An answer about a feature, a region or a version
-   moves neither end of the affected range by more than its stake, which is never more than the
-   width of that range. The stake sets no limit on the blocked count or the severity.
+   moves neither end of the affected range, nor of the blocked range, by more than its stake, which
+   is never more than the two ranges' widths together. The stake sets no limit on the severity.
 9. **An edit changes only what it's about.** No two reports share an id. An answer changes that one
    answer, and giving it again leaves the report as it was. "The rest are failing / working" fills
    in just the unknowns of that list in that report. Typing a note changes no count, severity,
@@ -121,8 +122,10 @@ after it was reported, the page says that it couldn't be read and shows the dril
 - The customer breakdown and the thresholds of the severity rules. These are compared with answers
   worked out by hand, and the thresholds with a plain model on generated reports
   (site/src/model.tests).
-- The exact size of each stake, the number of customers that reports share, the date in the
-  message, and that two reports which say the same get one paragraph.
+- The exact size of each stake. For a feature, a region or a version, it's compared with the plain
+  model too.
+- The number of customers that reports share, the date in the message, and that two reports which
+  say the same get one paragraph.
 - The words of the questions, and that each button gives the answer that it names.
 - Undo, saving, the clock, the field for a start, and that notes are kept whole.
 - All that the page draws and does. Page tests read back the figures, the map, the tables and the

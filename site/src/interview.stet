@@ -1,7 +1,7 @@
 // Which question to ask next.
 import ./customers { Feature, Group, groups }
 import ./impact { is_hit }
-import ./report { Finding, Part, Report, feature_parts, region_parts, version_parts }
+import ./report { Finding, Harm, Part, Report, feature_parts, region_parts, version_parts }
 
 pub type Topic = part(Part) | workaround | start
 
@@ -111,13 +111,13 @@ pub fn stake(report: Report, topic: Topic, reports: [Report]) -> Int {
   groups.sum(group => if is_at_stake(group, report, topic, reports) { group.customers } else { 0 })
 }
 
-// A part puts at stake the customers who are in doubt because of it. The workaround and the start
-// put at stake those who are confirmed to be hit, since we don't know how badly or for how long.
+// A part puts at stake the customers who, because of it, may or may not be affected, or may or may
+// not be blocked. The workaround and the start put at stake those who are confirmed to be hit,
+// since we don't know how badly or for how long.
 pub fn is_at_stake(group: Group, report: Report, topic: Topic, reports: [Report]) -> Bool {
   match topic {
-    :part(part) => depends_on(group, part, report)
-      and report.hits(group, :affected, :possible)
-      and not is_hit(reports, group, :affected, :confirmed)
+    :part(part) => is_in_doubt(group, :affected, part, report, reports)
+      or is_in_doubt(group, :blocked, part, report, reports)
     :workaround => report.hits(group, :affected, :confirmed)
       and report.hits(group, :blocked, :possible)
       and not is_hit(reports, group, :blocked, :confirmed)
@@ -125,12 +125,21 @@ pub fn is_at_stake(group: Group, report: Report, topic: Topic, reports: [Report]
   }
 }
 
-fn depends_on(group: Group, part: Part, report: Report) -> Bool {
+fn is_in_doubt(group: Group, harm: Harm, part: Part, report: Report, reports: [Report]) -> Bool {
+  depends_on(group, harm, part, report)
+    and report.hits(group, harm, :possible)
+    and not is_hit(reports, group, harm, :confirmed)
+}
+
+fn depends_on(group: Group, harm: Harm, part: Part, report: Report) -> Bool {
   match part {
     :region(region) => group.region == region
     :version(version) => group.version == version
-    // Once one of the group's features is known to fail, the others don't change who is affected.
-    :feature(feature) => report.breaks(feature, group, :affected, :possible)
-      and not Feature.all.any(other => report.breaks(other, group, :affected, :confirmed))
+    // Once a feature that could do this harm is known to fail, the others add nothing to it. That
+    // holds even while the workaround is unknown.
+    :feature(feature) => report.breaks(feature, group, harm, :possible)
+      and not Feature.all.any(other => {
+        report.breaks(other, group, harm, :possible) and report.covers(:feature(other), :confirmed)
+      })
   }
 }

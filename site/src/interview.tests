@@ -1,7 +1,8 @@
 import ./customers { Version }
 import ./incident { with_finding }
-import ./report { Answer, Harm }
-import ./samples { blank, outage, unsure_of }
+import ./report { Answer, Workaround }
+import ./samples { blank, noon, outage, unsure_of }
+import ./severity { level }
 
 const checkout: Report = outage([:checkout], [:europe], [:v8_2])
 
@@ -19,12 +20,36 @@ test "the largest unknown comes first, whichever report it's in" {
   ]
 }
 
-test "customers whom another report has confirmed aren't at stake" {
+test "customers aren't at stake for a harm that another report has confirmed" {
   unsure = unsure_of(checkout, :version(:v8_1))
   search = Report { ..outage([:search], [:europe], Version.all), id: 2 }
+  sign_in = Report { ..outage([:sign_in], [:europe], Version.all), id: 3 }
+  topic = Topic.part(:version(:v8_1))
 
-  // Of those who use checkout, only the regulars don't search.
-  expect stakes([unsure, search]) == [(1, :part(:version(:v8_1)), 6400)]
+  // Of those who use checkout, only the regulars don't search, but any of them may be blocked.
+  expect stakes([Report { ..unsure, workaround: :available }, search]) == [(1, topic, 6400)]
+  expect stakes([unsure, search]) == [(1, topic, 15_000)]
+
+  // The newcomers and the devotees are already blocked from signing in.
+  expect stakes([unsure, search, sign_in]) == [(1, topic, 6400 + 4800)]
+}
+
+test "a customer who is in doubt in both ways counts once" {
+  search = Report { ..outage([:search], [:north_america], Version.all), id: 2 }
+  reports = [unsure_of(outage([:checkout], [], Version.all), :region(:north_america)), search]
+  expect impact.range(reports, :affected).text() == "41,600 to 64,000"
+  expect stakes(reports) == [(1, :part(:region(:north_america)), 51_600)]
+}
+
+test "an essential feature puts its users at stake, unless the other one already fails for them" {
+  sign_in = Part.feature(:sign_in)
+  search = unsure_of(outage([:search], [:europe], Version.all), sign_in)
+  expect stakes([search]) == [(1, :part(sign_in), 21_200)]
+
+  // Only the browsers sign in and don't check out, whether or not the workaround is known.
+  workaround = each(Workaround.unavailable, Workaround.unknown)
+  both = Report { ..search.updated(:part(:feature(:checkout), :failing)), workaround }
+  expect stake(both, :part(sign_in), [both]) == 10_600
 }
 
 test "a feature's stake leaves out those who use one that's known to fail" {
@@ -63,4 +88,13 @@ test "no answer moves either end of either range by more than its stake" (
   after = impact.range(answered, harm)
   expect after.lower - before.lower <= question.stake
     and before.upper - after.upper <= question.stake
+}
+
+test "an answer that only lengthens a wait can move the severity with nothing at stake" {
+  recent = outage([:checkout], [:europe], Version.all)
+  older = Report { ..unsure_of(recent, :region(:europe)), id: 2, started_at: noon - 70 }
+  expect stakes([recent, older]) == [(2, :part(:region(:europe)), 0)]
+  answered = with_finding([recent, older], 2, :part(:region(:europe), :working))
+  expect level([recent, older], :possible, noon) == :sev1
+  expect level(answered, :possible, noon) == :sev2
 }

@@ -29,9 +29,9 @@ pub proof fn an_answer_never_widens(
   answers_only_narrow(reports, after, harm, now)
 }
 
-// No answer about a feature, a region or a version moves either end of the affected range, or of the
-// blocked range, by more than its stake. So it's true when the page says of a question, "It won't
-// narrow the count".
+// No answer about a feature, a region or a version moves either end of the affected range, or of
+// the blocked range, by more than its stake. So it's true when the page says of a question, "It
+// won't narrow the count".
 pub proof fn stake_limits_the_move(
   reports: [Report],
   at: Int,
@@ -109,22 +109,25 @@ proof fn only_the_stake_moves(
     or is_unmoved(group, before, after, harm)
 }
 
-// Such a stake is never more than the customers who are still in doubt.
+// Such a stake is never more than the widths of the two ranges together.
 pub proof fn stake_is_in_doubt(reports: [Report], at: Int, part: Part) {
   require 0 <= at < reports.size
 
   claim stake(reports[at], :part(part), reports)
-    <= count(reports, :affected, :possible) - count(reports, :affected, :confirmed)
+    <= width(groups, reports, :affected) + width(groups, reports, :blocked)
 
   doubts_add_up(groups, reports, at, part)
+}
+
+spec fn width(among: [Group], reports: [Report], harm: Harm) -> Int {
+  count_among(among, reports, harm, :possible) - count_among(among, reports, harm, :confirmed)
 }
 
 proof fn doubts_add_up(among: [Group], reports: [Report], at: Int, part: Part) {
   require 0 <= at < reports.size
 
   claim stake_among(among, reports[at], part, reports)
-    <= count_among(among, reports, :affected, :possible)
-      - count_among(among, reports, :affected, :confirmed)
+    <= width(among, reports, :affected) + width(among, reports, :blocked)
 
   if among.size > 0 { doubts_add_up(among[..among.size - 1], reports, at, part) }
 }

@@ -38,7 +38,10 @@ test "the customers at stake in the question are ringed" {
     dots(tab, ".asked"),
     dots(tab, "#in-europe-v8_1 .asked"),
     dots(tab, "#in-asia_pacific-v8_1 .asked"),
-  ] == [123, 74, 49]
+  ] == [142, 93, 49]
+
+  // These can't sign in, with a workaround, and Payments' failure may block them too.
+  expect dots(tab, ".asked[data-standing=affected]") == 19
   tab.click("Don't know yet")
   expect dots(tab, ".asked") == 118
 }

@@ -42,7 +42,7 @@ test "an answer that's taken back is asked again, and leaves the message" {
   expect tab.attribute("Checkout is failing", "aria-pressed") == "false"
   tab.click("Done")
   expect customers_of(tab) == "34,200 to 110,400"
-  expect question_of(tab) == "Payments: Is it breaking Order tracking?"
+  expect question_of(tab) == "Payments: Is it breaking Checkout?"
   expect not read(tab, "#status blockquote").contains("Checkout")
 }
 

@@ -9,11 +9,11 @@ with test_tabs
 test "the largest unknown is asked first, with what each answer would lead to" {
   tab = open_tab("/")
   expect question_of(tab) == "Payments: Is it failing on app version 8.1?"
-  expect read(tab, "#interview .reason") == "It bears on 24,600 customers who are still in doubt."
+  expect read(tab, "#interview .reason") == "It bears on 28,400 customers who are still in doubt."
   expect read(tab, "#interview header span") == "10 unknowns"
   expect tab.texts(css(".outcome"))
     == ["50,600 to 110,400 affected", "39,400 to 85,800 affected", "It stays in the range"]
-  expect tab.texts(css(".coming-up .number")) == ["23,600", "23,000", "14,800"]
+  expect tab.texts(css(".coming-up .number")) == ["23,600", "23,000", "22,000"]
   expect tab.texts(css(".coming-up b")) == ["Identity", "Discovery", "Payments"]
 }
 
