@@ -27,9 +27,9 @@ The spec doesn't settle these. Each gives what the page does today, and then the
 The page opens on a drill. **New incident** starts an empty one.
 
 - **Answer the question on the left.** It's the unknown with the most customers at stake, and the
-  map rings them. Each answer shows what it would lead to. The keys are Y, N, D for "don't know
-  yet", 1 to 3 for a start, and Ctrl+Z to undo. They do nothing in a dialog, a field or a table's
-  filters.
+  map rings them. Each answer shows what it would lead to, with the blocked range if Yes and No
+  would differ on it. The keys are Y, N, D for "don't know yet", 1 to 3 for a start, and Ctrl+Z to
+  undo. They do nothing in a dialog, a field or a table's filters.
 - **Add or edit a report** to give many answers at once, or to take one back. When a failure has
   been fixed, withdraw its report.
 - **Look at Severity rules** to see why the severity is what it is, and copy the message when you're

@@ -1,4 +1,6 @@
 // The words of each question, and the answers that it offers.
+import ./impact
+import ./incident { with_finding }
 import ./interview { Topic, is_open, topic_of }
 import ./report { Finding, Part, Report }
 import ./words
@@ -51,6 +53,13 @@ fn part_choices(part: Part) -> List<Choice> {
     Choice { label: "Yes, it's failing", finding: :part(part, :failing), keys: "y" },
     Choice { label: "No, it's working", finding: :part(part, :working), keys: "n" },
   ]
+}
+
+// Whether Yes and No would lead to different blocked ranges.
+pub fn decides_blocked(part: Part, report_id: Int, reports: [Report]) -> Bool {
+  yes = with_finding(reports, report_id, :part(part, :failing))
+  no = with_finding(reports, report_id, :part(part, :working))
+  impact.range(yes, :blocked) != impact.range(no, :blocked)
 }
 
 fn start_choices(report: Report) -> List<Choice> {

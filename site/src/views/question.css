@@ -21,7 +21,8 @@
 .choice :global(kbd kbd) { background: var(--card) }
 .choice b { margin-inline-end: auto }
 .unsure { border: 1px dashed var(--input); background: none }
-.outcome { font-size: 0.82rem; font-weight: 400; color: var(--muted-foreground); font-variant-numeric: tabular-nums }
+.outcome { font-size: 0.82rem; font-weight: 400; color: var(--muted-foreground); font-variant-numeric: tabular-nums; text-align: end }
+.outcome span { display: block }
 
 .coming-up { margin-top: auto; font-size: 0.85rem }
 .coming-up ol { margin: 0; padding: 0; list-style: none }

@@ -29,6 +29,8 @@ pub view Interview() {
 
 view Asking(question: Question, report: Report) {
   live topic = question.about.topic
+  live shows_blocked =
+    @topic is :part(part) and asking.decides_blocked(part, report.id, desk.reports)
 
   <header>
     <h2>"Ask next"</h2>
@@ -43,7 +45,9 @@ view Asking(question: Question, report: Report) {
     <p class="reason">{asking.reason(@topic, question.stake)}</p>
   </div>
   <div class="choices">
-    for choice in asking.choices(@topic, report) { <Answer choice={choice} report_id={report.id}/> }
+    for choice in asking.choices(@topic, report) {
+      <Answer choice={choice} report_id={report.id} shows_blocked={@shows_blocked}/>
+    }
     if @topic == :start {
       <StartField
         key={(report.id, report.reported_at)}
@@ -64,7 +68,7 @@ view Asking(question: Question, report: Report) {
 }
 
 // The second click of a double click is ignored, or it would answer a question that's still unread.
-view Answer(choice: Choice, report_id: Int) {
+view Answer(choice: Choice, report_id: Int, shows_blocked: Bool) {
   live after = with_finding(desk.reports, report_id, choice.finding)
   live severity = level(@after, :possible, clock.now)
 
@@ -77,7 +81,12 @@ view Answer(choice: Choice, report_id: Int) {
     <b>{choice.label}</b>
     <span class="outcome">
       match choice.finding {
-        :part(_, _) => "{impact.range(@after, :affected).text()} affected"
+        :part(_, _) => {
+          "{impact.range(@after, :affected).text()} affected"
+          if shows_blocked {
+            " " <span>"{impact.range(@after, :blocked).text()} blocked"</span>
+          }
+        }
         :workaround(_) => "{impact.range(@after, :blocked).text()} blocked"
         :start(start) => if start is some(minute) { {clock.show(minute, clock.now)} }
       }

@@ -11,8 +11,11 @@ test "the largest unknown is asked first, with what each answer would lead to" {
   expect question_of(tab) == "Payments: Is it failing on app version 8.1?"
   expect read(tab, "#interview .reason") == "It bears on 28,400 customers who are still in doubt."
   expect read(tab, "#interview header span") == "10 unknowns"
-  expect tab.texts(css(".outcome"))
-    == ["50,600 to 110,400 affected", "39,400 to 85,800 affected", "It stays in the range"]
+  expect tab.texts(css(".outcome")) == [
+    "50,600 to 110,400 affected 0 to 48,000 blocked",
+    "39,400 to 85,800 affected 0 to 25,000 blocked",
+    "It stays in the range",
+  ]
   expect tab.texts(css(".coming-up .number")) == ["23,600", "23,000", "22,000"]
   expect tab.texts(css(".coming-up b")) == ["Identity", "Discovery", "Payments"]
 }
@@ -138,7 +141,27 @@ test "the question that decides who is blocked comes first, though it changes no
   expect question_of(tab) == "Payments: Is it failing in North America?"
   expect read(tab, "#interview .reason") == "It bears on 51,600 customers who are still in doubt."
   expect read(tab, ".coming-up b") == "Support" and read(tab, ".coming-up .number") == "1,400"
+  expect tab.texts(css(".outcome"))[..2]
+    == ["76,800 to 78,200 affected 51,600 blocked", "76,800 to 78,200 affected 0 blocked"]
   expect tab.texts(css(".choice .severity-tag")) == ["SEV-1", "SEV-2"]
+}
+
+test "the answers leave out the blocked range when it's the same for both" {
+  tab = open_with(three_reports(:unavailable))
+  tab.click("Don't know yet")
+  expect read(tab, "#customers b") == "0 to 51,600"
+  expect tab.texts(css(".outcome"))[..2] == ["78,200 affected", "76,800 affected"]
+}
+
+test "the answers show the blocked range when only its lower end differs" {
+  payments = unsure_of(reported("Payments", [:checkout], [], Version.all), :region(:north_america))
+  cards = Report {
+    ..reported("Cards", [:checkout], [:north_america], Version.all),
+    workaround: :unknown,
+  }
+
+  tab = open_with([payments, cards])
+  expect tab.texts(css(".outcome span")) == ["51,600 blocked", "0 to 51,600 blocked"]
 }
 
 test "a failure with a workaround puts nobody in doubt of being blocked" {
