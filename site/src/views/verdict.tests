@@ -1,5 +1,6 @@
-import test_tabs { css, open_blank_tab, open_tab, wait }
-import ../pages { customers_of, read, severity_of }
+import test_tabs { css, open_blank_tab, open_tab, role, wait }
+import ../pages { customers_of, open_with, read, reported, severity_of }
+import ../samples { unsure_of }
 
 with test_tabs
 
@@ -80,4 +81,14 @@ test "a severity that time won't raise isn't called the top, and is in the tab's
   expect tab.title() == "SEV-4 · How serious is this incident?"
   wait(80m + 2s)
   expect severity_of(tab) == "SEV-3" and read(tab, "#escalation .figure") == "None is due"
+}
+
+test "a confirmed failure doesn't vanish without a word when its last version is said to work" {
+  tab = open_with([unsure_of(reported("Payments", [:checkout], [:europe], []), :version(:v7_9))])
+  expect tab.count(role(:alert)) == 0
+  tab.click("No, it's working")
+  expect severity_of(tab) == "None"
+  expect tab.texts(role(:alert)) == [
+    "Payments contradicts itself. Something is marked as failing, but all its versions are marked as working, so it counts nobody.",
+  ]
 }
