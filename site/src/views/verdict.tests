@@ -1,5 +1,6 @@
 import test_tabs { css, open_blank_tab, open_tab, role, wait }
 import ../pages { customers_of, open_with, read, reported, severity_of }
+import ../report { Answer }
 import ../samples { unsure_of }
 
 with test_tabs
@@ -91,4 +92,26 @@ test "a confirmed failure doesn't vanish without a word when its last version is
   expect tab.texts(role(:alert)) == [
     "Payments contradicts itself. Something is marked as failing, but all its versions are marked as working, so it counts nobody.",
   ]
+}
+
+test "there's a warning just when a report with something failing counts nobody" {
+  set_time_limit(120s)
+
+  // The rest of each list is working, so these are all the ways in which a list can stand.
+  (feature, region, version) = (each(Answer.all), each(Answer.all), each(Answer.all))
+  report = reported("Payments", [], [], [])
+    .updated(:part(:feature(:chat), feature))
+    .updated(:part(:region(:asia_pacific), region))
+    .updated(:part(:version(:v8_0), version))
+  tab = open_with([reported("Discovery", [:search], [:europe], [:v8_2]), report])
+
+  is_lost =
+    [feature, region, version].has(:failing) and read(tab, "#report-2 .reach") == "Ruled out"
+  warnings = tab.texts(role(:alert))
+  expect warnings.size == if is_lost { 1 } else { 0 }
+  for warning in warnings {
+    expect warning.starts_with("Payments ") and warning.contains("counts nobody")
+    expect ["features", "regions", "versions"].map(noun => warning.contains(noun))
+      == [feature, region, version].map(answer => answer == :working)
+  }
 }
