@@ -16,10 +16,7 @@ server, and keeps the incident in your browser.
 
 The spec doesn't settle these. Each gives what the page does today, and then the alternative.
 
-1. **Should a report that contradicts itself be dropped?** If Checkout is confirmed to fail in
-   Europe, and then all four versions are said to work, the report is ruled out. The severity falls
-   to None, and the message goes. The page could query the last answer.
-2. **Should Done use a start that was typed but not set?** The editor warns that the time isn't in
+1. **Should Done use a start that was typed but not set?** The editor warns that the time isn't in
    use until **Use this time** is pressed, and drops it on closing. Its other fields apply at once.
 
 ## Using it
@@ -46,6 +43,12 @@ The page opens on a drill. **New incident** starts an empty one.
 - **A report is one failure.** It hits the customers who use any of its features, in any of its
   regions, on any of its versions, and it has one start and one workaround. "Working" in one report
   doesn't overrule "failing" in another.
+- **A report contradicts itself** when anything in it is marked as failing, while all its features,
+  all its regions or all its versions are marked as working. It's still ruled out and counts nobody,
+  but a warning above the severity says so, and has a button that opens its editor. The warnings
+  stay in sight as the page scrolls, and scroll in their own box if they'd fill over a third of the
+  window. Every editor repeats them, and they never enter the message. A ruled-out report with
+  nothing marked as failing is a false alarm, and gets none.
 - **A customer is blocked** when Sign-in or Checkout fails for them with no workaround. The rules
   count blocked and affected customers, and each customer's wait runs from the first failure that
   harmed them in that way.
@@ -106,6 +109,10 @@ functions that they're about.
    in just the unknowns of that list in that report. Typing a note changes no count, severity,
    question or stake. Withdrawing a report leaves the others as they were, and "Don't know yet"
    changes no report.
+10. **No failure is ruled out in silence.** A report with something marked as failing either may
+    reach someone, or is among the reports to warn of. Only reports that contradict themselves are
+    among those, and the lists that are picked for a warning are just the ones that are all working.
+    The warning's words, and that the page shows it, are only tested.
 
 **Where the proofs stop.** They're about the plain functions, and not about what the page passes to
 them or draws from them. They speak of calls that return, and don't show that a call ends or never
@@ -134,8 +141,8 @@ after it was reported, the page says that it couldn't be read and shows the dril
 ## The code
 
 In site/src, the rules are plain functions: `customers`, `report`, `impact`, `severity`,
-`escalation`, `incident`, `interview`, `facts` and `message`, which are best read in that order.
-`desk` and `clock` hold the state, and views/ draws it.
+`escalation`, `incident`, `interview`, `contradiction`, `facts` and `message`, which are best read
+in that order. `desk` and `clock` hold the state, and views/ draws it.
 
 The page uses Stet's look, data tables, undo, dialogs, tabs, toasts, tooltips, shortcuts and icons.
 It leaves out widgets/relative_time, because the countdown has to be to the minute and to follow the

@@ -19,7 +19,7 @@
 html, body { background: var(--sidebar) }
 
 .page { max-width: 84rem; margin-inline: auto; padding: 0 clamp(0.75rem, 2vw, 1.5rem) 2.5rem }
-.page > main { display: grid; grid-template-columns: minmax(0, 1fr); gap: 1rem }
+.page > main { display: flex; flex-direction: column; gap: 1rem }
 
 .workspace { display: grid; grid-template-columns: minmax(0, 5fr) minmax(0, 7fr); gap: 1rem }
 

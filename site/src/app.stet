@@ -10,11 +10,13 @@ import ./views/question { Interview }
 import ./views/reports { Reports }
 import ./views/status { StatusDraft }
 import ./views/verdict { Verdict }
+import ./views/warnings { Warnings }
 
 view Page() {
   <div class="page" on.keydown={keys.press(event)}>
     <Masthead/>
     <main>
+      <Warnings/>
       <Verdict/>
       <div class="workspace">
         <Interview/>

@@ -1,7 +1,8 @@
 // What would hurt the people who rely on the verdict, whatever the rules may say.
+import ../contradiction { reports_to_warn_of }
 import ../customers { Group, Region, Version, groups }
 import ../impact { count, is_hit }
-import ../report { Bound, Report }
+import ../report { Bound, Part, Report }
 import ../severity { Severity, level, rules }
 import ./counting { count_grows }
 
@@ -24,6 +25,15 @@ pub proof fn standing_report_may_reach_someone(report: Report) {
 
 spec fn has_devotees(region: Region, version: Version) -> Bool {
   groups.any(it => it.region == region and it.version == version and it.habit == :devotees)
+}
+
+// A report in which something is failing never drops out of the counts without a warning.
+pub proof fn no_failure_vanishes_in_silence(reports: [Report], at: Int, part: Part) {
+  require 0 <= at < reports.size and reports[at].answer(part) == :failing
+
+  claim count(reports[at..at + 1], :affected, :possible) > 0 or reports_to_warn_of(reports).has(reports[at])
+
+  if not reports[at].is_ruled_out() { standing_report_may_reach_someone(reports[at]) }
 }
 
 // The page never says that there's no severity while some customer may be affected.

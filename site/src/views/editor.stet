@@ -6,6 +6,7 @@ import ../impact
 import ../report { Answer, Part, Report, Workaround, feature_parts, region_parts, version_parts }
 import ../severity { level }
 import ./start_field { StartField }
+import ./warnings { Warnings }
 
 type Open = nothing | adding | editing(report_id: Int)
 
@@ -65,7 +66,7 @@ view NewReport() {
 // Each answer takes effect as it's given, so that its effect on the verdict can be seen.
 view Editor(report: Report) {
   <dialog.Sheet side={:right} class="editor" aria-label="Edit report" on.close={close()}>
-    <Summary/>
+    <Summary report_id={report.id}/>
     <div class="notes">
       <label>
         "Team"
@@ -96,13 +97,14 @@ fn withdraw(report_id: Int) {
 }
 
 // The sheet covers the verdict, so this repeats it.
-view Summary() {
+view Summary(report_id: Int) {
   live severity = level(desk.reports, :possible, clock.now)
 
   <div class="summary">
     <span class="severity-tag" data-severity={@severity.name}>{@severity.label}</span>
     <span class="total">"{impact.range(desk.reports, :affected).text()} affected in all"</span>
     <button class="primary small" on.click={close()}>"Done"</button>
+    <Warnings editing={report_id}/>
   </div>
 }
 
