@@ -17,11 +17,15 @@ pub fn reported(team: Str, features: [Feature], regions: [Region], versions: [Ve
   }
 }
 
-// Opens the page on these reports, numbered from 1.
-pub fn open_with(reports: [Report]) -> BrowserTab {
+// Saves these reports, numbered from 1. An open page hears of it as another tab's change.
+pub fn save(tab: BrowserTab, reports: [Report]) {
   numbered = List.filled_by(reports.size, i => Report { ..reports[i], id: i + 1 })
-  tab = open_blank_tab()
   tab.store(:local, "incident", "\{\"reports\":{json.encode(numbered)}}")
+}
+
+pub fn open_with(reports: [Report]) -> BrowserTab {
+  tab = open_blank_tab()
+  save(tab, reports)
   tab.visit("/")
   tab
 }
