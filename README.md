@@ -12,13 +12,6 @@ server, and keeps the incident in your browser.
     stet test           # runs the tests
     stet prove          # proves the claims
 
-## Open questions for the owner
-
-The spec doesn't settle these. Each gives what the page does today, and then the alternative.
-
-1. **Should Done use a start that was typed but not set?** The editor warns that the time isn't in
-   use until **Use this time** is pressed, and drops it on closing. Its other fields apply at once.
-
 ## Using it
 
 The page opens on a drill. **New incident** starts an empty one.
@@ -66,6 +59,10 @@ The page opens on a drill. **New incident** starts an empty one.
 - **A stake doesn't count waits.** An answer that only changes how long customers have waited can
   move the severity with nothing at stake. That happens when one report is confirmed to harm them,
   and an older one may have done so too.
+- **A start that's typed in the editor** is set by **Use this time** or by **Done**, as one step of
+  Undo. If it's refused, the editor stays open and shows why. Escape, a click outside the editor and
+  **Mark as unknown** drop it. A field that hasn't been typed in sets nothing, so **Use this time**
+  is off until then. It follows the report's start, even from another tab, but a typed time stays.
 - **Times** are in your zone on the page, with the year if it isn't this one. The message gives UTC
   and the whole date. A start can't be later than its report, or before 1970. When the clocks go
   back, a time that comes twice is taken as the earlier one.

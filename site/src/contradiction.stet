@@ -9,7 +9,9 @@ pub type PartList = features | regions | versions
 // A report that's ruled out with nothing failing is only a false alarm.
 pub fn reports_to_warn_of(reports: [Report]) -> List<Report> {
   claim every report in result {
-    reports.has(report) and report.is_ruled_out() and any part: Part { report.answer(part) == :failing }
+    reports.has(report)
+      and report.is_ruled_out()
+      and any part: Part { report.answer(part) == :failing }
   }
 
   reports.filter(report => has_failing_part(report) and report.is_ruled_out())

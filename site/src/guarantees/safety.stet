@@ -31,7 +31,8 @@ spec fn has_devotees(region: Region, version: Version) -> Bool {
 pub proof fn no_failure_vanishes_in_silence(reports: [Report], at: Int, part: Part) {
   require 0 <= at < reports.size and reports[at].answer(part) == :failing
 
-  claim count(reports[at..at + 1], :affected, :possible) > 0 or reports_to_warn_of(reports).has(reports[at])
+  claim count(reports[at..at + 1], :affected, :possible) > 0
+    or reports_to_warn_of(reports).has(reports[at])
 
   if not reports[at].is_ruled_out() { standing_report_may_reach_someone(reports[at]) }
 }

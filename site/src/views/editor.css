@@ -19,7 +19,7 @@
 
 .scope { margin-block: -0.4rem 0.8rem; font-size: 0.8rem; color: var(--muted-foreground) }
 
-section { display: grid; gap: 0.25rem }
+section { display: grid; gap: 0.25rem; scroll-margin-bottom: 2rem }
 h3 { margin: 0; font-size: 0.95rem }
 
 .heading, .line { display: flex; flex-wrap: wrap; align-items: center; gap: 0.2rem 0.5rem }

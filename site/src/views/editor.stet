@@ -5,7 +5,7 @@ import ../desk
 import ../impact
 import ../report { Answer, Part, Report, Workaround, feature_parts, region_parts, version_parts }
 import ../severity { level }
-import ./start_field { StartField }
+import ./start_field { StartEntry, StartField }
 import ./warnings { Warnings }
 
 type Open = nothing | adding | editing(report_id: Int)
@@ -63,10 +63,18 @@ view NewReport() {
   </dialog.Dialog>
 }
 
-// Each answer takes effect as it's given, so that its effect on the verdict can be seen.
+// Each answer takes effect as it's given, so that its effect on the verdict can be seen. Only a
+// start waits, for "Use this time" or Done, since one that's half typed can look like a real time.
 view Editor(report: Report) {
+  var entry = StartEntry(report)
+
+  fn finish() {
+    if @entry.take_start(report, clock.now) is some(start) { desk.record(report.id, :start(start)) }
+    if @entry.is_pending { Window.scroll_into_view("start") } else { close() }
+  }
+
   <dialog.Sheet side={:right} class="editor" aria-label="Edit report" on.close={close()}>
-    <Summary report_id={report.id}/>
+    <Summary report_id={report.id} on.done={finish()}/>
     <div class="notes">
       <label>
         "Team"
@@ -83,7 +91,7 @@ view Editor(report: Report) {
     <Parts noun="features" parts={feature_parts} report={report}/>
     <Parts noun="regions" parts={region_parts} report={report}/>
     <Parts noun="versions" parts={version_parts} report={report}/>
-    <Start report={report}/>
+    <Start report={report} entry={edit @entry}/>
     <WorkaroundFields report={report}/>
     <button class="ghost danger withdraw" on.click={withdraw(report.id)}>
       "Withdraw this report"
@@ -97,13 +105,13 @@ fn withdraw(report_id: Int) {
 }
 
 // The sheet covers the verdict, so this repeats it.
-view Summary(report_id: Int) {
+view Summary(report_id: Int, on.done) {
   live severity = level(desk.reports, :possible, clock.now)
 
   <div class="summary">
     <span class="severity-tag" data-severity={@severity.name}>{@severity.label}</span>
     <span class="total">"{impact.range(desk.reports, :affected).text()} affected in all"</span>
-    <button class="primary small" on.click={close()}>"Done"</button>
+    <button class="primary small" on.click={on.done()}>"Done"</button>
     <Warnings editing={report_id}/>
   </div>
 }
@@ -152,20 +160,24 @@ view Parts(noun: Str, parts: [Part], report: Report) {
   </section>
 }
 
-view Start(report: Report) {
-  <section>
+view Start(report: Report, edit entry: StartEntry) {
+  // This also drops a time that was typed before it, or Done would bring that back.
+  fn mark_unknown() {
+    @entry = StartEntry(report)
+    desk.record(report.id, :start(none))
+  }
+
+  <section id="start">
     <div class="heading">
       <h3>"Since when?"</h3>
       if report.started_at is some(start) {
         <span class="start">{clock.show(start, clock.now)}</span>
-        <button class="link" on.click={desk.record(report.id, :start(none))}>
-          "Mark as unknown"
-        </button>
+        <button class="link" on.click={mark_unknown()}>"Mark as unknown"</button>
       } else {
         <span class="start muted">"Unknown"</span>
       }
     </div>
-    <StartField report={report} on.set={desk.record(report.id, :start(value))}/>
+    <StartField report={report} entry={edit @entry} on.set={desk.record(report.id, :start(value))}/>
   </section>
 }
 

@@ -11,7 +11,7 @@ import ../keys
 import ../report { Report }
 import ../severity { level }
 import ./editor
-import ./start_field { StartField }
+import ./start_field { StartEntry, StartField }
 
 pub view Interview() {
   <section id="interview" class="panel" aria-label="Interview" tabindex="-1">
@@ -49,11 +49,7 @@ view Asking(question: Question, report: Report) {
       <Answer choice={choice} report_id={report.id} shows_blocked={@shows_blocked}/>
     }
     if @topic == :start {
-      <StartField
-        key={(report.id, report.reported_at)}
-        report={report}
-        on.set={desk.record(report.id, :start(value))}
-      />
+      <ExactStart key={(report.id, report.reported_at)} report={report}/>
     }
     <button
       class="choice unsure"
@@ -93,6 +89,12 @@ view Answer(choice: Choice, report_id: Int, shows_blocked: Bool) {
     </span>
     <span class="severity-tag" data-severity={@severity.name}>{@severity.label}</span>
   </button>
+}
+
+view ExactStart(report: Report) {
+  var entry = StartEntry(report)
+
+  <StartField report={report} entry={edit @entry} on.set={desk.record(report.id, :start(value))}/>
 }
 
 view ComingUp(questions: [Question]) {

@@ -1,4 +1,4 @@
-import test_tabs { BrowserTab, css }
+import test_tabs { BrowserTab, css, open_tab, role }
 import ../customers { Version }
 import ../pages { nine_o_clock, open_with, read, reported, save }
 
@@ -26,6 +26,63 @@ test "Done uses a start that was typed and not yet set, as one step of Undo" {
   expect read(tab, "[data-bound=confirmed] span") == "SEV-1"
   tab.click("Undo")
   expect start_of(tab) == "Start unknown" and tab.is_disabled("Undo")
+}
+
+test "Done stays open on a start that's refused, and Escape drops it" {
+  tab = edit_unknown_start()
+  (typed, why) = each(
+    ("2027-03-01T09:30", "It was reported at 9:00 AM, so it can't have begun later."),
+    ("1969-12-31T23:59", "That's too long ago. Check the year."),
+    ("", "Give both a date and a time."),
+  )
+  tab.type("When it began", typed)
+  tab.click("Done")
+  expect is_editing(tab) and tab.texts(role(:alert)) == [why]
+  tab.press("escape")
+  expect not is_editing(tab)
+
+  tab.click("Edit Payments")
+  tab.click("Done")
+  expect not is_editing(tab) and start_of(tab) == "Start unknown" and tab.is_disabled("Undo")
+}
+
+test "Done brings its reason into sight on a phone, for a time that's only half typed" {
+  tab = edit_unknown_start()
+  tab.resize(360, 640)
+  tab.press_in("When it began", "backspace")
+  tab.scroll_by(css(".editor"), 0, -2000)
+  tab.click("Done")
+  expect tab.texts(role(:alert)) == ["Give both a date and a time."]
+  box = tab.bounding_box(role(:alert))
+  expect box.y >= 0 and box.y + box.height <= 640
+}
+
+test "a field that nobody has typed in sets nothing, and follows another tab" {
+  first = edit_unknown_start()
+  expect first.is_disabled("Use this time")
+  second = open_tab("/")
+  second.click("15 min before the report")
+  expect first.value("When it began") == "2027-03-01T08:45"
+  second.click("Undo")
+  expect first.value("When it began") == "2027-03-01T09:00"
+  first.click("Done")
+  expect start_of(second) == "Start unknown" and first.is_disabled("Undo")
+}
+
+test "a typed start is a step of its own, and none if it was already the start" {
+  tab = open_with([payments])
+  tab.click("Edit Payments")
+  tab.type("When it began", "2027-03-01T08:50")
+  tab.click("Done")
+  expect not is_editing(tab) and tab.is_disabled("Undo")
+
+  tab.click("Edit Payments")
+  tab.type("When it began", "2027-03-01T07:50")
+  tab.type("Team", "Billing")
+  tab.click("Done")
+  expect start_of(tab) == "Since 7:50 AM"
+  tab.click("Undo")
+  expect start_of(tab) == "Since 8:50 AM" and read(tab, "#report-1 h3") == "Billing"
 }
 
 // What can happen to the start while its editor is open.
