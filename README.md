@@ -12,6 +12,12 @@ server, and keeps the incident in your browser.
     stet test           # runs the tests
     stet prove          # proves the claims
 
+## Open questions
+
+- **Should a report that contradicts itself hold back "working again"?** Say that it has Checkout
+  failing in Europe, and every version working. It counts nobody, but one of its answers is wrong.
+  For now it holds back the paragraph on Checkout in Europe, just as it holds back "Resolved".
+
 ## Using it
 
 The page opens on a drill. **New incident** starts an empty one.
@@ -20,10 +26,48 @@ The page opens on a drill. **New incident** starts an empty one.
   map rings them. Each answer shows what it would lead to, with the blocked range if Yes and No
   would differ on it. The keys are Y, N, D for "don't know yet", 1 to 3 for a start, and Ctrl+Z to
   undo. They do nothing in a dialog, a field or a table's filters.
-- **Add or edit a report** to give many answers at once, or to take one back. When a failure has
-  been fixed, withdraw its report.
+- **Add or edit a report** to give many answers at once, or to take one back.
+- **Mark a report fixed** in its editor, in one region or everywhere. Withdraw it only if it should
+  never have counted.
 - **Look at Severity rules** to see why the severity is what it is, and copy the message when you're
   ready.
+- **Copy the record** for a handover. It has the total, the peak and a timeline.
+
+## Following an incident to its end
+
+- **A fix** ends a report's harm in one region. "Everywhere" means each unfixed region that isn't
+  marked as working. Its time is now unless you type one, and can't be before the report or after
+  now. Marking, changing or taking back a fix is one step of Undo. Answers never add or remove one.
+  A fix on a working region is ignored, and counts again if that answer changes.
+- **Fixes have two limits.** They go by region alone, and not by feature or version. And a failure
+  that returns is a new report, since taking a fix back says that it never ended.
+- **An available workaround can have the time it was found,** within a fix's limits. Until then
+  there was none, and without a time it was always there. Like the advice, the time is kept but
+  ignored while the workaround isn't marked as available.
+- **Counts, severities, escalation and stakes** cover only the harm that remains. But a customer's
+  wait runs from the start of their unbroken harm of that kind, through fixed failures too. Harm
+  that begins in the minute when another ends continues it.
+- **The map** shows as "Recovered" those who were confirmed to be hit and can't be any longer. Those
+  who only may have been are "Recovered, if hit", and never "Not hit".
+- **The incident is resolved** when some report isn't ruled out, nobody may still be affected, and
+  no report contradicts itself. The headline then reads "Resolved", with the peak beside it.
+- **The total** is the range of customers affected at any time, each counted once.
+- **The peak** is the worst severity at any minute so far, both not ruled out and confirmed, with
+  the time when the confirmed one was first reached. It's worked out from the answers as they stand,
+  and harm still counts in the minute when it ends.
+- **The timeline** has the known starts, reports, workaround times and fixes of the reports that
+  aren't ruled out, earliest first. Within a minute it follows the order of the reports, and a
+  report's fixes share a line.
+- **Unknowns are still asked after a fix.** For a report that's fixed everywhere, the answers show
+  the total and the peak that they'd lead to, and the severity now if they'd change it.
+- **In the message,** a report with a fix names only its unfixed failing regions, and its paragraph
+  goes if there are none. After those paragraphs, each report that isn't ruled out says that its
+  failing features are working again in its fixed failing regions, and gives their latest fix.
+  That's left out while any report may still have one of those features failing in one of those
+  regions. Once resolved, the message says so, and ends with the total's lower end. If that's zero,
+  it has no ending.
+- **If the clock is set back,** a fix or a workaround that it hasn't reached again still stands. The
+  peak then covers the minutes up to the clock's, and all the harm that remains.
 
 ## Choices that the brief left open
 
@@ -43,8 +87,7 @@ The page opens on a drill. **New incident** starts an empty one.
   window. Every editor repeats them, and they never enter the message. A ruled-out report with
   nothing marked as failing is a false alarm, and gets none.
 - **A customer is blocked** when Sign-in or Checkout fails for them with no workaround. The rules
-  count blocked and affected customers, and each customer's wait runs from the first failure that
-  harmed them in that way.
+  count blocked and affected customers, and each customer has a wait of their own for each.
 - **Withdrawing a report means that it never counted,** so waits are worked out without it. If one
   failure has blocked customers for 70 minutes and another for 20, withdrawing the first leaves them
   with a wait of 20.
@@ -63,9 +106,9 @@ The page opens on a drill. **New incident** starts an empty one.
   Undo. If it's refused, the editor stays open and shows why. Escape, a click outside the editor and
   **Mark as unknown** drop it. A field that hasn't been typed in sets nothing, so **Use this time**
   is off until then. It follows the report's start, even from another tab, but a typed time stays.
-- **Times** are in your zone on the page, with the year if it isn't this one. The message gives UTC
-  and the whole date. A start can't be later than its report, or before 1970. When the clocks go
-  back, a time that comes twice is taken as the earlier one.
+- **Times** are in your zone on the page, with the year if it isn't this one. The message and the
+  copied record give UTC and the whole date. A start can't be later than its report, or before 1970.
+  When the clocks go back, a typed time that comes twice is taken as the earlier one.
 
 ## The rules, and what's proved
 
