@@ -3,6 +3,7 @@ import json { Json }
 import ./guarantees/growth { level_grows }
 import ./guarantees/notes { have_same_figures, notes_change_no_figure }
 import ./interview { Unknown, topic_of }
+import ./remedy { Remedy, with_remedy }
 import ./report { Answer, Bound, Finding, Minute, Part, Report }
 import ./severity { level }
 
@@ -141,6 +142,12 @@ pub fn Incident.record(edit self, id: Int, finding: Finding) {
 
   // If this answer is taken back later, the question is worth asking again.
   @put_off.retain(unknown => unknown != Unknown { report_id: id, topic: topic_of(finding) })
+}
+
+pub fn Incident.record_remedy(edit self, id: Int, remedy: Remedy, now: Minute) {
+  claim identical(@reports, with_remedy(old @reports, id, remedy, now)) and @put_off == old @put_off
+
+  @reports = with_remedy(@reports, id, remedy, now)
 }
 
 // "Don't know yet" changes no report, so the unknown stays in the range.

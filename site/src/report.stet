@@ -44,7 +44,14 @@ pub data Report {
   workaround: Workaround = :unknown,
   // What to tell customers about the workaround.
   advice: Text = "",
-} where (started_at else reported_at) <= reported_at, "can't begin after it was reported"
+  // When the workaround was found. It only counts while the workaround is available.
+  workaround_at: Minute? = none,
+  // When the failure ended in each region. A fix on a working region is kept, and ignored.
+  fixes: Map<Region, Minute> = Map(),
+}
+  where (started_at else reported_at) <= reported_at, "can't begin after it was reported",
+    (workaround_at else reported_at) >= reported_at, "can't be eased before it was reported",
+    fixes.all((_, at) => at >= reported_at), "can't be fixed before it was reported"
 
 pub Report is Json
 
@@ -117,10 +124,24 @@ pub fn Report.breaks(self, feature: Feature, group: Group, harm: Harm, bound: Bo
   }
 }
 
+// Whether this failure still harms the group.
 pub fn Report.hits(self, group: Group, harm: Harm, bound: Bound) -> Bool {
   @covers(:region(group.region), bound)
     and @covers(:version(group.version), bound)
     and Feature.all.any(feature => @breaks(feature, group, harm, bound))
+    and not @fixes.has(group.region)
+}
+
+pub fn Report.fixed_at(self, region: Region) -> Minute? {
+  if @answer(:region(region)) == :working { none } else { @fixes.get(region) }
+}
+
+pub fn Report.needs_fix(self, region: Region) -> Bool {
+  @answer(:region(region)) != :working and not @fixes.has(region)
+}
+
+pub fn Report.workaround_found_at(self) -> Minute? {
+  if @workaround == :available { @workaround_at } else { none }
 }
 
 // A report is ruled out once every feature, every region or every version is known to work.

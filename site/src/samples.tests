@@ -23,6 +23,16 @@ pub fn unsure_of(take report: Report, part: Part) -> Report {
   report
 }
 
+// An outage on every version, which was reported as it began.
+pub fn failing_since(start: Minute, features: [Feature], regions: [Region]) -> Report {
+  Report { ..outage(features, regions, Version.all), reported_at: start, started_at: start }
+}
+
+pub fn fixed(take report: Report, region: Region, at: Minute) -> Report {
+  report.fixes[region] = at
+  report
+}
+
 fn answer_for(is_failing: Bool) -> Answer {
   if is_failing { :failing } else { :working }
 }
