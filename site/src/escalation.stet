@@ -85,13 +85,12 @@ spec fn comes_first(deadline: Int?, report: Report, bound: Bound, now: Int) -> B
 proof fn steady_until(reports: [Report], bound: Bound, now: Int, later: Int) {
   require now <= later
   require every report in reports {
-    every rule in rules {
-      report.has_lasted(rule.minutes, bound, now) == report.has_lasted(rule.minutes, bound, later)
+    if report.start(bound) is some(start) {
+      every rule in rules { start + rule.minutes <= now or start + rule.minutes > later }
     }
   }
 
   claim level(reports, bound, later) == level(reports, bound, now)
 
   level_grows(reports, bound, now, reports, bound, later)
-  level_grows(reports, bound, later, reports, bound, now)
 }

@@ -1,5 +1,5 @@
 import ./customers { Version }
-import ./samples { blank, noon, outage }
+import ./samples { blank, failing_since, fixed, noon, outage }
 
 const europe: Report = outage([:checkout], [:europe], Version.all)
 
@@ -25,4 +25,10 @@ test "a deadline that changes nothing is passed over" {
 test "nothing rises from no reports, or from the top" {
   expect next([], each(Bound.all), noon) is none
   expect next([blank()], :possible, noon) is none
+}
+
+test "a rise keeps its time when the older of two failures is fixed, and goes when both are" {
+  older = fixed(failing_since(noon - 50, [:checkout], [:europe]), :europe, noon)
+  expect next([older, europe], :possible, noon) == Escalation { at: noon + 10, to: :sev1 }
+  expect next([older, fixed(europe, :europe, noon)], :possible, noon) is none
 }

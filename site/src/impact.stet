@@ -16,6 +16,36 @@ pub fn is_hit(reports: [Report], group: Group, harm: Harm, bound: Bound) -> Bool
   reports.any(report => report.hits(group, harm, bound))
 }
 
+pub spec fn is_hit_during(
+  minute: Int,
+  reports: [Report],
+  group: Group,
+  harm: Harm,
+  bound: Bound,
+) -> Bool {
+  any report in reports { report.hits_during(minute, group, harm, bound) }
+}
+
+// Whether the group has been harmed without a break since that minute, and still is. One failure
+// may have taken over from another.
+pub fn is_hit_since(since: Int, reports: [Report], group: Group, harm: Harm, bound: Bound) -> Bool {
+  claim result == every minute: Int {
+    minute < since or is_hit_during(minute, reports, group, harm, bound)
+  }
+
+  var reached = since
+  loop {
+    before = reached
+    for report in reports {
+      if report.hits_during(reached, group, harm, bound) {
+        reached = report.end(group.region, harm) else return true
+      }
+    }
+
+    if reached == before { return false }
+  }
+}
+
 pub fn count(reports: [Report], harm: Harm, bound: Bound) -> Int {
   count_among(groups, reports, harm, bound)
 }

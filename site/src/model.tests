@@ -1,10 +1,10 @@
 // Compares the counts, the severity, the escalation time and the stakes with a slow, plain model.
-import ./customers { Feature, Region, Version, groups, relies_on }
+import ./customers { Feature, Group, Region, Version, groups, relies_on }
 import ./escalation
 import ./impact
 import ./interview { stake }
-import ./report { Answer, Bound, feature_parts, region_parts, version_parts }
-import ./samples { Sketch, noon, report_of }
+import ./report { Answer, Bound, Part, Report, feature_parts, region_parts, version_parts }
+import ./samples { Sketch, Story, noon, report_of, reports_of }
 import ./severity { level }
 
 // How long one group has been affected and blocked at noon, in minutes.
@@ -100,5 +100,109 @@ test "a part's stake is the customers whom the plain model says it could decide"
   for i, part in feature_parts + region_parts + version_parts {
     if sketches[0].answers[i] != :unknown { continue }
     expect stake(reports[0], :part(part), reports) == decided_by(i, sketches)
+  }
+}
+
+// The rest of this file replays an incident a minute at a time. It begins so long before any known
+// start that a failure whose start is unknown has outlasted every wait by then.
+const dawn = noon - 250
+const dusk = noon + 130
+
+// The first and last minutes in which one report harms one group.
+data Stretch { first: Int, last_affected: Int, last_blocked: Int }
+
+fn is_down(report: Report, part: Part, is_worst: Bool) -> Bool {
+  report.answers[part] == :failing or (report.answers[part] == :unknown and is_worst)
+}
+
+fn stretch_of(report: Report, group: Group, is_worst: Bool) -> Stretch? {
+  if not is_down(report, :region(group.region), is_worst) { return none }
+  if not is_down(report, :version(group.version), is_worst) { return none }
+  lost =
+    Feature.all.filter(it => relies_on(group.habit, it) and is_down(report, :feature(it), is_worst))
+  if lost.is_empty() { return none }
+
+  fix = report.fixes.get(group.region).map(it => Int(it)) else dusk
+  eased: Int = match report.workaround {
+    :unavailable => dusk
+    :unknown => if is_worst { dusk } else { 0 }
+    :available => report.workaround_at else 0
+  }
+
+  Stretch {
+    first: report.started_at else if is_worst { dawn } else { report.reported_at },
+    last_affected: fix,
+    last_blocked: if lost.has(:sign_in) or lost.has(:checkout) { min(fix, eased) } else { 0 },
+  }
+}
+
+// How long the group has suffered at each minute from dawn to noon, counting harm that ends then.
+fn replay(group: Group, stretches: [Stretch]) -> List<Suffering> {
+  var marks = List<Suffering>(), affected = 0, blocked = 0
+  for minute in dawn..=noon {
+    var last_affected = 0, last_blocked = 0
+    for it in stretches {
+      if it.first > minute { continue }
+      last_affected = max(last_affected, it.last_affected)
+      last_blocked = max(last_blocked, it.last_blocked)
+    }
+
+    marks.push(Suffering {
+      customers: group.customers,
+      affected: if minute <= last_affected { affected } else { none },
+      blocked: if minute <= last_blocked { blocked } else { none },
+    })
+
+    affected = if minute < last_affected { affected + 1 } else { 0 }
+    blocked = if minute < last_blocked { blocked + 1 } else { 0 }
+  }
+
+  marks
+}
+
+fn remaining(reports: [Report], is_worst: Bool) -> List<Suffering> {
+  groups.map(group => {
+    stretches = reports.filter_map(report => stretch_of(report, group, is_worst))
+    var mark = replay(group, stretches)[noon - dawn]
+    if not stretches.any(it => it.last_affected == dusk) { mark.affected = none }
+    if not stretches.any(it => it.last_blocked == dusk) { mark.blocked = none }
+    mark
+  })
+}
+
+test "reports with fixes and workaround times give what a replay does" (
+  stories: [Story; 5],
+  bound: Bound,
+) {
+  set_time_limit(120s)
+  reports = reports_of(stories)
+  marks = remaining(reports, bound == :possible)
+  expect impact.count(reports, :affected, bound) == affected_for(marks, 0)
+  expect impact.count(reports, :blocked, bound) == blocked_for(marks, 0)
+  for rule in severity.rules {
+    expect rule.reach(reports, bound, noon) == match rule.harm {
+      :affected => affected_for(marks, rule.minutes)
+      :blocked => blocked_for(marks, rule.minutes)
+    }
+  }
+
+  labels = List.filled_by(130, minutes => label_after(marks, minutes))
+  expect level(reports, bound, noon).label == labels[0]
+  expect escalation.next(reports, bound, noon).map(it => it.at - noon)
+    == labels.find_where(label => label != labels[0]).map(it => Int(it))
+}
+
+test "a fixed region has no more at stake than a working one" (stories: [Story; 3]) {
+  set_time_limit(120s)
+  reports = reports_of(stories)
+  var working = copy reports
+  for i, report in reports {
+    for region, _ in report.fixes { working[i].answers[:region(region)] = :working }
+    working[i].fixes = Map()
+  }
+
+  for question in interview.open_questions(reports) {
+    expect question.stake
+      == stake(working[question.about.report_id - 1], question.about.topic, working)
   }
 }

@@ -132,6 +132,33 @@ pub fn Report.hits(self, group: Group, harm: Harm, bound: Bound) -> Bool {
     and not @fixes.has(group.region)
 }
 
+// Whether it has harmed the group at any time. Until a workaround was found, there was none.
+pub fn Report.has_hit(self, group: Group, harm: Harm, bound: Bound) -> Bool {
+  @covers(:region(group.region), bound)
+    and @covers(:version(group.version), bound)
+    and (harm == :affected or @lacks_workaround(bound) or @workaround_found_at() is not none)
+    and Feature.all.any(feature => {
+      (harm == :affected or feature.is_essential) and @breaks(feature, group, :affected, bound)
+    })
+}
+
+// When this harm ended in a region, or none if it goes on. A workaround only ends being blocked.
+pub fn Report.end(self, region: Region, harm: Harm) -> Minute? {
+  fix = @fixes.get(region)
+  if harm == :blocked and @workaround_found_at() is some(found) {
+    return min(found, fix else found)
+  }
+
+  fix
+}
+
+// Whether it harms the group from this minute into the next.
+pub fn Report.hits_during(self, minute: Int, group: Group, harm: Harm, bound: Bound) -> Bool {
+  if @start(bound) is some(start) and minute < start { return false }
+  if @end(group.region, harm) is some(end) and minute >= end { return false }
+  @has_hit(group, harm, bound)
+}
+
 pub fn Report.fixed_at(self, region: Region) -> Minute? {
   if @answer(:region(region)) == :working { none } else { @fixes.get(region) }
 }
@@ -158,10 +185,4 @@ pub fn Report.start(self, bound: Bound) -> Minute? {
     :confirmed => @started_at else @reported_at
     :possible => @started_at
   }
-}
-
-// A wait of zero is always over, so that a clock that's set back can't hide a failure.
-pub fn Report.has_lasted(self, minutes: u16, bound: Bound, now: Int) -> Bool {
-  start = @start(bound) else return true
-  minutes == 0 or now >= Int(start) + minutes
 }

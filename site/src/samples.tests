@@ -52,3 +52,52 @@ pub fn report_of(sketch: Sketch) -> Report {
   if sketch.lead is some(lead) { report.started_at = report.reported_at - lead }
   report
 }
+
+// Minutes before noon. There are few, so that one harm often begins just as another ends, or a
+// minute later, and so that waits land on the rules' limits.
+pub table Ago | minutes: Age {
+  m60         | 60
+  m0          | 0
+  m120        | 120
+  m30         | 30
+  m59         | 59
+  m61         | 61
+  m90         | 90
+  m121        | 121
+  m1          | 1
+}
+
+// A report with a past. A time that's out of order is moved to the report's.
+pub data Story {
+  answers: [Answer; 13],
+  workaround: Workaround,
+  reported: Ago,
+  started: Ago?,
+  found: Ago?,
+  fixes: [Ago?; 4],
+}
+
+pub fn reports_of(stories: [Story]) -> List<Report> {
+  var reports = List<Report>()
+  for i, story in stories {
+    reported_ago = story.reported.minutes
+    var report = report_of(Sketch {
+      answers: story.answers,
+      workaround: story.workaround,
+      reported_ago,
+      lead: none,
+    })
+
+    report.id = i + 1
+    if story.started is some(ago) { report.started_at = noon - max(ago.minutes, reported_ago) }
+    if story.found is some(ago) { report.workaround_at = noon - min(ago.minutes, reported_ago) }
+    for region in Region.all {
+      ago = story.fixes[Int(region)] else continue
+      report.fixes[region] = noon - min(ago.minutes, reported_ago)
+    }
+
+    reports.push(report)
+  }
+
+  reports
+}

@@ -1,5 +1,5 @@
 // Tiffin's made-up policy for how serious an incident is.
-import ./customers { customer_total }
+import ./customers { Group, customer_total, groups }
 import ./impact
 import ./report { Bound, Harm, Report }
 import ./words
@@ -46,14 +46,15 @@ pub const rules: List<Rule> = [
   Rule { severity: :sev4, harm: :affected, customers: 1 },
 ]
 
-// The reports that have gone on for long enough to count toward this rule. A customer's wait thus
-// starts with the first failure that hit them, and not with the first one anywhere.
-pub fn Rule.ripe(self, reports: [Report], bound: Bound, now: Int) -> List<Report> {
-  reports.filter(report => report.has_lasted(@minutes, bound, now))
+// A customer's wait runs from the start of their own unbroken harm, and not from the first failure
+// anywhere. A wait of zero is always over, so that a clock that's set back can't hide a failure.
+pub fn Rule.counts(self, group: Group, reports: [Report], bound: Bound, now: Int) -> Bool {
+  if @minutes == 0 { return impact.is_hit(reports, group, @harm, bound) }
+  impact.is_hit_since(now.saturating_sub(@minutes), reports, group, @harm, bound)
 }
 
 pub fn Rule.reach(self, reports: [Report], bound: Bound, now: Int) -> Int {
-  impact.count(@ripe(reports, bound, now), @harm, bound)
+  groups.sum(group => if @counts(group, reports, bound, now) { group.customers } else { 0 })
 }
 
 pub fn Rule.is_met(self, reports: [Report], bound: Bound, now: Int) -> Bool {

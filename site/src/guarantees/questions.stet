@@ -3,9 +3,9 @@ import ../customers { Group, groups }
 import ../impact { count }
 import ../interview { Topic, is_open, open_questions }
 import ../report { Harm, Part, Report }
-import ../severity { level, rules }
+import ../severity { level }
 import ./counting { count_grows }
-import ./safety { ruled_out_reaches_nobody }
+import ./growth { level_grows }
 
 // When the page says "There's nothing left to ask", each count is one number, and the severity to
 // act on is the confirmed one, now and at any other time.
@@ -19,22 +19,16 @@ pub proof fn nothing_to_ask_closes_the_range(reports: [Report], harm: Harm, now:
 
   count_grows(groups, reports, :possible, reports, :confirmed, harm)
   count_grows(groups, reports, :confirmed, reports, :possible, harm)
-  prove every rule in rules {
-    rule.reach(reports, :possible, now) == rule.reach(reports, :confirmed, now)
-  } by {
-    spec possible = rule.ripe(reports, :possible, now)
-    spec confirmed = rule.ripe(reports, :confirmed, now)
-    count_grows(groups, possible, :possible, confirmed, :confirmed, rule.harm)
-    count_grows(groups, confirmed, :confirmed, possible, :possible, rule.harm)
-  }
+  level_grows(reports, :possible, now, reports, :confirmed, now)
+  level_grows(reports, :confirmed, now, reports, :possible, now)
 }
 
 // Both ends of the range agree on whom the report hits, and on since when if it hits anyone.
 spec fn is_settled(report: Report) -> Bool {
   every group: Group {
     every harm: Harm {
-      report.hits(group, harm, :possible) == report.hits(group, harm, :confirmed)
-        and if report.hits(group, harm, :possible) { report.started_at is not none }
+      report.has_hit(group, harm, :possible) == report.has_hit(group, harm, :confirmed)
+        and if report.has_hit(group, harm, :possible) { report.started_at is not none }
     }
   }
 }

@@ -27,15 +27,20 @@ spec fn loses(group: Group, feature: Feature, report: Report, bound: Bound) -> B
     and is_down(report, :version(group.version), bound)
 }
 
-spec fn suffers(group: Group, harm: Harm, report: Report, bound: Bound) -> Bool {
+spec fn is_exposed(group: Group, harm: Harm, report: Report, bound: Bound) -> Bool {
   match harm {
     :affected => any feature: Feature { loses(group, feature, report, bound) }
-    :blocked => is_stuck(report, bound)
-      and (loses(group, :sign_in, report, bound) or loses(group, :checkout, report, bound))
+    :blocked => loses(group, :sign_in, report, bound) or loses(group, :checkout, report, bound)
   }
 }
 
-// A count is the customers whom at least one report harms: all of them, and each of them once.
+spec fn suffers(group: Group, harm: Harm, report: Report, bound: Bound) -> Bool {
+  is_exposed(group, harm, report, bound)
+    and (harm == :affected or is_stuck(report, bound))
+    and report.fixes.get(group.region) is none
+}
+
+// A count is the customers whom at least one report still harms: all of them, and each once.
 pub proof fn count_is_exact(reports: [Report], harm: Harm, bound: Bound) {
   claim count(reports, harm, bound) == groups.sum(group => {
     is_harmed = any report in reports { suffers(group, harm, report, bound) }
@@ -50,24 +55,35 @@ pub proof fn count_is_exact(reports: [Report], harm: Harm, bound: Bound) {
 
 // An unknown start is taken as long ago for the upper count, and as the report's time for the
 // lower.
-spec fn has_waited(report: Report, minutes: Int, bound: Bound, now: Int) -> Bool {
-  if minutes == 0 { return true }
-  if report.started_at is some(start) { return now - start >= minutes }
-  bound == :possible or now - report.reported_at >= minutes
+spec fn has_begun(report: Report, bound: Bound, minute: Int) -> Bool {
+  if report.started_at is some(start) { return minute >= start }
+  bound == :possible or minute >= report.reported_at
 }
 
-// A rule counts the customers whom one and the same report has harmed for long enough.
+spec fn is_stuck_in(minute: Int, report: Report, bound: Bound) -> Bool {
+  is_stuck(report, bound)
+    or report.workaround == :available and report.workaround_at is some(found) and minute < found
+}
+
+spec fn suffers_in(minute: Int, group: Group, harm: Harm, report: Report, bound: Bound) -> Bool {
+  if report.fixes.get(group.region) is some(fix) and minute >= fix { return false }
+  has_begun(report, bound, minute)
+    and is_exposed(group, harm, report, bound)
+    and (harm == :affected or is_stuck_in(minute, report, bound))
+}
+
+// A rule counts the customers who are still harmed, and whom one report or another harms in every
+// minute from the start of its wait on.
 pub proof fn wait_is_exact(rule: Rule, reports: [Report], bound: Bound, now: Int) {
   claim rule.reach(reports, bound, now) == groups.sum(group => {
-    has_suffered = any report in reports {
-      suffers(group, rule.harm, report, bound) and has_waited(report, rule.minutes, bound, now)
-    }
-
-    if has_suffered { group.customers } else { 0 }
+    if has_waited(group, rule, reports, bound, now) { group.customers } else { 0 }
   })
+}
 
-  count_is_exact(rule.ripe(reports, bound, now), rule.harm, bound)
-  prove every report in reports {
-    report.has_lasted(rule.minutes, bound, now) == has_waited(report, rule.minutes, bound, now)
+spec fn has_waited(group: Group, rule: Rule, reports: [Report], bound: Bound, now: Int) -> Bool {
+  (any report in reports { suffers(group, rule.harm, report, bound) }) and every minute: Int {
+    if rule.minutes > 0 and minute >= now - rule.minutes {
+      any report in reports { suffers_in(minute, group, rule.harm, report, bound) }
+    }
   }
 }

@@ -4,7 +4,6 @@ import ../customers { Group, Region, Version, groups }
 import ../impact { count, is_hit }
 import ../report { Bound, Part, Report }
 import ../severity { Severity, level, rules }
-import ./counting { count_grows }
 
 // A report that's dropped from the interview and the message can't be reaching anyone.
 pub proof fn ruled_out_reaches_nobody(report: Report, group: Group) {
@@ -61,8 +60,6 @@ pub proof fn harm_gives_a_severity(reports: [Report], bound: Bound, now: Int) {
   blocked_are_affected(reports, bound)
   prove every rule in rules {
     rule.reach(reports, bound, now) <= count(reports, rule.harm, bound)
-  } by {
-    count_grows(groups, rule.ripe(reports, bound, now), bound, reports, bound, rule.harm)
   }
 }
 
