@@ -7,6 +7,7 @@
   --blocked: light-dark(#b3172f, #ff5d6e);
   --affected: light-dark(#f0861c, #f9a23f);
   --in-doubt: light-dark(#c46a0c, #d8903e);
+  --recovered: light-dark(#1a9478, #3fc9a5);
   --clear: light-dark(#d5dae3, #394150);
 }
 

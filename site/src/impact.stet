@@ -69,6 +69,19 @@ pub fn range_among(among: [Group], reports: [Report], harm: Harm) -> Range {
   }
 }
 
+pub fn was_hit(reports: [Report], group: Group, bound: Bound) -> Bool {
+  reports.any(report => report.has_hit(group, :affected, bound))
+}
+
+// The customers who have been affected at any time, each counted once.
+pub fn total(reports: [Report], bound: Bound) -> Int {
+  groups.sum(group => if was_hit(reports, group, bound) { group.customers } else { 0 })
+}
+
+pub fn total_range(reports: [Report]) -> Range {
+  Range { lower: total(reports, :confirmed), upper: total(reports, :possible) }
+}
+
 // The customers who are confirmed to be hit by more than one report.
 pub fn count_shared(reports: [Report]) -> Int {
   groups.sum(group => {
@@ -82,12 +95,19 @@ pub table Standing | label: Str {
   blocked          | "Blocked"
   affected         | "Affected"
   in_doubt         | "In doubt"
+  recovered        | "Recovered"
+  recovered_if_hit | "Recovered, if hit"
   clear            | "Not hit"
 }
 
 pub fn standing(reports: [Report], group: Group) -> Standing {
   // A group is shown as not hit only if every report has ruled it out.
-  claim (result == :clear) == (not is_hit(reports, group, :affected, :possible))
+  claim (result == :clear) == (not was_hit(reports, group, :possible))
+
+  // Nobody is shown as recovered who may still be affected, or who may never have been.
+  claim (result is :blocked | :affected | :in_doubt) == is_hit(reports, group, :affected, :possible)
+  claim (result == :recovered)
+    == (was_hit(reports, group, :confirmed) and not is_hit(reports, group, :affected, :possible))
 
   // The map marks as harmed just the customers who are in the lower counts.
   claim (result == :blocked) == is_hit(reports, group, :blocked, :confirmed)
@@ -95,5 +115,7 @@ pub fn standing(reports: [Report], group: Group) -> Standing {
 
   if is_hit(reports, group, :blocked, :confirmed) { return :blocked }
   if is_hit(reports, group, :affected, :confirmed) { return :affected }
-  if is_hit(reports, group, :affected, :possible) { :in_doubt } else { :clear }
+  if is_hit(reports, group, :affected, :possible) { return :in_doubt }
+  if not was_hit(reports, group, :possible) { return :clear }
+  if was_hit(reports, group, :confirmed) { :recovered } else { :recovered_if_hit }
 }

@@ -1,4 +1,4 @@
-import ./samples { blank, outage, unsure_of }
+import ./samples { blank, fixed, noon, outage, unsure_of }
 
 // In Europe on 8.2 there are 3,600 browsers, 5,200 regulars, 4,800 explorers, 3,000 newcomers,
 // 2,800 worriers and 1,600 devotees.
@@ -44,4 +44,11 @@ test "only an essential feature with no workaround blocks a customer" {
     == Range { lower: 0, upper: 14_600 }
   expect range([Report { ..checkout, workaround: :available }], :blocked)
     == Range { lower: 0, upper: 0 }
+}
+
+test "the total counts each customer once, whether or not their failures are fixed" {
+  reports = [fixed(unsure_of(checkout, :version(:v7_9)), :europe, noon), search]
+  expect total_range(reports) == Range { lower: 18_200, upper: 18_200 + 4400 }
+  expect range(reports, :affected) == Range { lower: 13_000, upper: 13_000 }
+  expect total_range([]) == Range { lower: 0, upper: 0 }
 }

@@ -179,6 +179,11 @@ test "reports with fixes and workaround times give what a replay does" (
   marks = remaining(reports, bound == :possible)
   expect impact.count(reports, :affected, bound) == affected_for(marks, 0)
   expect impact.count(reports, :blocked, bound) == blocked_for(marks, 0)
+  expect impact.total(reports, bound)
+    == groups
+      .filter(group => reports.any(it => stretch_of(it, group, bound == :possible) is not none))
+      .sum(group => group.customers)
+
   for rule in severity.rules {
     expect rule.reach(reports, bound, noon) == match rule.harm {
       :affected => affected_for(marks, rule.minutes)

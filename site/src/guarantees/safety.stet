@@ -1,22 +1,28 @@
 // What would hurt the people who rely on the verdict, whatever the rules may say.
 import ../contradiction { reports_to_warn_of }
 import ../customers { Group, Region, Version, groups }
-import ../impact { count, is_hit }
+import ../impact { count, is_hit, total }
 import ../report { Bound, Part, Report }
 import ../severity { Severity, level, rules }
 
-// A report that's dropped from the interview and the message can't be reaching anyone.
+// A report that's dropped from the interview and the message can't ever have reached anyone.
 pub proof fn ruled_out_reaches_nobody(report: Report, group: Group) {
   require report.is_ruled_out()
 
   claim not report.hits(group, :affected, :possible)
+  claim not report.has_hit(group, :affected, :possible)
 }
 
-// The converse: a report that reaches nobody is never announced or asked about.
+// The converse: a report that has reached nobody is never announced or asked about.
 pub proof fn standing_report_may_reach_someone(report: Report) {
   require not report.is_ruled_out()
 
-  claim any group in groups { report.hits(group, :affected, :possible) }
+  claim any group in groups { report.has_hit(group, :affected, :possible) }
+  claim every region: Region {
+    if report.needs_fix(region) {
+      any group in groups { report.hits(group, :affected, :possible) }
+    }
+  }
 
   // Devotees use every feature, and there are some in each region on each version.
   prove Region.all.all(region => Version.all.all(version => has_devotees(region, version)))
@@ -26,12 +32,15 @@ spec fn has_devotees(region: Region, version: Version) -> Bool {
   groups.any(it => it.region == region and it.version == version and it.habit == :devotees)
 }
 
-// A report in which something is failing never drops out of the counts without a warning.
+// A report in which something is failing never drops out of the counts without a warning, until
+// it's fixed everywhere. Even then it stays in the total.
 pub proof fn no_failure_vanishes_in_silence(reports: [Report], at: Int, part: Part) {
   require 0 <= at < reports.size and reports[at].answer(part) == :failing
 
   claim count(reports[at..at + 1], :affected, :possible) > 0
     or reports_to_warn_of(reports).has(reports[at])
+    or total(reports[at..at + 1], :possible) > 0
+      and every it: Region { not reports[at].needs_fix(it) }
 
   if not reports[at].is_ruled_out() { standing_report_may_reach_someone(reports[at]) }
 }

@@ -9,6 +9,8 @@ circle { stroke: transparent; stroke-width: 1.3; transition: fill 0.6s, stroke 0
 [data-standing="blocked"] circle { fill: var(--blocked); stroke: var(--blocked) }
 [data-standing="affected"] circle { fill: var(--affected); stroke: var(--affected) }
 [data-standing="in_doubt"] circle { fill: transparent; stroke: var(--in-doubt) }
+[data-standing="recovered"] circle { fill: var(--recovered); stroke: var(--recovered) }
+[data-standing="recovered_if_hit"] circle { fill: var(--clear); stroke: var(--recovered) }
 [data-standing="clear"] circle { fill: var(--clear) }
 .asked[data-standing] circle { stroke: var(--primary-text); stroke-width: 2 }
 

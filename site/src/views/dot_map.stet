@@ -68,12 +68,14 @@ fn is_asked_about(group: Group) -> Bool {
 view Legend() {
   <ul class="legend">
     for standing in Standing.all {
+      customers = customers_who_are(standing)
+      if customers == 0 and standing is :recovered | :recovered_if_hit { continue }
       <li>
         <svg viewBox="0 0 10 10" aria-hidden="true" data-standing={standing.name}>
           <circle cx="5" cy="5" r="3.4"/>
         </svg>
         if standing == :affected { "Others affected " } else { "{standing.label} " }
-        <b>{customers_who_are(standing).with_commas()}</b>
+        <b>{customers.with_commas()}</b>
       </li>
     }
     if not desk.agenda.is_empty() {

@@ -1,5 +1,6 @@
 import test_tabs { BrowserTab, css, open_tab }
-import ../pages { read, skip_to }
+import ../pages { nine_o_clock, open_with, read, skip_to }
+import ../samples { failing_since, fixed, unsure_of }
 
 with test_tabs
 
@@ -7,12 +8,12 @@ fn dots(tab: BrowserTab, within: Str) -> Int { tab.count(css(".map {within} circ
 
 test "the dots add up to the counts, at 200 customers each" {
   tab = open_tab("/")
-  expect Standing.all.map(it => dots(tab, "[data-standing={it.name}]")) == [0, 197, 355, 448]
+  expect Standing.all.map(it => dots(tab, "[data-standing={it.name}]")) == [0, 197, 355, 0, 0, 448]
   expect tab.texts(css(".legend b")) == ["0", "39,400", "71,000", "89,600"]
 
   skip_to(tab, "Payments: Is there a workaround?")
   tab.click("No, there's none")
-  expect Standing.all.map(it => dots(tab, "[data-standing={it.name}]")) == [73, 124, 355, 448]
+  expect Standing.all.map(it => dots(tab, "[data-standing={it.name}]")) == [73, 124, 355, 0, 0, 448]
   expect tab.texts(css(".legend b")) == ["14,600", "24,800", "71,000", "89,600"]
 }
 
@@ -44,4 +45,20 @@ test "the customers at stake in the question are ringed" {
   expect dots(tab, ".asked[data-standing=affected]") == 19
   tab.click("Don't know yet")
   expect dots(tab, ".asked") == 118
+}
+
+test "the recovered are told from those never hit, and from those who are still hit" {
+  start = nine_o_clock - 70
+  checkout = unsure_of(failing_since(start, [:checkout], [:europe]), :region(:asia_pacific))
+  tab = open_with([
+    fixed(fixed(checkout, :europe, nine_o_clock), :asia_pacific, nine_o_clock),
+    failing_since(start, [:chat], [:europe]),
+  ])
+
+  // Of Europe's 41,800 who check out, the 4,800 devotees use Support chat too.
+  expect tab.texts(css(".legend li")) == [
+    "Blocked 0", "Others affected 14,400", "In doubt 0", "Recovered 37,000",
+    "Recovered, if hit 26,800", "Not hit 121,800", "At stake in this question",
+  ]
+  expect Standing.all.map(it => dots(tab, "[data-standing={it.name}]")) == [0, 72, 0, 185, 134, 609]
 }
