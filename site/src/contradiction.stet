@@ -14,7 +14,11 @@ pub fn reports_to_warn_of(reports: [Report]) -> List<Report> {
       and any part: Part { report.answer(part) == :failing }
   }
 
-  reports.filter(report => has_failing_part(report) and report.is_ruled_out())
+  reports.filter(report => contradicts_itself(report))
+}
+
+pub fn contradicts_itself(report: Report) -> Bool {
+  has_failing_part(report) and report.is_ruled_out()
 }
 
 fn has_failing_part(report: Report) -> Bool {

@@ -3,6 +3,7 @@
 import ./customers { Feature, Region, Version }
 import ./impact
 import ./report { Minute, Report, Workaround }
+import ./resolution { is_resolved, may_still_fail }
 
 pub data Failure {
   features: List<Feature>,
@@ -13,7 +14,22 @@ pub data Failure {
   advice: Text,
 }
 
-pub data Facts { failures: List<Failure>, customers: Int, is_extent_known: Bool }
+// The time is that of the latest fix among these regions.
+pub data Recovery {
+  features: List<Feature>,
+  regions: List<Region>,
+  versions: List<Version>,
+  fixed_at: Minute,
+}
+
+pub data Facts {
+  failures: List<Failure>,
+  recoveries: List<Recovery>,
+  customers: Int,
+  is_extent_known: Bool,
+  is_resolved: Bool,
+  total: Int,
+}
 
 // There's nothing to say if no report could reach anyone.
 pub fn confirmed(reports: [Report]) -> Facts? {
@@ -21,6 +37,12 @@ pub fn confirmed(reports: [Report]) -> Facts? {
   claim if result is some(facts) {
     facts.customers == impact.count(reports, :affected, :confirmed)
       and facts.is_extent_known == (facts.customers == impact.count(reports, :affected, :possible))
+  }
+
+  claim if result is some(facts) {
+    facts.is_resolved == is_resolved(reports)
+      and facts.total == impact.total(reports, :confirmed)
+      and are_the_recoveries(facts.recoveries, reports)
   }
 
   // Each failure comes whole from one report, so two reports' facts are never crossed.
@@ -32,7 +54,7 @@ pub fn confirmed(reports: [Report]) -> Facts? {
     }
   }
 
-  // No report that has a confirmed failure is left out.
+  // No report that has a confirmed failure is left out, until it's fixed.
   claim if result is some(facts) {
     every report in reports {
       if is_public(report) {
@@ -49,16 +71,40 @@ pub fn confirmed(reports: [Report]) -> Facts? {
   range = impact.range(reports, :affected)
   Facts {
     failures: reports.filter(report => is_public(report)).map(report => failure_in(report)),
+    recoveries: recoveries_in(reports),
     customers: range.lower,
     is_extent_known: range.lower == range.upper,
+    is_resolved: is_resolved(reports),
+    total: impact.total(reports, :confirmed),
   }
 }
 
 pub fn is_public(report: Report) -> Bool {
   claim result
-    == (not report.is_ruled_out() and any it: Feature { report.answer(:feature(it)) == :failing })
+    == (not report.is_ruled_out()
+      and (any it: Feature { report.answer(:feature(it)) == :failing })
+      and if any it: Region {
+        report.fixes.has(it) and report.answer(:region(it)) != :working
+      } {
+        any it: Region {
+          report.answer(:region(it)) == :failing and not report.fixes.has(it)
+        }
+      })
 
-  not report.is_ruled_out() and Feature.all.any(it => report.covers(:feature(it), :confirmed))
+  not report.is_ruled_out()
+    and Feature.all.any(it => report.covers(:feature(it), :confirmed))
+    and (not report.has_fix() or Region.all.any(it => is_named(report, it, :unfixed)))
+}
+
+// A report's failing regions are split between its two paragraphs.
+pub type Progress = unfixed | fixed
+
+fn is_named(report: Report, region: Region, progress: Progress) -> Bool {
+  report.covers(:region(region), :confirmed) and report.needs_fix(region) == (progress == :unfixed)
+}
+
+pub spec fn has_failed_in(report: Report, region: Region, progress: Progress) -> Bool {
+  report.answer(:region(region)) == :failing and report.fixes.has(region) == (progress == :fixed)
 }
 
 fn failure_in(report: Report) -> Failure {
@@ -66,7 +112,7 @@ fn failure_in(report: Report) -> Failure {
 
   Failure {
     features: Feature.all.filter(it => report.covers(:feature(it), :confirmed)),
-    regions: Region.all.filter(it => report.covers(:region(it), :confirmed)),
+    regions: Region.all.filter(it => is_named(report, it, :unfixed)),
     versions: Version.all.filter(it => report.covers(:version(it), :confirmed)),
     started_at: report.started_at,
     workaround: report.workaround,
@@ -75,11 +121,75 @@ fn failure_in(report: Report) -> Failure {
 }
 
 // Each list has just the parts that are marked as failing, once each and in the page's order.
+// Regions that are fixed are left out.
 pub spec fn states_what_is_confirmed(failure: Failure, report: Report) -> Bool {
   failure.features == Feature.all.filter(it => report.answer(:feature(it)) == :failing)
-    and failure.regions == Region.all.filter(it => report.answer(:region(it)) == :failing)
+    and failure.regions == Region.all.filter(it => has_failed_in(report, it, :unfixed))
     and failure.versions == Version.all.filter(it => report.answer(:version(it)) == :failing)
     and failure.started_at == report.started_at
     and failure.workaround == report.workaround
     and failure.advice == if report.workaround == :available { report.advice } else { "" }
+}
+
+fn recoveries_in(reports: [Report]) -> List<Recovery> {
+  claim are_the_recoveries(result, reports)
+
+  var recoveries = List<Recovery>()
+  for report in reports {
+    if recovery_in(report, reports) is some(recovery) { recoveries.push(recovery) }
+  }
+
+  recoveries
+}
+
+// Each recovery comes whole from one report that has recovered, and no such report is left out.
+pub spec fn are_the_recoveries(recoveries: [Recovery], reports: [Report]) -> Bool {
+  (every recovery in recoveries {
+    any report in reports {
+      has_recovered(report, reports) and states_what_is_fixed(recovery, report)
+    }
+  })
+    and every report in reports {
+      if has_recovered(report, reports) {
+        any recovery in recoveries { states_what_is_fixed(recovery, report) }
+      }
+    }
+}
+
+fn recovery_in(report: Report, reports: [Report]) -> Recovery? {
+  claim (result is not none) == has_recovered(report, reports)
+  claim if result is some(recovery) { states_what_is_fixed(recovery, report) }
+
+  regions = Region.all.filter(it => is_named(report, it, :fixed))
+  fixed_at = try regions.map(region => report.fixes[region]).max()
+  features = Feature.all.filter(it => report.covers(:feature(it), :confirmed))
+  if report.is_ruled_out() or features.is_empty() { return none }
+  if may_still_fail(reports, features, regions) { return none }
+  versions = Version.all.filter(it => report.covers(:version(it), :confirmed))
+  Recovery { features, regions, versions, fixed_at }
+}
+
+// The report stands, with a failing feature and a fixed failing region, and none of those features
+// may still be failing in any of those regions.
+pub spec fn has_recovered(report: Report, reports: [Report]) -> Bool {
+  features = Feature.all.filter(it => report.answer(:feature(it)) == :failing)
+  regions = Region.all.filter(it => has_failed_in(report, it, :fixed))
+  not report.is_ruled_out()
+    and not features.is_empty()
+    and not regions.is_empty()
+    and not may_still_fail(reports, features, regions)
+}
+
+pub spec fn states_what_is_fixed(recovery: Recovery, report: Report) -> Bool {
+  recovery.features == Feature.all.filter(it => report.answer(:feature(it)) == :failing)
+    and recovery.regions == Region.all.filter(it => has_failed_in(report, it, :fixed))
+    and recovery.versions == Version.all.filter(it => report.answer(:version(it)) == :failing)
+    and is_latest_fix(recovery.fixed_at, report)
+}
+
+pub spec fn is_latest_fix(at: Minute, report: Report) -> Bool {
+  (any it: Region { has_failed_in(report, it, :fixed) and report.fixes[it] == at })
+    and every it: Region {
+      if has_failed_in(report, it, :fixed) { report.fixes[it] <= at }
+    }
 }

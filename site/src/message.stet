@@ -1,24 +1,32 @@
 // The public status message. It's given the confirmed facts, and never the reports.
 import time
-import ./customers { Region, Version }
-import ./facts { Facts, Failure, states_what_is_confirmed }
+import ./customers { Feature, Region, Version }
+import ./facts { Facts, Failure, Progress, Recovery, has_failed_in }
 import ./guarantees/wording
 import ./report { Minute, Report }
 import ./words { listed }
 
-const opening = "We are investigating reports of a problem with Tiffin."
-
 pub fn paragraphs(facts: Facts) -> List<Text> {
-  claim result.size >= 2 and result[0] == opening and result[result.size - 1] == extent(facts)
-  claim every i in 1..result.size - 1 {
-    any failure in facts.failures { wording.tells_of(result[i], failure) }
+  var written = [opening(facts)] + on_failures(facts) + on_recoveries(facts)
+  if ending(facts) is some(text) { written.push(text) }
+  written
+}
+
+fn opening(facts: Facts) -> Text {
+  if facts.is_resolved { return "The problem with Tiffin is resolved." }
+  "We are investigating reports of a problem with Tiffin."
+}
+
+pub fn on_failures(facts: Facts) -> List<Text> {
+  claim every text in result {
+    any failure in facts.failures { wording.tells_of(text, failure) }
   }
 
   claim every failure in facts.failures {
     any text in result { wording.tells_of(text, failure) }
   }
 
-  var written: List<Text> = [opening]
+  var written = List<Text>()
   for at, failure in facts.failures {
     invariant every it in facts.failures[..at] {
       any text in written { wording.tells_of(text, it) }
@@ -29,36 +37,77 @@ pub fn paragraphs(facts: Facts) -> List<Text> {
     if not written.has(paragraph) { written.push(paragraph) }
   }
 
-  written + [extent(facts)]
+  written
+}
+
+pub fn on_recoveries(facts: Facts) -> List<Text> {
+  claim every text in result {
+    any recovery in facts.recoveries { wording.tells_of_recovery(text, recovery) }
+  }
+
+  claim every recovery in facts.recoveries {
+    any text in result { wording.tells_of_recovery(text, recovery) }
+  }
+
+  var written = List<Text>()
+  for recovery in facts.recoveries {
+    paragraph = describe_recovery(recovery)
+    if not written.has(paragraph) { written.push(paragraph) }
+  }
+
+  written
 }
 
 fn describe(failure: Failure) -> Text {
   claim wording.tells_of(result, failure)
 
-  features = listed(failure.features.map(it => Text(it.label)))
-  verb = if failure.features.size == 1 { "is" } else { "are" }
-  var text = "{features} {verb} failing for {audience(failure)}."
+  whom = audience(failure.regions, failure.versions)
+  var text = "{subject(failure.features)} failing for {whom}."
   if failure.started_at is some(start) { text += " This began at about {in_utc(start)}." }
   text + workaround(failure)
 }
 
-// This says "some customers" unless it's confirmed both where and on what the failure happens.
-fn audience(failure: Failure) -> Text {
+fn describe_recovery(recovery: Recovery) -> Text {
+  claim wording.tells_of_recovery(result, recovery)
+
+  whom = audience(recovery.regions, recovery.versions)
+  when = in_utc(recovery.fixed_at)
+  "{subject(recovery.features)} working again for {whom}. This was fixed at about {when}."
+}
+
+fn subject(features: [Feature]) -> Text {
   claim every report: Report {
-    if states_what_is_confirmed(failure, report) {
-      result == wording.for_whom(report) + wording.in_regions(report) + wording.on_versions(report)
+    if features == Feature.all.filter(it => report.answer(:feature(it)) == :failing) {
+      result == wording.what_fails(report)
     }
   }
 
-  is_vague = failure.regions.is_empty() or failure.versions.is_empty()
+  verb = if features.size == 1 { "is" } else { "are" }
+  "{listed(features.map(it => Text(it.label)))} {verb}"
+}
+
+// This says "some customers" unless it's confirmed both where and on what the failure happens.
+fn audience(regions: [Region], versions: [Version]) -> Text {
+  claim every report: Report {
+    every progress: Progress {
+      if regions == Region.all.filter(it => has_failed_in(report, it, progress))
+          and versions == Version.all.filter(it => report.answer(:version(it)) == :failing) {
+        result == wording.audience(report, progress)
+      }
+    }
+  }
+
+  is_vague = regions.is_empty() or versions.is_empty()
   who = if is_vague { "some customers" } else { "customers" }
-  "{who}{place(failure.regions)}{app(failure.versions)}"
+  "{who}{place(regions)}{app(versions)}"
 }
 
 fn place(regions: [Region]) -> Text {
   claim every report: Report {
-    if regions == Region.all.filter(it => report.answer(:region(it)) == :failing) {
-      result == wording.in_regions(report)
+    every progress: Progress {
+      if regions == Region.all.filter(it => has_failed_in(report, it, progress)) {
+        result == wording.in_regions(report, progress)
+      }
     }
   }
 
@@ -87,6 +136,12 @@ fn workaround(failure: Failure) -> Text {
     :available if failure.advice.is_blank() => " A workaround is available."
     :available => " Workaround: {failure.advice.trim()}"
   }
+}
+
+fn ending(facts: Facts) -> Text? {
+  if not facts.is_resolved { return extent(facts) }
+  if facts.total == 0 { return none }
+  "At least {facts.total.with_commas()} customers were affected."
 }
 
 fn extent(facts: Facts) -> Text {

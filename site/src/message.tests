@@ -1,12 +1,13 @@
-import ./customers { Feature }
 import ./facts { confirmed }
 import ./impact
 import ./report { Report, feature_parts, last_minute, region_parts, version_parts }
-import ./samples { Sketch, blank, noon, outage, report_of, unsure_of }
+import ./samples {
+  Sketch, Story, blank, failing_since, fixed, noon, outage, report_of, reports_of, unsure_of,
+}
 
 const checkout: Report = outage([:checkout], [:europe], [:v8_2])
 
-// The message without its first paragraph, which is always the same.
+// The message without its opening.
 fn body(reports: [Report]) -> List<Text> {
   all = paragraphs(confirmed(reports) else return [])
   all[1..]
@@ -68,7 +69,7 @@ test "a report that has been ruled out isn't announced" {
 }
 
 test "a feature is named just when a report that stands has confirmed it" (reports: List<Report>) {
-  text = body(reports.map(report => Report { ..report, advice: "" })).join("\n")
+  text = body(reports.map(report => Report { ..report, advice: "", fixes: Map() })).join("\n")
   for feature in Feature.all {
     is_confirmed =
       reports.any(it => it.answer(:feature(feature)) == :failing and not it.is_ruled_out())
@@ -142,4 +143,90 @@ test "a start reads back from the message as the very minute that was given" (st
   month_number = (time.month_names.find(month) else panic("not a month: {month}")) + 1
   date = "{year}-{month_number.zero_pad(2)}-{number_in(day).zero_pad(2)}"
   expect time.parse("{date}T{clock}:00Z") == Moment.from_seconds(Int(start) * 60)
+}
+
+const payments: Report = failing_since(noon - 70, [:checkout], [:europe])
+const mended: Report = fixed(payments, :europe, noon)
+const working_again = "Checkout is working again for customers in Europe on all app versions. This was fixed at about 12:00 UTC on 8 January 2027."
+const investigating = "We are investigating reports of a problem with Tiffin."
+const resolved = "The problem with Tiffin is resolved."
+const working_out = "We are still working out who is affected."
+
+fn whole(reports: [Report]) -> List<Text> { paragraphs(confirmed(reports) else return []) }
+
+test "a resolved incident gives the all-clear once, and its total" {
+  expect whole([mended]) == [resolved, working_again, "At least 41,800 customers were affected."]
+  expect whole([mended, mended]) == whole([mended])
+}
+
+test "a resolved incident in which nobody is confirmed has no ending" {
+  expect whole([unsure_of(mended, :region(:europe))]) == [resolved]
+  vague = unsure_of(outage([:sign_in, :chat], [:europe], []), :version(:v8_0))
+  expect whole([fixed(vague, :europe, noon)]) == [
+    resolved,
+    "Sign-in and Support chat are working again for some customers in Europe. This was fixed at about 12:00 UTC on 8 January 2027.",
+  ]
+}
+
+test "the all-clear has the latest fix among the regions that it names" {
+  wide = unsure_of(
+    failing_since(noon - 70, [:checkout], [:north_america, :europe]),
+    :region(:asia_pacific),
+  )
+  report =
+    fixed(fixed(fixed(wide, :north_america, noon - 5), :europe, noon - 9), :asia_pacific, noon)
+  expect body([report])[0]
+    == "Checkout is working again for customers in North America and Europe on all app versions. This was fixed at about 11:55 UTC on 8 January 2027."
+}
+
+test "every failure comes before any all-clear" {
+  elsewhere = failing_since(noon, [:checkout], [:latin_america])
+  expect body([mended, elsewhere])
+    == [body([elsewhere])[0], working_again, "At least 13,600 customers are affected."]
+}
+
+test "the all-clear waits for any report that may have that feature failing there" {
+  on_8_2 = fixed(checkout, :europe, noon)
+  other = each(
+    blank(),
+    outage([:checkout], [:europe], [:v7_9]),
+    unsure_of(outage([:chat], [:europe], [:v7_9]), :feature(:checkout)),
+    unsure_of(outage([:checkout], [], [:v7_9]), :region(:europe)),
+    Report { ..checkout, workaround: :available },
+    outage([:checkout], [:europe], []),
+  )
+  expect whole([on_8_2]).any(it => it.contains("working again"))
+  expect not whole([on_8_2, other]).any(it => it.contains("working again") or it == resolved)
+}
+
+test "a false alarm holds nothing back, and a report that's ruled out gets no all-clear" {
+  alarm = unsure_of(unsure_of(outage([], [], []), :feature(:checkout)), :region(:europe))
+  expect whole([mended, alarm]) == whole([mended])
+  expect whole([mended, fixed(outage([:chat], [:europe], []), :europe, noon)])
+    == [investigating, working_again, working_out]
+}
+
+test "a fix on a working region changes no word" {
+  vague = unsure_of(payments, :region(:europe))
+  expect whole([fixed(vague, :latin_america, noon)]) == whole([vague])
+}
+
+test "with fixes, a feature is said to fail just where one remains, and to work only where none may" (
+  stories: [Story; 2],
+) {
+  reports = reports_of(stories)
+  text = whole(reports)
+  standing = reports.filter(it => not it.is_ruled_out())
+  for feature in Feature.all {
+    for region in Region.all {
+      about = text.filter(it => named_in(it).has(feature.label) and named_in(it).has(region.label))
+      answers = standing
+        .filter(it => not it.fixes.has(region))
+        .map(it => (it.answer(:feature(feature)), it.answer(:region(region))))
+      expect about.any(it => it.contains(" failing for ")) == answers.has((:failing, :failing))
+      if text.has(resolved) or about.any(it => it.contains(" working again ")) {
+        expect answers.all(it => it.0 == :working or it.1 == :working)
+      }
+    }
+  }
 }

@@ -163,6 +163,8 @@ pub fn Report.fixed_at(self, region: Region) -> Minute? {
   if @answer(:region(region)) == :working { none } else { @fixes.get(region) }
 }
 
+pub fn Report.has_fix(self) -> Bool { Region.all.any(region => @fixed_at(region) is not none) }
+
 pub fn Report.needs_fix(self, region: Region) -> Bool {
   @answer(:region(region)) != :working and not @fixes.has(region)
 }

@@ -2,10 +2,14 @@
 // here from the reports' own answers, so that nothing can slip in between them and the text.
 import time
 import ../customers { Feature, Region, Version }
-import ../facts { Facts, Failure, confirmed, is_public, states_what_is_confirmed }
-import ../impact { count }
-import ../message { paragraphs }
+import ../facts {
+  Facts, Failure, Progress, Recovery, confirmed, has_failed_in, has_recovered, is_latest_fix,
+  is_public, states_what_is_confirmed, states_what_is_fixed,
+}
+import ../impact { count, total }
+import ../message { on_failures, on_recoveries, paragraphs }
 import ../report { Minute, Part, Report }
+import ../resolution { is_resolved }
 
 spec fn is_failing(report: Report, part: Part) -> Bool { report.answer(part) == :failing }
 
@@ -15,20 +19,20 @@ spec fn in_words(names: [Text]) -> [u8] {
   names[..names.size - 1].join(", ") + " and " + names[names.size - 1]
 }
 
-spec fn what_fails(report: Report) -> [u8] {
+pub spec fn what_fails(report: Report) -> [u8] {
   features = Feature.all.filter(it => is_failing(report, :feature(it)))
   in_words(features.map(it => Text(it.label))) + if features.size == 1 { " is" } else { " are" }
 }
 
-pub spec fn for_whom(report: Report) -> [u8] {
-  is_placed = (any it: Region { is_failing(report, :region(it)) })
+spec fn for_whom(report: Report, progress: Progress) -> [u8] {
+  is_placed = (any it: Region { has_failed_in(report, it, progress) })
     and any it: Version { is_failing(report, :version(it)) }
   if is_placed { "customers" } else { "some customers" }
 }
 
-pub spec fn in_regions(report: Report) -> [u8] {
-  if every it: Region { is_failing(report, :region(it)) } { return " in all regions" }
-  regions = Region.all.filter(it => is_failing(report, :region(it)))
+pub spec fn in_regions(report: Report, progress: Progress) -> [u8] {
+  if every it: Region { has_failed_in(report, it, progress) } { return " in all regions" }
+  regions = Region.all.filter(it => has_failed_in(report, it, progress))
   if regions.is_empty() { "" } else { " in " + in_words(regions.map(it => Text(it.label))) }
 }
 
@@ -38,6 +42,12 @@ pub spec fn on_versions(report: Report) -> [u8] {
   if versions.is_empty() { return "" }
   (if versions.size == 1 { " on app version " } else { " on app versions " })
     + in_words(versions.map(it => Text(it.label)))
+}
+
+pub spec fn audience(report: Report, progress: Progress) -> [u8] {
+  opaque
+
+  for_whom(report, progress) + in_regions(report, progress) + on_versions(report)
 }
 
 spec fn two_digits(number: Int) -> [u8] {
@@ -80,15 +90,35 @@ spec fn statement(report: Report) -> [u8] {
 
   what_fails(report)
     + " failing for "
-    + for_whom(report)
-    + in_regions(report)
-    + on_versions(report)
+    + audience(report, :unfixed)
     + "."
     + since_when(report)
     + what_to_do(report)
 }
 
+spec fn all_clear(report: Report, at: Minute) -> [u8] {
+  opaque
+
+  what_fails(report)
+    + " working again for "
+    + audience(report, :fixed)
+    + ". This was fixed at about "
+    + utc_time(at)
+    + "."
+}
+
+spec fn how_it_stands(reports: [Report]) -> [u8] {
+  if is_resolved(reports) { return "The problem with Tiffin is resolved." }
+  "We are investigating reports of a problem with Tiffin."
+}
+
 spec fn how_many(reports: [Report]) -> [u8] {
+  if is_resolved(reports) {
+    return "At least "
+      + decimal_with_commas(total(reports, :confirmed))
+      + " customers were affected."
+  }
+
   lower = count(reports, :affected, :confirmed)
   if lower == 0 { return "We are still working out who is affected." }
   is_open = lower != count(reports, :affected, :possible)
@@ -105,21 +135,62 @@ pub spec fn tells_of(text: [u8], failure: Failure) -> Bool {
   }
 }
 
-// Between the opening and the number of customers, each paragraph is the statement of one report
-// that has a confirmed failure, and each such report has its paragraph.
-pub proof fn message_states_what_is_confirmed(reports: [Report], facts: Facts) {
+pub spec fn tells_of_recovery(text: [u8], recovery: Recovery) -> Bool {
+  every report: Report {
+    if states_what_is_fixed(recovery, report) { text == all_clear(report, recovery.fixed_at) }
+  }
+}
+
+// The message is its opening, the failures, the recoveries and its ending, and nothing else.
+pub proof fn message_is_in_order(reports: [Report], facts: Facts) {
   require confirmed(reports) == some(facts)
 
   spec text = paragraphs(facts)
-  claim text[0] == "We are investigating reports of a problem with Tiffin."
-  claim text[text.size - 1] == how_many(reports)
-  claim every i in 1..text.size - 1 {
-    any report in reports { is_public(report) and text[i] == statement(report) }
+  spec body = on_failures(facts) + on_recoveries(facts)
+  spec has_ending = not is_resolved(reports) or total(reports, :confirmed) != 0
+  claim text.size == 1 + body.size + if has_ending { 1 } else { 0 }
+  claim text[0] == how_it_stands(reports)
+  claim text[1..1 + body.size] == body
+  claim if has_ending { text[text.size - 1] == how_many(reports) }
+}
+
+// Each paragraph on a failure is the statement of one report that has a confirmed failure left, and
+// each such report has its paragraph.
+pub proof fn message_states_what_is_confirmed(reports: [Report], facts: Facts) {
+  require confirmed(reports) == some(facts)
+
+  spec text = on_failures(facts)
+  claim every paragraph in text {
+    any report in reports { is_public(report) and paragraph == statement(report) }
   }
 
   claim every report in reports {
     if is_public(report) {
       any paragraph in text { paragraph == statement(report) }
     }
+  }
+}
+
+// The same goes for the reports that have recovered.
+pub proof fn message_states_what_is_fixed(reports: [Report], facts: Facts) {
+  require confirmed(reports) == some(facts)
+
+  spec text = on_recoveries(facts)
+  claim every paragraph in text {
+    any report in reports {
+      has_recovered(report, reports) and is_all_clear_of(paragraph, report)
+    }
+  }
+
+  claim every report in reports {
+    if has_recovered(report, reports) {
+      any paragraph in text { is_all_clear_of(paragraph, report) }
+    }
+  }
+}
+
+spec fn is_all_clear_of(paragraph: [u8], report: Report) -> Bool {
+  any at: Minute {
+    is_latest_fix(at, report) and paragraph == all_clear(report, at)
   }
 }
