@@ -3,6 +3,7 @@ import ./customers { Feature, Group, Region, Version, groups, relies_on }
 import ./escalation
 import ./impact
 import ./interview { stake }
+import ./peak
 import ./report { Answer, Bound, Part, Report, feature_parts, region_parts, version_parts }
 import ./samples { Sketch, Story, noon, report_of, reports_of }
 import ./severity { level }
@@ -195,6 +196,24 @@ test "reports with fixes and workaround times give what a replay does" (
   expect level(reports, bound, noon).label == labels[0]
   expect escalation.next(reports, bound, noon).map(it => it.at - noon)
     == labels.find_where(label => label != labels[0]).map(it => Int(it))
+}
+
+test "the peak is the worst minute of a replay" (stories: [Story; 4], bound: Bound) {
+  set_time_limit(120s)
+  reports = reports_of(stories[..each(1, 2, 4)])
+  replays = groups.map(
+    group => replay(group, reports.filter_map(it => stretch_of(it, group, bound == :possible)))
+  )
+  labels = List.filled_by(noon - dawn + 1, at => label_after(replays.map(it => it[at]), 0))
+  worst = labels.filter(label => label != "None").min()
+  found = peak.so_far(reports, bound, noon)
+  expect found.severity.label == (worst else "None")
+
+  // The other peak may have been reached before dawn.
+  if bound == :confirmed {
+    expect found.at.map(at => Int(at) - dawn)
+      == labels.find_where(it => worst == it).map(at => Int(at))
+  }
 }
 
 test "a fixed region has no more at stake than a working one" (stories: [Story; 3]) {

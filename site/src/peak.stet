@@ -1,0 +1,69 @@
+// The worst that the severity has been, going by the answers as they stand.
+import ./customers { Group, Headcount, groups }
+import ./report { Bound, Harm, Minute, Report }
+import ./severity { Rule, Severity, rules }
+import ./spell { Spell, joined, long_ago, no_end, spans }
+
+// The time is when it was first reached, and is none just when there has been no severity.
+pub data Peak { severity: Severity, at: Minute? }
+
+pub fn so_far(reports: [Report], bound: Bound, now: Minute) -> Peak {
+  affected = ordeals(reports, :affected, bound, now)
+  blocked = ordeals(reports, :blocked, bound, now)
+  var peak = Peak { severity: :clear, at: none }
+  for rule in rules {
+    if peak.severity.is_above(rule.severity) { continue }
+    at = first_met(rule, if rule.harm == :blocked { blocked } else { affected }, now) else continue
+    if rule.severity.is_above(peak.severity) or peak.at is some(first) and at < first {
+      peak = Peak { severity: rule.severity, at }
+    }
+  }
+
+  peak
+}
+
+// The unbroken spells in which one group has suffered one kind of harm.
+data Ordeal { customers: Headcount, spells: List<Spell> }
+
+fn ordeals(reports: [Report], harm: Harm, bound: Bound, now: Minute) -> List<Ordeal> {
+  groups.map(group => {
+    spells = reports.filter_map(report => spell_of(report, group, harm, bound, now))
+    Ordeal { customers: group.customers, spells: joined(spells) }
+  })
+}
+
+fn spell_of(report: Report, group: Group, harm: Harm, bound: Bound, now: Minute) -> Spell? {
+  if not report.has_hit(group, harm, bound) { return none }
+  from: Int = report.start(bound) else long_ago
+  if report.end(group.region, harm) is some(until) { return Spell { from, until } }
+
+  // Harm that remains counts now, even if the clock has been set back to before its start.
+  Spell { from: min(from, now), until: no_end }
+}
+
+// A rule can only come to be met at a minute when some group's wait is over.
+fn first_met(rule: Rule, ordeals: [Ordeal], now: Minute) -> Minute? {
+  var at: Minute = 0
+  while reach(ordeals, rule.minutes, at) < rule.customers {
+    at = try next_wait_over(ordeals, rule.minutes, at, now)
+  }
+
+  at
+}
+
+fn reach(ordeals: [Ordeal], wait: u16, at: Minute) -> Int {
+  ordeals.sum(it => if spans(it.spells, Int(at) - wait, at) { it.customers } else { 0 })
+}
+
+fn next_wait_over(ordeals: [Ordeal], wait: u16, after: Minute, now: Minute) -> Minute? {
+  var soonest: Minute? = none
+  for ordeal in ordeals {
+    for spell in ordeal.spells {
+      if Int(after) - wait < spell.from <= Int(soonest else now) - wait {
+        soonest = spell.from + wait
+      }
+    }
+  }
+
+  soonest
+}
