@@ -55,9 +55,9 @@ html, body { background: var(--sidebar) }
   background: var(--severity);
 }
 
-.start-field { display: flex; flex-flow: row wrap; gap: 0.45rem }
-.start-field input { flex: 1 1 12rem; width: auto }
-.start-field p { flex-basis: 100% }
+.time-field { display: flex; flex-flow: row wrap; gap: 0.45rem }
+.time-field input { flex: 1 1 12rem; width: auto }
+.time-field p { flex-basis: 100% }
 
 @media (max-width: 1000px) {
   .workspace { grid-template-columns: minmax(0, 1fr) }

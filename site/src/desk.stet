@@ -5,6 +5,7 @@ import ./clock
 import ./drill
 import ./incident { Incident, Note }
 import ./interview { Unknown }
+import ./remedy { Remedy }
 import ./report { Answer, Finding, Part, Report }
 
 var opened_at = clock.minute_of(Clock.now())
@@ -32,6 +33,11 @@ pub fn record(id: Int, finding: Finding) { change(it => it.record(id, finding)) 
 
 pub fn record_rest(id: Int, parts: [Part], answer: Answer) {
   change(it => it.record_rest(id, parts, answer))
+}
+
+pub fn record_remedy(id: Int, remedy: Remedy) {
+  now = clock.now
+  change(it => it.record_remedy(id, remedy, now))
 }
 
 pub fn write(id: Int, note: Note, text: Str) {

@@ -3,7 +3,7 @@ import json
 import test_tabs { BrowserTab, css, open_blank_tab }
 import ./customers { Feature, Region, Version }
 import ./report { Minute, Report }
-import ./samples { outage }
+import ./samples { failing_since, outage }
 
 pub const nine_o_clock: Minute = 30_064_860
 
@@ -16,6 +16,11 @@ pub fn reported(team: Str, features: [Feature], regions: [Region], versions: [Ve
     started_at: nine_o_clock - 10,
   }
 }
+
+pub fn at(hour: Int, minute: Int) -> Minute { nine_o_clock + (hour - 9) * 60 + minute }
+
+// It has blocked 41,800 customers since 7:50, and so is SEV-1.
+pub const payments_outage: Report = failing_since(at(7, 50), [:checkout], [:europe])
 
 // Saves these reports, numbered from 1. An open page hears of it as another tab's change.
 pub fn save(tab: BrowserTab, reports: [Report]) {
@@ -40,6 +45,8 @@ pub fn read(tab: BrowserTab, selector: Str) -> Text {
 pub fn severity_of(tab: BrowserTab) -> Text { read(tab, "#severity strong") }
 
 pub fn customers_of(tab: BrowserTab) -> Text { read(tab, "#customers strong") }
+
+pub fn message_of(tab: BrowserTab) -> List<Text> { tab.texts(css("#status blockquote p")) }
 
 pub fn question_of(tab: BrowserTab) -> Text {
   "{read(tab, "#interview .source b")}: {read(tab, "#interview h3")}"

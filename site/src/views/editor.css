@@ -27,6 +27,8 @@ h3 { margin: 0; font-size: 0.95rem }
 .heading .link { font-size: inherit }
 .heading h3, .line > :first-child { flex: 1; white-space: nowrap }
 
+.found { flex: 1 }
+
 .segmented button { width: min(4.9rem, 18vw); min-height: 1.7rem; padding: 0; font-size: 0.8rem }
 [aria-pressed="true"]:is([data-answer="failing"], [data-answer="unavailable"]) { color: var(--destructive-foreground); background: var(--destructive-fill) }
 [aria-pressed="true"][data-answer="unknown"] { color: var(--warning) }

@@ -5,7 +5,7 @@ import ../desk
 import ../impact
 import ../report { Answer, Part, Report, Workaround, feature_parts, region_parts, version_parts }
 import ../severity { level }
-import ./start_field { StartEntry, StartField }
+import ./time_field { Occasion, TimeEntry, TimeField, occasions }
 import ./warnings { Warnings }
 
 type Open = nothing | adding | editing(report_id: Int)
@@ -64,13 +64,22 @@ view NewReport() {
 }
 
 // Each answer takes effect as it's given, so that its effect on the verdict can be seen. Only a
-// start waits, for "Use this time" or Done, since one that's half typed can look like a real time.
+// time waits, for its own button or Done, since one that's half typed can look like a real time.
 view Editor(report: Report) {
-  var entry = StartEntry(report)
+  var entries = Map.of(occasions, it => (it, TimeEntry(it, report)))
 
   fn finish() {
-    if @entry.take_start(report, clock.now) is some(start) { desk.record(report.id, :start(start)) }
-    if @entry.is_pending { Window.scroll_into_view("start") } else { close() }
+    for occasion in occasions {
+      if not @entries[occasion].is_pending or not occasion.applies_to(report) { continue }
+      at = @entries[occasion].take_time(report, clock.now) else {
+        Window.scroll_into_view(id_of(occasion))
+        return
+      }
+
+      occasion.record(report.id, at)
+    }
+
+    close()
   }
 
   <dialog.Sheet side={:right} class="editor" aria-label="Edit report" on.close={close()}>
@@ -91,12 +100,19 @@ view Editor(report: Report) {
     <Parts noun="features" parts={feature_parts} report={report}/>
     <Parts noun="regions" parts={region_parts} report={report}/>
     <Parts noun="versions" parts={version_parts} report={report}/>
-    <Start report={report} entry={edit @entry}/>
-    <WorkaroundFields report={report}/>
+    <Start report={report} entry={edit @entries[:start]}/>
+    <WorkaroundFields report={report} entry={edit @entries[:workaround]}/>
     <button class="ghost danger withdraw" on.click={withdraw(report.id)}>
       "Withdraw this report"
     </button>
   </dialog.Sheet>
+}
+
+fn id_of(occasion: Occasion) -> HtmlName {
+  match occasion {
+    :start => "start"
+    :workaround => "workaround"
+  }
 }
 
 fn withdraw(report_id: Int) {
@@ -160,14 +176,14 @@ view Parts(noun: Str, parts: [Part], report: Report) {
   </section>
 }
 
-view Start(report: Report, edit entry: StartEntry) {
+view Start(report: Report, edit entry: TimeEntry) {
   // This also drops a time that was typed before it, or Done would bring that back.
   fn mark_unknown() {
-    @entry = StartEntry(report)
+    @entry = TimeEntry(:start, report)
     desk.record(report.id, :start(none))
   }
 
-  <section id="start">
+  <section id={id_of(:start)}>
     <div class="heading">
       <h3>"Since when?"</h3>
       if report.started_at is some(start) {
@@ -177,7 +193,7 @@ view Start(report: Report, edit entry: StartEntry) {
         <span class="start muted">"Unknown"</span>
       }
     </div>
-    <StartField report={report} entry={edit @entry} on.set={desk.record(report.id, :start(value))}/>
+    <TimeField report={report} entry={edit @entry}/>
   </section>
 }
 
@@ -187,8 +203,13 @@ table workaround_label(workaround: Workaround) -> Str {
   :available   => "Available"
 }
 
-view WorkaroundFields(report: Report) {
-  <section>
+view WorkaroundFields(report: Report, edit entry: TimeEntry) {
+  fn take_back_time() {
+    @entry = TimeEntry(:workaround, report)
+    desk.record_remedy(report.id, :workaround_found(none))
+  }
+
+  <section id={id_of(:workaround)}>
     <div class="line">
       <h3>"Any workaround?"</h3>
       <div class="segmented" role="group" aria-label="Workaround">
@@ -214,6 +235,15 @@ view WorkaroundFields(report: Report) {
         />
         <small>"This goes into the public message word for word."</small>
       </label>
+      <div class="heading">
+        if report.workaround_at is some(found) {
+          <span class="found">"There was none until {clock.show(found, clock.now)}."</span>
+          <button class="link" on.click={take_back_time()}>"It was always there"</button>
+        } else {
+          <span class="found muted">"It was always there, unless you say when it was found."</span>
+        }
+      </div>
+      <TimeField report={report} entry={edit @entry}/>
     }
   </section>
 }

@@ -11,7 +11,7 @@ import ../keys
 import ../report { Report }
 import ../severity { level }
 import ./editor
-import ./start_field { StartEntry, StartField }
+import ./time_field { TimeEntry, TimeField }
 
 pub view Interview() {
   <section id="interview" class="panel" aria-label="Interview" tabindex="-1">
@@ -92,9 +92,9 @@ view Answer(choice: Choice, report_id: Int, shows_blocked: Bool) {
 }
 
 view ExactStart(report: Report) {
-  var entry = StartEntry(report)
+  var entry = TimeEntry(:start, report)
 
-  <StartField report={report} entry={edit @entry} on.set={desk.record(report.id, :start(value))}/>
+  <TimeField report={report} entry={edit @entry}/>
 }
 
 view ComingUp(questions: [Question]) {

@@ -66,7 +66,10 @@ view ReportCard(report: Report) {
           <span class="chip" data-answer="unknown">"Start unknown"</span>
         }
         match report.workaround {
-          :available => <span class="chip">"Has a workaround"</span>
+          :available => <span class="chip">
+            "Has a workaround"
+            if report.workaround_at is some(found) { ", found at {clock.show(found, clock.now)}" }
+          </span>
           :unknown => <span class="chip" data-answer="unknown">"Workaround unknown"</span>
           :unavailable => <span class="chip" data-answer="failing">"No workaround"</span>
         }

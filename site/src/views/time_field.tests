@@ -1,6 +1,6 @@
 import test_tabs { BrowserTab, css, open_tab, role }
 import ../customers { Version }
-import ../pages { nine_o_clock, open_with, read, reported, save }
+import ../pages { nine_o_clock, open_with, payments_outage, read, reported, save, severity_of }
 
 with test_tabs
 
@@ -129,4 +129,54 @@ test "whatever came before, Done keeps the last start that was given or says why
   }
 
   expect start_of(tab) == (start.map(time => "Since {time} AM") else "Start unknown")
+}
+
+fn edit_workaround() -> BrowserTab {
+  tab = open_with([Report { ..payments_outage, workaround: :available }])
+  tab.click("Edit Payments")
+  tab
+}
+
+fn workaround_of(tab: BrowserTab) -> Text { read(tab, ".circumstances .chip:last-child") }
+
+test "a workaround's time is shown, saved and taken back, each in one step" {
+  tab = edit_workaround()
+  tab.type("When the workaround was found", "2027-03-01T08:55")
+  tab.click(each("Found then", "Done"))
+  tab.reload()
+  expect workaround_of(tab) == "Has a workaround, found at 8:55 AM"
+  expect read(tab, "#customers b") == "0" and severity_of(tab) == "SEV-3"
+  expect read(tab, "#escalation h2") == "Rises to SEV-2 at"
+  expect read(tab, "#escalation strong") == "9:50 AM"
+
+  tab.click("Edit Payments")
+  tab.type("When the workaround was found", "2027-03-01T08:00")
+  tab.click("It was always there")
+  tab.click("Done")
+  expect workaround_of(tab) == "Has a workaround"
+  tab.click("Undo")
+  expect workaround_of(tab) == "Has a workaround, found at 8:55 AM" and tab.is_disabled("Undo")
+}
+
+test "a workaround can't have been found before the report, or after now" {
+  tab = edit_workaround()
+  (typed, why) = each(
+    ("2027-03-01T07:49", "It was reported at 7:50 AM, so this can't be earlier."),
+    ("2027-03-01T09:01", "It's only 9:00 AM, so this can't be later."),
+  )
+  tab.type("When the workaround was found", typed)
+  tab.click(each("Found then", "Done"))
+  expect is_editing(tab) and tab.texts(role(:alert)) == [why]
+  expect workaround_of(tab) == "Has a workaround"
+}
+
+test "a typed time goes when its field does" {
+  tab = edit_workaround()
+  tab.type("When the workaround was found", each("2027-03-01T08:55", "2027-03-01T09:01"))
+  tab.click("Workaround: None")
+  if each(true, false) { tab.click("Workaround: Available") }
+  tab.click("Done")
+  tab.click("Edit Payments")
+  tab.click("Workaround: Available")
+  expect workaround_of(tab) == "Has a workaround"
 }

@@ -1,0 +1,134 @@
+// A field for the exact time at which something happened to a report.
+import ../clock
+import ../desk
+import ../report { Minute, Report }
+
+pub type Occasion = start | workaround
+
+pub const occasions: List<Occasion> = [:start, :workaround]
+
+fn recorded_time(occasion: Occasion, report: Report) -> Minute? {
+  match occasion {
+    :start => report.started_at
+    :workaround => report.workaround_at
+  }
+}
+
+// What the field shows until it's typed in.
+fn offered_time(occasion: Occasion, report: Report, now: Minute) -> Minute {
+  recorded_time(occasion, report) else if occasion == :start { report.reported_at } else { now }
+}
+
+pub fn Occasion.applies_to(self, report: Report) -> Bool {
+  match self {
+    :start => true
+    :workaround => report.workaround == :available
+  }
+}
+
+pub fn Occasion.record(self, report_id: Int, at: Minute) {
+  match self {
+    :start => desk.record(report_id, :start(at))
+    :workaround => desk.record_remedy(report_id, :workaround_found(at))
+  }
+}
+
+// What's in the field. Its owner keeps it, so that a button elsewhere can use it too.
+pub type TimeEntry {
+  occasion: Occasion,
+  moment: Moment?,
+  pub readonly is_pending: Bool = false,
+  problem: Text = "",
+}
+
+pub fn TimeEntry.new(occasion: Occasion, report: Report) -> TimeEntry {
+  TimeEntry { occasion, moment: clock.moment_of(offered_time(occasion, report, clock.now)) }
+}
+
+// Hands over the time in the field. One that's refused stays there, with the reason.
+pub fn TimeEntry.take_time(edit self, report: Report, now: Minute) -> Minute? {
+  moment = @moment else {
+    @problem = "Give both a date and a time."
+    return none
+  }
+
+  if refusal(@occasion, moment, report, now) is some(reason) {
+    @problem = reason
+    return none
+  }
+
+  @is_pending = false
+  clock.minute_of(moment)
+}
+
+fn refusal(occasion: Occasion, moment: Moment, report: Report, now: Minute) -> Text? {
+  if moment < clock.moment_of(0) { return "That's too long ago. Check the year." }
+  at = clock.minute_of(moment)
+  reported = "It was reported at {clock.show(report.reported_at, now)}"
+  if occasion == :start {
+    return if at > report.reported_at { "{reported}, so it can't have begun later." } else { none }
+  }
+
+  if at < report.reported_at { return "{reported}, so this can't be earlier." }
+  if at > now {
+    return "It's only {clock.show(now, now)}, so this can't be later."
+  }
+
+  none
+}
+
+fn field_label(occasion: Occasion) -> Text {
+  match occasion {
+    :start => "When it began"
+    :workaround => "When the workaround was found"
+  }
+}
+
+fn button_text(occasion: Occasion) -> Str {
+  match occasion {
+    :start => "Use this time"
+    :workaround => "Found then"
+  }
+}
+
+pub view TimeField(report: Report, edit entry: TimeEntry) {
+  live occasion = @entry.occasion
+  live offered = offered_time(@occasion, report, clock.now)
+
+  // A start has to be typed, but the others can be now.
+  live can_submit =
+    @entry.is_pending or @occasion != :start and recorded_time(@occasion, report) is none
+
+  // What was typed before the field last went away is dropped.
+  task start_afresh { @entry = TimeEntry(@occasion, report) }
+
+  task follow_report {
+    run while not @entry.is_pending
+    restart on @offered
+
+    @entry = TimeEntry(@occasion, report)
+  }
+
+  fn submit() {
+    if @can_submit and @entry.take_time(report, clock.now) is some(at) {
+      @occasion.record(report.id, at)
+    }
+  }
+
+  <form class="time-field" on.submit={submit()}>
+    <input
+      type="datetime-local"
+      aria-label={field_label(@occasion)}
+      value={edit @entry.moment}
+      on.input={(@entry.problem, @entry.is_pending) = ("", true)}
+    />
+    <button class.primary={@entry.is_pending} disabled={not @can_submit}>
+      {button_text(@occasion)}
+    </button>
+    if not @entry.problem.is_empty() {
+      <p class="danger" role="alert">{@entry.problem}</p>
+    } else if @entry.is_pending {
+      <p class="warning">"This time isn't in use yet."</p>
+    }
+  </form>
+}
