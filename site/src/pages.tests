@@ -46,6 +46,14 @@ pub fn severity_of(tab: BrowserTab) -> Text { read(tab, "#severity strong") }
 
 pub fn customers_of(tab: BrowserTab) -> Text { read(tab, "#customers strong") }
 
+// Marks the team's report fixed "everywhere" or "in Europe", now or at a time such as "08:50".
+pub fn mark_fixed(tab: BrowserTab, team: Str, place: Str, time: Str? = none) {
+  tab.click("Edit {team}")
+  if time is some(typed) { tab.type("When it was fixed {place}", "2027-03-01T{typed}") }
+  tab.click("Mark fixed {place}")
+  tab.click("Done")
+}
+
 pub fn message_of(tab: BrowserTab) -> List<Text> { tab.texts(css("#status blockquote p")) }
 
 pub fn question_of(tab: BrowserTab) -> Text {

@@ -169,6 +169,10 @@ pub fn Report.needs_fix(self, region: Region) -> Bool {
   @answer(:region(region)) != :working and not @fixes.has(region)
 }
 
+pub fn Report.is_fixed_everywhere(self) -> Bool {
+  @has_fix() and not Region.all.any(region => @needs_fix(region))
+}
+
 pub fn Report.workaround_found_at(self) -> Minute? {
   if @workaround == :available { @workaround_at } else { none }
 }

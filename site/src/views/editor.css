@@ -19,7 +19,7 @@
 
 .scope { margin-block: -0.4rem 0.8rem; font-size: 0.8rem; color: var(--muted-foreground) }
 
-section { display: grid; gap: 0.25rem; scroll-margin-bottom: 2rem }
+section, .fix { display: grid; gap: 0.25rem; scroll-margin-bottom: 2rem }
 h3 { margin: 0; font-size: 0.95rem }
 
 .heading, .line { display: flex; flex-wrap: wrap; align-items: center; gap: 0.2rem 0.5rem }
@@ -27,7 +27,8 @@ h3 { margin: 0; font-size: 0.95rem }
 .heading .link { font-size: inherit }
 .heading h3, .line > :first-child { flex: 1; white-space: nowrap }
 
-.found { flex: 1 }
+.found, .state { flex: 1 }
+.fixes { gap: 0.6rem }
 
 .segmented button { width: min(4.9rem, 18vw); min-height: 1.7rem; padding: 0; font-size: 0.8rem }
 [aria-pressed="true"]:is([data-answer="failing"], [data-answer="unavailable"]) { color: var(--destructive-foreground); background: var(--destructive-fill) }

@@ -1,6 +1,7 @@
 // The dialogs in which a report is added, and in which any of its answers can be changed.
 import widgets/dialog
 import ../clock
+import ../customers { Region }
 import ../desk
 import ../impact
 import ../report { Answer, Part, Report, Workaround, feature_parts, region_parts, version_parts }
@@ -102,6 +103,25 @@ view Editor(report: Report) {
     <Parts noun="versions" parts={version_parts} report={report}/>
     <Start report={report} entry={edit @entries[:start]}/>
     <WorkaroundFields report={report} entry={edit @entries[:workaround]}/>
+    <section class="fixes">
+      <div class="heading">
+        <h3>"Is it fixed?"</h3>
+        <span class="muted">"A failure that returns is a new report."</span>
+      </div>
+      if Occasion.fix_everywhere.applies_to(report) {
+        <div id={id_of(:fix_everywhere)} class="fix">
+          <span class="heading">
+            if report.has_fix() { "Everywhere else" } else { "Everywhere" }
+          </span>
+          <TimeField report={report} entry={edit @entries[:fix_everywhere]}/>
+        </div>
+      }
+      for region in Region.all {
+        if report.needs_fix(region) or report.fixes.has(region) {
+          <RegionFix region={region} report={report} entry={edit @entries[:fix(region)]}/>
+        }
+      }
+    </section>
     <button class="ghost danger withdraw" on.click={withdraw(report.id)}>
       "Withdraw this report"
     </button>
@@ -112,6 +132,8 @@ fn id_of(occasion: Occasion) -> HtmlName {
   match occasion {
     :start => "start"
     :workaround => "workaround"
+    :fix(region) => "fix-{region.name}"
+    :fix_everywhere => "fix-everywhere"
   }
 }
 
@@ -246,4 +268,34 @@ view WorkaroundFields(report: Report, edit entry: TimeEntry) {
       <TimeField report={report} entry={edit @entry}/>
     }
   </section>
+}
+
+view RegionFix(region: Region, report: Report, edit entry: TimeEntry) {
+  fn take_back() {
+    @entry = TimeEntry(:fix(region), report)
+    desk.record_remedy(report.id, :fix(region, none))
+  }
+
+  <div id={id_of(:fix(region))} class="fix">
+    <div class="heading">
+      <span class="state">
+        {region.label}
+        if report.fixed_at(region) is some(at) {
+          ": " <b class="success">"fixed at {clock.show(at, clock.now)}"</b>
+        } else if report.fixes.has(region) {
+          ": its fix is ignored while it's marked as working"
+        }
+      </span>
+      if report.fixes.has(region) {
+        <button
+          class="link"
+          aria-label="Take back the fix in {region.label}"
+          on.click={take_back()}
+        >
+          "Take back"
+        </button>
+      }
+    </div>
+    if Occasion.fix(region).applies_to(report) { <TimeField report={report} entry={edit @entry}/> }
+  </div>
 }

@@ -26,3 +26,4 @@ dd { display: flex; flex-wrap: wrap; gap: 0.3rem; margin: 0 }
 .chip[data-answer="failing"] { font-weight: 600; color: var(--destructive); background: var(--destructive-soft) }
 .chip[data-answer="unknown"] { border: 1px dashed var(--in-doubt); color: var(--warning); background: none }
 .chip[data-answer="working"] { color: var(--muted-foreground); background: var(--muted) }
+.chip.fixed { font-weight: 600; color: var(--success); background: var(--success-soft) }

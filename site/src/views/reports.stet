@@ -1,6 +1,7 @@
 // What each team has said so far, and how their reports overlap.
 import icons { Icon }
 import ../clock
+import ../customers { Region }
 import ../desk
 import ../impact
 import ../report { Part, Report, feature_parts, region_parts, version_parts }
@@ -42,7 +43,13 @@ view ReportCard(report: Report) {
     <header>
       <h3>{report.title()}</h3>
       <span class="reach">
-        if report.is_ruled_out() { "Ruled out" } else { "{@affected.text()} affected" }
+        if report.is_ruled_out() {
+          "Ruled out"
+        } else if report.is_fixed_everywhere() {
+          "Fixed. {impact.total_range([report]).text()} were affected"
+        } else {
+          "{@affected.text()} affected"
+        }
       </span>
       <button
         class="small ghost"
@@ -74,6 +81,15 @@ view ReportCard(report: Report) {
           :unavailable => <span class="chip" data-answer="failing">"No workaround"</span>
         }
       </dd>
+      if report.has_fix() {
+        <dt>"Fixed"</dt>
+        <dd>
+          for region in Region.all {
+            at = report.fixed_at(region) else continue
+            <span class="chip fixed">"{region.label} at {clock.show(at, clock.now)}"</span>
+          }
+        </dd>
+      }
     </dl>
   </article>
 }

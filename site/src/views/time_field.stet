@@ -1,16 +1,22 @@
 // A field for the exact time at which something happened to a report.
 import ../clock
+import ../customers { Region }
 import ../desk
 import ../report { Minute, Report }
 
-pub type Occasion = start | workaround
+pub type Occasion = start | workaround | fix(Region) | fix_everywhere
 
-pub const occasions: List<Occasion> = [:start, :workaround]
+// "Everywhere" is last, so that it takes just the regions that weren't given a time of their own.
+pub const occasions: List<Occasion> = [Occasion.start, Occasion.workaround]
+  + Region.all.map(it => Occasion.fix(it))
+  + [Occasion.fix_everywhere]
 
 fn recorded_time(occasion: Occasion, report: Report) -> Minute? {
   match occasion {
     :start => report.started_at
     :workaround => report.workaround_at
+    :fix(region) => report.fixed_at(region)
+    :fix_everywhere => none
   }
 }
 
@@ -23,6 +29,8 @@ pub fn Occasion.applies_to(self, report: Report) -> Bool {
   match self {
     :start => true
     :workaround => report.workaround == :available
+    :fix(region) => report.answer(:region(region)) != :working
+    :fix_everywhere => Region.all.any(region => report.needs_fix(region))
   }
 }
 
@@ -30,6 +38,8 @@ pub fn Occasion.record(self, report_id: Int, at: Minute) {
   match self {
     :start => desk.record(report_id, :start(at))
     :workaround => desk.record_remedy(report_id, :workaround_found(at))
+    :fix(region) => desk.record_remedy(report_id, :fix(region, at))
+    :fix_everywhere => desk.record_remedy(report_id, :fix_everywhere(at))
   }
 }
 
@@ -81,13 +91,26 @@ fn field_label(occasion: Occasion) -> Text {
   match occasion {
     :start => "When it began"
     :workaround => "When the workaround was found"
+    :fix(region) => "When it was fixed in {region.label}"
+    :fix_everywhere => "When it was fixed everywhere"
   }
 }
 
-fn button_text(occasion: Occasion) -> Str {
+fn button_text(occasion: Occasion, report: Report) -> Text {
   match occasion {
     :start => "Use this time"
     :workaround => "Found then"
+    :fix(region) if report.fixes.has(region) => "Change the fix"
+    :fix(_) | :fix_everywhere => "Mark fixed"
+  }
+}
+
+fn button_label(occasion: Occasion, report: Report) -> Text {
+  text = button_text(occasion, report)
+  match occasion {
+    :start | :workaround => text
+    :fix(region) => "{text} in {region.label}"
+    :fix_everywhere => "{text} everywhere"
   }
 }
 
@@ -122,8 +145,12 @@ pub view TimeField(report: Report, edit entry: TimeEntry) {
       value={edit @entry.moment}
       on.input={(@entry.problem, @entry.is_pending) = ("", true)}
     />
-    <button class.primary={@entry.is_pending} disabled={not @can_submit}>
-      {button_text(@occasion)}
+    <button
+      aria-label={button_label(@occasion, report)}
+      class.primary={@entry.is_pending}
+      disabled={not @can_submit}
+    >
+      {button_text(@occasion, report)}
     </button>
     if not @entry.problem.is_empty() {
       <p class="danger" role="alert">{@entry.problem}</p>
