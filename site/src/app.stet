@@ -5,6 +5,7 @@ import widgets/tooltips
 import ./keys
 import ./views/editor { ReportDialogs }
 import ./views/evidence { Evidence }
+import ./views/handover { Handover }
 import ./views/masthead { Masthead }
 import ./views/question { Interview }
 import ./views/reports { Reports }
@@ -23,6 +24,7 @@ view Page() {
         <Evidence/>
         <StatusDraft/>
         <Reports/>
+        <Handover/>
       </div>
     </main>
     <ReportDialogs/>

@@ -5,6 +5,7 @@ import ./clock
 import ./drill
 import ./incident { Incident, Note }
 import ./interview { Unknown }
+import ./record { Record }
 import ./remedy { Remedy }
 import ./report { Answer, Finding, Part, Report }
 
@@ -26,6 +27,9 @@ pub live can_redo = @history.can_redo()
 
 pub live open_questions = interview.open_questions(@reports)
 pub live agenda = interview.agenda(@open_questions, @saved.value.put_off)
+
+pub live so_far = Record(@reports, clock.now)
+pub live about_peak = @so_far.about_peak(at => clock.show(at, clock.now))
 
 pub fn find_report(id: Int) -> Report? { @saved.value.report(id) }
 

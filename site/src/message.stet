@@ -151,7 +151,7 @@ fn extent(facts: Facts) -> Text {
 }
 
 // The message is read in every time zone, and perhaps on a later day.
-fn in_utc(minute: Minute) -> Text {
+pub fn in_utc(minute: Minute) -> Text {
   claim result == wording.utc_time(minute)
 
   moment = Moment.from_seconds(Int(minute) * 60)

@@ -54,6 +54,10 @@ pub fn mark_fixed(tab: BrowserTab, team: Str, place: Str, time: Str? = none) {
   tab.click("Done")
 }
 
+pub fn total_of(tab: BrowserTab) -> Text { read(tab, "#record .total") }
+
+pub fn peak_of(tab: BrowserTab) -> Text { read(tab, "#record .peak") }
+
 pub fn message_of(tab: BrowserTab) -> List<Text> { tab.texts(css("#status blockquote p")) }
 
 pub fn question_of(tab: BrowserTab) -> Text {

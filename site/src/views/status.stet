@@ -1,31 +1,22 @@
 // The draft of the public status message.
 import icons { Icon }
-import widgets/toasts
 import ../desk
 import ../facts
 import ../message
+import ./copying
 
 live paragraphs: List<Text> =
   facts.confirmed(desk.reports).map(it => message.paragraphs(it)) else []
-
-action copy_message() {
-  skip if running
-
-  if await Clipboard.write(@paragraphs.join("\n\n")) {
-    toasts.show("The message is copied.", kind: :success)
-  } else {
-    toasts.show(
-      "This browser wouldn't copy it. Select the text and copy it yourself.",
-      kind: :error,
-    )
-  }
-}
 
 pub view StatusDraft() {
   <section id="status" class="panel" aria-label="Draft status message">
     <header>
       <h2>"Draft status message"</h2>
-      <button class="small" disabled={@paragraphs.is_empty()} on.click={copy_message()}>
+      <button
+        class="small"
+        disabled={@paragraphs.is_empty()}
+        on.click={copying.copy_text(@paragraphs.join("\n\n"), "message")}
+      >
         <Icon name={icons.clipboard_copy}/>
         "Copy message"
       </button>
