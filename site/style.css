@@ -16,6 +16,7 @@
 [data-severity="sev3"] { --severity: #f5c542; --on-severity: #2b2100 }
 [data-severity="sev2"] { --severity: #c4490c; --on-severity: white }
 [data-severity="sev1"] { --severity: #9c1028; --on-severity: white }
+.lead.resolved, .severity-tag.resolved { --severity: #13705b; --on-severity: white }
 
 html, body { background: var(--sidebar) }
 

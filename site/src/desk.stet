@@ -8,6 +8,7 @@ import ./interview { Unknown }
 import ./record { Record }
 import ./remedy { Remedy }
 import ./report { Answer, Finding, Part, Report }
+import ./resolution
 
 var opened_at = clock.minute_of(Clock.now())
 var history = undo.History<Incident>.new()
@@ -28,6 +29,7 @@ pub live can_redo = @history.can_redo()
 pub live open_questions = interview.open_questions(@reports)
 pub live agenda = interview.agenda(@open_questions, @saved.value.put_off)
 
+pub live is_resolved = resolution.is_resolved(@reports)
 pub live so_far = Record(@reports, clock.now)
 pub live about_peak = @so_far.about_peak(at => clock.show(at, clock.now))
 

@@ -147,7 +147,11 @@ view Summary(report_id: Int, on.done) {
   live severity = level(desk.reports, :possible, clock.now)
 
   <div class="summary">
-    <span class="severity-tag" data-severity={@severity.name}>{@severity.label}</span>
+    if desk.is_resolved {
+      <span class="severity-tag resolved">"Resolved"</span>
+    } else {
+      <span class="severity-tag" data-severity={@severity.name}>{@severity.label}</span>
+    }
     <span class="total">"{impact.range(desk.reports, :affected).text()} affected in all"</span>
     <button class="primary small" on.click={on.done()}>"Done"</button>
     <Warnings editing={report_id}/>

@@ -10,10 +10,15 @@ import ../words
 
 pub view Verdict() {
   live assigned = level(desk.reports, :possible, clock.now)
+  live lead = if desk.is_resolved {
+    "Resolved · "
+  } else if @assigned == :clear {
+    ""
+  } else {
+    "{@assigned.label} · "
+  }
 
-  <title>
-    "{if @assigned == :clear { "" } else { "{@assigned.label} · " }}How serious is this incident?"
-  </title>
+  <title>"{@lead}How serious is this incident?"</title>
   <section class="verdict" data-severity={@assigned.name} aria-label="Verdict">
     <SeverityPanel assigned={@assigned}/>
     <CustomersPanel/>
@@ -25,16 +30,25 @@ view SeverityPanel(assigned: Severity) {
   live confirmed = level(desk.reports, :confirmed, clock.now)
   live rule = deciding_rule(desk.reports, :possible, clock.now)
 
-  <div id="severity" class="lead">
+  <div id="severity" class="lead" class.resolved={desk.is_resolved}>
     <h2>
       if @confirmed == assigned { "Severity" } else { "Treat it as" }
     </h2>
     <p class="figure" role="status">
-      <strong>{assigned.label}</strong>
+      <strong>
+        if desk.is_resolved { "Resolved" } else { {assigned.label} }
+      </strong>
       " "
-      <span>{assigned.meaning}</span>
+      <span>
+        if desk.is_resolved { "Peak {desk.so_far.peak.label}" } else { {assigned.meaning} }
+      </span>
     </p>
-    <p>{assigned.response}</p>
+    if desk.is_resolved {
+      <p>"No report reaches any customer now."</p>
+      <p class="reason">"The peak: {desk.about_peak}"</p>
+    } else {
+      <p>{assigned.response}</p>
+    }
     if @rule is some(rule) {
       <p class="reason">
         if @confirmed == assigned {
