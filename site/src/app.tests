@@ -1,4 +1,5 @@
 import test_tabs { css, open_tab }
+import ./pages { mark_fixed, severity_of }
 
 with test_tabs
 
@@ -35,6 +36,16 @@ test "long notes fit a phone, even with no space to break at" {
   }
 
   expect not tab.overflows_horizontally(css("html"))
+}
+
+test "a resolved incident fits a phone" {
+  tab = open_tab("/")
+  tab.resize(360, 740)
+  for team in ["Payments", "Identity", "Discovery"] { mark_fixed(tab, team, "everywhere") }
+  expect severity_of(tab) == "Resolved"
+  expect not tab.overflows_horizontally(css("html"))
+  tab.click("Edit Identity")
+  expect not tab.overflows_horizontally(css(".editor"))
 }
 
 test "random use never breaks the page" {

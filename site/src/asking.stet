@@ -31,6 +31,19 @@ pub fn reason(topic: Topic, stake: Int) -> Text {
   }
 }
 
+// A stake leaves out the customers who have recovered, but the record doesn't.
+pub fn reason_on(report: Report, topic: Topic, stake: Int) -> Text {
+  if report.is_fixed_everywhere() {
+    return "This is fixed, but the answer may change the record."
+  }
+
+  if report.has_fix() and topic is :part(_) and stake == 0 {
+    return "It won't narrow the count now, but it may change the record, the severity or the message."
+  }
+
+  reason(topic, stake)
+}
+
 pub fn choices(topic: Topic, report: Report) -> List<Choice> {
   // Every question can be answered, and each choice settles the question that was asked.
   claim result.size >= 2

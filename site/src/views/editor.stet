@@ -146,13 +146,16 @@ fn withdraw(report_id: Int) {
 view Summary(report_id: Int, on.done) {
   live severity = level(desk.reports, :possible, clock.now)
 
+  // After a fix, "in all" would be taken for the record's total.
+  live scope = if desk.reports.any(report => report.has_fix()) { "now" } else { "in all" }
+
   <div class="summary">
     if desk.is_resolved {
       <span class="severity-tag resolved">"Resolved"</span>
     } else {
       <span class="severity-tag" data-severity={@severity.name}>{@severity.label}</span>
     }
-    <span class="total">"{impact.range(desk.reports, :affected).text()} affected in all"</span>
+    <span class="total">"{impact.range(desk.reports, :affected).text()} affected {@scope}"</span>
     <button class="primary small" on.click={on.done()}>"Done"</button>
     <Warnings editing={report_id}/>
   </div>

@@ -8,7 +8,8 @@ import ../impact
 import ../incident { with_finding }
 import ../interview { Question }
 import ../keys
-import ../report { Report }
+import ../peak
+import ../report { Finding, Report }
 import ../severity { level }
 import ./editor
 import ./time_field { TimeEntry, TimeField }
@@ -42,11 +43,11 @@ view Asking(question: Question, report: Report) {
       if not report.summary.is_blank() { " reported: “{report.summary}”" }
     </p>
     <h3>{asking.prompt(@topic)}</h3>
-    <p class="reason">{asking.reason(@topic, question.stake)}</p>
+    <p class="reason">{asking.reason_on(report, @topic, question.stake)}</p>
   </div>
   <div class="choices">
     for choice in asking.choices(@topic, report) {
-      <Answer choice={choice} report_id={report.id} shows_blocked={@shows_blocked}/>
+      <Answer choice={choice} report={report} shows_blocked={@shows_blocked}/>
     }
     if @topic == :start {
       <ExactStart key={(report.id, report.reported_at)} report={report}/>
@@ -64,31 +65,58 @@ view Asking(question: Question, report: Report) {
 }
 
 // The second click of a double click is ignored, or it would answer a question that's still unread.
-view Answer(choice: Choice, report_id: Int, shows_blocked: Bool) {
-  live after = with_finding(desk.reports, report_id, choice.finding)
-  live severity = level(@after, :possible, clock.now)
+view Answer(choice: Choice, report: Report, shows_blocked: Bool) {
+  live after = with_finding(desk.reports, report.id, choice.finding)
 
   <button
     class="choice"
     aria-label={choice.label}
-    on.click={if event.click_count < 2 { desk.record(report_id, choice.finding) }}
+    on.click={if event.click_count < 2 { desk.record(report.id, choice.finding) }}
   >
     <shortcuts.KeyCaps keys={choice.keys}/>
     <b>{choice.label}</b>
-    <span class="outcome">
-      match choice.finding {
-        :part(_, _) => {
-          "{impact.range(@after, :affected).text()} affected"
-          if shows_blocked {
-            " " <span>"{impact.range(@after, :blocked).text()} blocked"</span>
-          }
-        }
-        :workaround(_) => "{impact.range(@after, :blocked).text()} blocked"
-        :start(start) => if start is some(minute) { {clock.show(minute, clock.now)} }
-      }
-    </span>
-    <span class="severity-tag" data-severity={@severity.name}>{@severity.label}</span>
+    if report.is_fixed_everywhere() {
+      <OutcomeOnRecord finding={choice.finding} after={@after}/>
+    } else {
+      <OutcomeNow finding={choice.finding} after={@after} shows_blocked={shows_blocked}/>
+    }
   </button>
+}
+
+view OutcomeNow(finding: Finding, after: [Report], shows_blocked: Bool) {
+  live severity = level(after, :possible, clock.now)
+
+  <span class="outcome">
+    match finding {
+      :part(_, _) => {
+        "{impact.range(after, :affected).text()} affected"
+        if shows_blocked {
+          " " <span>"{impact.range(after, :blocked).text()} blocked"</span>
+        }
+      }
+      :workaround(_) => "{impact.range(after, :blocked).text()} blocked"
+      :start(start) => if start is some(minute) { {clock.show(minute, clock.now)} }
+    }
+  </span>
+  <span class="severity-tag" data-severity={@severity.name}>{@severity.label}</span>
+}
+
+view OutcomeOnRecord(finding: Finding, after: [Report]) {
+  live worst = peak.so_far(after, :possible, clock.now).severity
+  live confirmed = peak.so_far(after, :confirmed, clock.now).severity
+  live severity = level(after, :possible, clock.now)
+
+  <span class="outcome">
+    if finding is :start(some(minute)) { <span>{clock.show(minute, clock.now)}</span> " " }
+    "{impact.total_range(after).text()} in total"
+    if @confirmed != @worst { " " <span>"{@confirmed.label} confirmed"</span> }
+
+    // A fixed failure can still lengthen the wait of customers whom another one harms.
+    if @severity != level(desk.reports, :possible, clock.now) {
+      " " <span>"{@severity.label} now"</span>
+    }
+  </span>
+  <span class="severity-tag" data-severity={@worst.name}>"Peak {@worst.label}"</span>
 }
 
 view ExactStart(report: Report) {

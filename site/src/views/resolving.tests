@@ -1,8 +1,8 @@
 // What the whole page says as an incident is fixed.
-import test_tabs { css, role }
+import test_tabs { css, open_tab, role }
 import ../pages {
-  at, customers_of, mark_fixed, message_of, open_with, payments_outage, peak_of, read, reported,
-  severity_of, total_of,
+  at, customers_of, mark_fixed, message_of, open_with, payments_outage, peak_of, question_of, read,
+  reported, severity_of, total_of,
 }
 import ../report { Report }
 import ../samples { failing_since, fixed, unsure_of }
@@ -30,6 +30,7 @@ test "fixing the only failure resolves the incident, until the fix is taken back
 
   tab.click("Edit Payments")
   expect read(tab, ".editor .severity-tag") == "Resolved"
+  expect read(tab, ".editor .total") == "0 affected now"
   tab.click("Take back the fix in Europe")
   expect severity_of(tab) == "SEV-1" and read(tab, ".editor .severity-tag") == "SEV-1"
 }
@@ -107,4 +108,58 @@ test "a report that contradicts itself keeps the incident from being resolved" {
   tab = open_with([mended, reported("Support", [:chat], [:europe], [])])
   expect severity_of(tab) == "None" and message_of(tab)[0] == investigating
   expect tab.has_text(role(:alert), "Support contradicts itself.")
+}
+
+test "the drill is fixed a report at a time, and its unknowns are still asked" {
+  tab = open_tab("/")
+  expect total_of(tab) == "39,400 to 110,400"
+  mark_fixed(tab, "Payments", "everywhere")
+  expect customers_of(tab) == "34,200 to 72,800" and read(tab, "#customers b") == "0"
+  expect question_of(tab) == "Identity: Is it failing in North America?"
+  expect read(tab, "#interview .reason") == "It bears on 23,600 customers who are still in doubt."
+  for team in ["Identity", "Discovery"] {
+    expect total_of(tab) == "39,400 to 110,400"
+    mark_fixed(tab, team, "everywhere")
+  }
+
+  expect read(tab, "#severity .figure") == "Resolved Peak SEV-2"
+  expect total_of(tab) == "39,400 to 110,400"
+  expect peak_of(tab)
+    == "SEV-2 Not ruled out. SEV-3 is confirmed, and was first reached at 8:20 AM."
+  expect read(tab, "#interview header span") == "10 unknowns"
+  expect tab.texts(css(".coming-up .number")) == ["0", "0", "0"]
+  expect tab.count(css(".map .asked")) == 0
+  expect message_of(tab).last() == "At least 39,400 customers were affected."
+}
+
+test "the answers for a report that's fixed everywhere show the total and the peak" {
+  report = unsure_of(failing_since(at(8, 30), [:checkout], [:europe]), :region(:asia_pacific))
+  tab = open_with([fixed(report, :asia_pacific, at(9, 0))])
+  expect tab.texts(css(".outcome"))[..2] == ["41,800 affected", "41,800 affected"]
+  expect read(tab, "#interview .reason").starts_with("It won't narrow the count now, but")
+
+  mark_fixed(tab, "Payments", "in Europe")
+  expect read(tab, "#interview .reason") == "This is fixed, but the answer may change the record."
+  expect tab.texts(css(".outcome"))[..2] == ["68,600 in total", "41,800 in total"]
+  expect tab.texts(css(".choice .severity-tag")) == ["Peak SEV-1", "Peak SEV-2"]
+}
+
+test "such an answer also shows a lower confirmed peak, and a change to the severity now" {
+  vague = Report { ..failing_since(at(8, 30), [:checkout], [:europe]), started_at: none }
+  tab = open_with([
+    fixed(Report { ..vague, workaround: :unknown }, :europe, at(8, 40)),
+    failing_since(at(8, 40), [:checkout], [:europe]),
+  ])
+  expect severity_of(tab) == "SEV-1"
+
+  // Nobody is at stake in either question, so the workaround comes before the start.
+  expect tab.texts(css(".outcome"))[..2]
+    == ["41,800 in total SEV-2 now", "41,800 in total SEV-2 confirmed"]
+  tab.click("Don't know yet")
+  expect tab.texts(css(".outcome"))[..3] == [
+    "8:30 AM 41,800 in total SEV-2 now",
+    "8:15 AM 41,800 in total SEV-2 now",
+    "7:30 AM 41,800 in total SEV-2 confirmed",
+  ]
+  expect tab.texts(css(".choice .severity-tag")) == ["Peak SEV-2", "Peak SEV-2", "Peak SEV-1"]
 }
