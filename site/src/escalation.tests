@@ -32,3 +32,7 @@ test "a rise keeps its time when the older of two failures is fixed, and goes wh
   expect next([older, europe], :possible, noon) == Escalation { at: noon + 10, to: :sev1 }
   expect next([older, fixed(europe, :europe, noon)], :possible, noon) is none
 }
+
+test "the rise is found from a clock that's set back by years" {
+  expect next([europe], :possible, 0) == Escalation { at: noon + 60, to: :sev1 }
+}
