@@ -161,7 +161,7 @@ fn recovery_in(report: Report, reports: [Report]) -> Recovery? {
   claim if result is some(recovery) { states_what_is_fixed(recovery, report) }
 
   regions = Region.all.filter(it => is_named(report, it, :fixed))
-  fixed_at = try regions.map(region => report.fixes[region]).max()
+  fixed_at = try regions.filter_map(it => report.fixes.get(it)).max()
   features = Feature.all.filter(it => report.covers(:feature(it), :confirmed))
   if report.is_ruled_out() or features.is_empty() { return none }
   if may_still_fail(reports, features, regions) { return none }
@@ -184,12 +184,12 @@ pub spec fn states_what_is_fixed(recovery: Recovery, report: Report) -> Bool {
   recovery.features == Feature.all.filter(it => report.answer(:feature(it)) == :failing)
     and recovery.regions == Region.all.filter(it => has_failed_in(report, it, :fixed))
     and recovery.versions == Version.all.filter(it => report.answer(:version(it)) == :failing)
-    and is_latest_fix(recovery.fixed_at, report)
+    and latest_fix(report) == some(recovery.fixed_at)
 }
 
-pub spec fn is_latest_fix(at: Minute, report: Report) -> Bool {
-  (any it: Region { has_failed_in(report, it, :fixed) and report.fixes[it] == at })
-    and every it: Region {
-      if has_failed_in(report, it, :fixed) { report.fixes[it] <= at }
-    }
+pub spec fn latest_fix(report: Report) -> Minute? {
+  Region.all
+    .filter(it => has_failed_in(report, it, :fixed))
+    .filter_map(it => report.fixes.get(it))
+    .max()
 }

@@ -1,6 +1,6 @@
 // How many customers a set of reports reaches.
 import ./customers { Group, groups }
-import ./report { Bound, Harm, Report }
+import ./report { Bound, Harm, Report, last_minute }
 
 pub data Range { lower: Int, upper: Int }
 
@@ -33,16 +33,33 @@ pub fn is_hit_since(since: Int, reports: [Report], group: Group, harm: Harm, bou
     minute < since or is_hit_during(minute, reports, group, harm, bound)
   }
 
+  claim terminates
+  claim never panics
+
   var reached = since
   loop {
+    decreases max(since, last_minute) - reached
+    invariant since <= reached <= max(since, last_minute)
+    invariant every minute in since..reached { is_hit_during(minute, reports, group, harm, bound) }
+
     before = reached
-    for report in reports {
+    for at, report in reports {
+      invariant before <= reached <= max(since, last_minute)
+      invariant every minute in since..reached {
+        is_hit_during(minute, reports, group, harm, bound)
+      }
+
+      invariant reached > before or not is_hit_during(before, reports[..at], group, harm, bound)
+
       if report.hits_during(reached, group, harm, bound) {
         reached = report.end(group.region, harm) else return true
       }
     }
 
-    if reached == before { return false }
+    if reached == before {
+      prove not is_hit_during(reached, reports, group, harm, bound)
+      return false
+    }
   }
 }
 

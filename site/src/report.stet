@@ -126,6 +126,8 @@ pub fn Report.breaks(self, feature: Feature, group: Group, harm: Harm, bound: Bo
 
 // Whether this failure still harms the group.
 pub fn Report.hits(self, group: Group, harm: Harm, bound: Bound) -> Bool {
+  claim result == (@has_hit(group, harm, bound) and @end(group.region, harm) is none)
+
   @covers(:region(group.region), bound)
     and @covers(:version(group.version), bound)
     and Feature.all.any(feature => @breaks(feature, group, harm, bound))

@@ -3,7 +3,7 @@ import ../customers { Group, groups }
 import ../impact { count, count_among, is_hit }
 import ../incident { have_own_ids, with_finding }
 import ../interview { is_at_stake, is_open, stake, topic_of }
-import ../report { Answer, Finding, Harm, Part, Report }
+import ../report { Answer, Bound, Finding, Harm, Part, Report }
 import ../severity { level }
 import ./unknowns { answers_only_narrow }
 
@@ -114,13 +114,20 @@ pub proof fn stake_is_in_doubt(reports: [Report], at: Int, part: Part) {
   require 0 <= at < reports.size
 
   claim stake(reports[at], :part(part), reports)
-    <= width(groups, reports, :affected) + width(groups, reports, :blocked)
+    <= count(reports, :affected, :possible)
+      - count(reports, :affected, :confirmed)
+      + count(reports, :blocked, :possible)
+      - count(reports, :blocked, :confirmed)
 
   doubts_add_up(groups, reports, at, part)
 }
 
 spec fn width(among: [Group], reports: [Report], harm: Harm) -> Int {
-  count_among(among, reports, harm, :possible) - count_among(among, reports, harm, :confirmed)
+  harmed_among(among, reports, harm, :possible) - harmed_among(among, reports, harm, :confirmed)
+}
+
+spec fn harmed_among(among: [Group], reports: [Report], harm: Harm, bound: Bound) -> Int {
+  among.sum(group => if is_hit(reports, group, harm, bound) { group.customers } else { 0 })
 }
 
 proof fn doubts_add_up(among: [Group], reports: [Report], at: Int, part: Part) {
@@ -129,5 +136,25 @@ proof fn doubts_add_up(among: [Group], reports: [Report], at: Int, part: Part) {
   claim stake_among(among, reports[at], part, reports)
     <= width(among, reports, :affected) + width(among, reports, :blocked)
 
-  if among.size > 0 { doubts_add_up(among[..among.size - 1], reports, at, part) }
+  if among.size > 0 {
+    doubts_add_up(among[..among.size - 1], reports, at, part)
+    only_doubt_is_at_stake(among[among.size - 1], reports, at, part)
+  }
+}
+
+proof fn only_doubt_is_at_stake(group: Group, reports: [Report], at: Int, part: Part) {
+  require 0 <= at < reports.size
+
+  claim if is_hit(reports, group, :affected, :confirmed) {
+    is_hit(reports, group, :affected, :possible)
+  }
+
+  claim if is_hit(reports, group, :blocked, :confirmed) {
+    is_hit(reports, group, :blocked, :possible)
+  }
+
+  claim if is_at_stake(group, reports[at], :part(part), reports) {
+    is_hit(reports, group, :affected, :possible) != is_hit(reports, group, :affected, :confirmed)
+      or is_hit(reports, group, :blocked, :possible) != is_hit(reports, group, :blocked, :confirmed)
+  }
 }

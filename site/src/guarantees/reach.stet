@@ -1,9 +1,10 @@
 // Whom a report reaches, and for how long. The other guarantees call the code that works this out,
 // and would share a slip in it. So it's stated again here, from the stored answers alone.
 import ../customers { Feature, Group, groups, relies_on }
-import ../impact { count, is_hit }
+import ../impact { count, is_hit, is_hit_during }
 import ../report { Bound, Harm, Part, Report }
 import ../severity { Rule }
+import ./safety { only_the_harmed_wait }
 
 // The lower count takes only "failing", and the upper one takes all but "working".
 spec fn is_down(report: Report, part: Part, bound: Bound) -> Bool {
@@ -78,12 +79,40 @@ pub proof fn wait_is_exact(rule: Rule, reports: [Report], bound: Bound, now: Int
   claim rule.reach(reports, bound, now) == groups.sum(group => {
     if has_waited(group, rule, reports, bound, now) { group.customers } else { 0 }
   })
+
+  prove every group in groups {
+    rule.counts(group, reports, bound, now) == has_waited(group, rule, reports, bound, now)
+  } by {
+    one_wait_is_exact(rule, group, reports, bound, now)
+  }
+}
+
+proof fn one_wait_is_exact(rule: Rule, group: Group, reports: [Report], bound: Bound, now: Int) {
+  claim rule.counts(group, reports, bound, now) == has_waited(group, rule, reports, bound, now)
+
+  only_the_harmed_wait(rule, group, reports, bound, now)
+  prove is_hit(reports, group, rule.harm, bound)
+    == any report in reports { suffers(group, rule.harm, report, bound) }
+  prove every minute: Int {
+    is_hit_during(minute, reports, group, rule.harm, bound)
+      == is_suffering(minute, group, rule.harm, reports, bound)
+  }
+}
+
+spec fn is_suffering(
+  minute: Int,
+  group: Group,
+  harm: Harm,
+  reports: [Report],
+  bound: Bound,
+) -> Bool {
+  any report in reports { suffers_in(minute, group, harm, report, bound) }
 }
 
 spec fn has_waited(group: Group, rule: Rule, reports: [Report], bound: Bound, now: Int) -> Bool {
   (any report in reports { suffers(group, rule.harm, report, bound) }) and every minute: Int {
     if rule.minutes > 0 and minute >= now - rule.minutes {
-      any report in reports { suffers_in(minute, group, rule.harm, report, bound) }
+      is_suffering(minute, group, rule.harm, reports, bound)
     }
   }
 }

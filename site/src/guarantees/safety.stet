@@ -1,9 +1,9 @@
 // What would hurt the people who rely on the verdict, whatever the rules may say.
 import ../contradiction { reports_to_warn_of }
 import ../customers { Group, Region, Version, groups }
-import ../impact { count, is_hit, total }
-import ../report { Bound, Part, Report }
-import ../severity { Severity, level, rules }
+import ../impact { count, is_hit, is_hit_during, total }
+import ../report { Bound, Part, Report, last_minute }
+import ../severity { Rule, Severity, level, rules }
 
 // A report that's dropped from the interview and the message can't ever have reached anyone.
 pub proof fn ruled_out_reaches_nobody(report: Report, group: Group) {
@@ -66,9 +66,40 @@ pub proof fn blocked_are_affected(reports: [Report], bound: Bound) {
 pub proof fn harm_gives_a_severity(reports: [Report], bound: Bound, now: Int) {
   claim (level(reports, bound, now) != :clear) == (count(reports, :affected, bound) > 0)
 
+  spec mildest = rules[rules.size - 1]
+  prove mildest == Rule { severity: :sev4, harm: :affected, customers: 1 }
+  no_wait_counts_everyone(mildest, reports, bound, now)
+  prove if count(reports, :affected, bound) > 0 { level(reports, bound, now) != :clear }
   blocked_are_affected(reports, bound)
   prove every rule in rules {
     rule.reach(reports, bound, now) <= count(reports, rule.harm, bound)
+  } by {
+    prove every group in groups {
+      if rule.counts(group, reports, bound, now) { is_hit(reports, group, rule.harm, bound) }
+    } by {
+      only_the_harmed_wait(rule, group, reports, bound, now)
+    }
+  }
+}
+
+proof fn no_wait_counts_everyone(rule: Rule, reports: [Report], bound: Bound, now: Int) {
+  require rule.minutes == 0
+
+  claim rule.reach(reports, bound, now) == count(reports, rule.harm, bound)
+}
+
+// However long a customer has waited, no rule counts them once they've recovered.
+pub proof fn only_the_harmed_wait(
+  rule: Rule,
+  group: Group,
+  reports: [Report],
+  bound: Bound,
+  now: Int,
+) {
+  claim if rule.counts(group, reports, bound, now) { is_hit(reports, group, rule.harm, bound) }
+
+  if rule.minutes > 0 and rule.counts(group, reports, bound, now) {
+    prove is_hit_during(max(now, last_minute), reports, group, rule.harm, bound)
   }
 }
 

@@ -5,12 +5,14 @@ import ../incident { with_finding }
 import ../report { Bound, Harm, Part, Report }
 import ../severity { level }
 import ./counting { count_grows }
-import ./growth { hits_as_many, level_grows }
+import ./growth { hits_as_many, is_outweighed, level_grows, outweighed_counts_fewer }
 
 // `later` agrees with all that `earlier` knows, and may have settled any of its unknowns either
 // way.
-spec fn settles(later: Report, earlier: Report) -> Bool {
+pub spec fn settles(later: Report, earlier: Report) -> Bool {
   later.reported_at == earlier.reported_at
+    and identical(later.fixes, earlier.fixes)
+    and (earlier.workaround == :unknown or later.workaround_at == earlier.workaround_at)
     and (earlier.started_at is none or later.started_at == earlier.started_at)
     and (earlier.workaround == :unknown or later.workaround == earlier.workaround)
     and every part: Part {
@@ -28,10 +30,19 @@ pub proof fn answers_only_narrow(earlier: [Report], later: [Report], harm: Harm,
   claim not level(earlier, :confirmed, now).is_above(level(later, :confirmed, now))
   claim not level(later, :possible, now).is_above(level(earlier, :possible, now))
 
-  count_grows(groups, earlier, :confirmed, later, :confirmed, harm)
-  count_grows(groups, later, :possible, earlier, :possible, harm)
+  settling_narrows(earlier, later)
+  outweighed_counts_fewer(earlier, :confirmed, later, :confirmed, harm)
+  outweighed_counts_fewer(later, :possible, earlier, :possible, harm)
   level_grows(earlier, :confirmed, now, later, :confirmed, now)
   level_grows(later, :possible, now, earlier, :possible, now)
+}
+
+pub proof fn settling_narrows(earlier: [Report], later: [Report]) {
+  require earlier.size == later.size
+  require every i in 0..earlier.size { settles(later[i], earlier[i]) }
+
+  claim is_outweighed(earlier, :confirmed, later, :confirmed)
+  claim is_outweighed(later, :possible, earlier, :possible)
 }
 
 // The upper count and the severity to act on are the same for "unknown" as for "failing".
