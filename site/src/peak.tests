@@ -1,4 +1,7 @@
-import ./samples { blank, failing_since, fixed, noon }
+import ./impact { total }
+import ./remedy { Remedy, with_remedy }
+import ./report { Answer, Finding, Workaround, feature_parts, region_parts, version_parts }
+import ./samples { Story, blank, failing_since, fixed, noon, reports_of }
 import ./severity { level }
 
 const payments: Report = failing_since(noon - 70, [:checkout], [:europe])
@@ -54,4 +57,62 @@ test "with nothing confirmed there's no time" {
 test "a clock that is set back doesn't put the peak below the severity" {
   expect level([payments], :confirmed, noon - 600) == :sev2
   expect so_far([payments], :confirmed, noon - 600).severity == :sev2
+}
+
+test "a fix at the present minute leaves the record, and raises no severity" (
+  stories: [Story; 2],
+  bound: Bound,
+) {
+  before = reports_of(stories)
+  remedy = if before[0].needs_fix(:europe) {
+    Remedy.fix(:europe, noon)
+  } else {
+    Remedy.fix_everywhere(noon)
+  }
+
+  after = with_remedy(before, 1, each(remedy, Remedy.fix_everywhere(noon)), noon)
+  expect so_far(after, bound, noon) == so_far(before, bound, noon)
+  expect total(after, bound) == total(before, bound)
+  expect not level(after, bound, noon).is_above(level(before, bound, noon))
+}
+
+test "the peak is never below the severity, whatever the clock says" (
+  stories: [Story; 3],
+  bound: Bound,
+) {
+  reports = reports_of(stories)
+  now: Minute = noon + each(0, -60, -600, 60)
+  expect not level(reports, bound, now).is_above(so_far(reports, bound, now).severity)
+}
+
+fn is_no_worse(less: [Report], more: [Report], bound: Bound) -> Bool {
+  total(less, bound) <= total(more, bound)
+    and not so_far(less, bound, noon).severity.is_above(so_far(more, bound, noon).severity)
+}
+
+test "an answer only narrows the record, and more damage never lowers it" (stories: [Story; 2]) {
+  set_time_limit(120s)
+  before = reports_of(stories)
+  report = before[0]
+
+  // Each finding, whether it settles an unknown, and whether it's damage.
+  var findings: List<(Finding, Bool, Bool)> = [
+    (Finding.start(noon - 121), report.started_at is none, report.started_at is not none),
+  ]
+  for it in Workaround.all {
+    findings.push((:workaround(it), report.workaround == :unknown, it == :unavailable))
+  }
+
+  for part in feature_parts + region_parts + version_parts {
+    for it in Answer.all {
+      findings.push((:part(part, it), report.answer(part) == :unknown, it == :failing))
+    }
+  }
+
+  for (finding, settles, is_damage) in findings {
+    after = [report.updated(finding), before[1]]
+    if settles or is_damage { expect is_no_worse(before, after, :confirmed) }
+    if settles { expect is_no_worse(after, before, :possible) }
+    if is_damage { expect is_no_worse(before, after, :possible) }
+  }
 }
