@@ -106,6 +106,10 @@ The page opens on a drill. **New incident** starts an empty one.
   Undo. If it's refused, the editor stays open and shows why. Escape, a click outside the editor and
   **Mark as unknown** drop it. A field that hasn't been typed in sets nothing, so **Use this time**
   is off until then. It follows the report's start, even from another tab, but a typed time stays.
+- **A fix's or a workaround's time** has the same kind of field, so **Done** uses one that you've
+  typed, or stays open if it's refused. An untyped one shows the present minute, and only its own
+  button uses that. If you've typed several, each is a step of Undo, and a region's own time comes
+  before "everywhere".
 - **Times** are in your zone on the page, with the year if it isn't this one. The message and the
   copied record give UTC and the whole date. A start can't be later than its report, or before 1970.
   When the clocks go back, a typed time that comes twice is taken as the earlier one.
@@ -116,7 +120,7 @@ These are proved for any reports, at any time. The claims are in site/src/guaran
 functions that they're about.
 
 1. **A customer hit by several failures is counted once.** A count is exactly the customers whom at
-   least one report harms, as set out above. The count for two sets of reports is their two counts
+   least one report still harms, as set out above. The count for two sets of reports is their two counts
    less the customers that they share, and never exceeds the whole breakdown. A blocked customer is
    always among the affected.
 2. **An unknown answer widens the range, and is never read as healthy.** However the unknowns turn
@@ -129,15 +133,18 @@ functions that they're about.
    to act on. That covers marking something or "the rest" as failing, finding that there's no
    workaround, moving a known start earlier, adding a report, and time passing. Giving a start that
    was unknown never lowers the confirmed one.
-5. **The public message states only confirmed facts, word for word.** After a fixed opening, each
-   paragraph gives one report's failing features, regions and versions, and its start and workaround
-   if they're known. Every report that isn't ruled out and has a failing feature gets one. The last
-   paragraph gives the lower count, if that isn't zero, and says whether there may be more. The
+5. **The public message states only confirmed facts, word for word.** After the opening, each
+   paragraph on a failure gives one report's failing features, unfixed failing regions and failing
+   versions, and its start and workaround if they're known. Every report that isn't ruled out and
+   has a failing feature gets one, until its fixes take it away. Then come the paragraphs on what's
+   working again, as set out above. Until the incident is resolved, the last paragraph gives the
+   lower count, if that isn't zero, and says whether there may be more. The
    advice that you type for a workaround is published as you typed it, less any spaces around it.
 6. **The escalation time is exact.** The severity rises at that minute and not before, and if no
    time is given, time alone never raises it.
 7. **Every unknown gets a question,** unless its report is ruled out, which it is just when it can
-   reach nobody. Nothing else is asked, and of the questions that aren't put off, one with the
+   never have reached anyone.
+   Nothing else is asked, and of the questions that aren't put off, one with the
    largest stake comes first. Each answer that's offered settles its question, and none widens the
    range. When there's nothing left to ask, each count is one number, and the two severities agree,
    now and later.
@@ -150,7 +157,8 @@ functions that they're about.
    question or stake. Withdrawing a report leaves the others as they were, and "Don't know yet"
    changes no report.
 10. **No failure is ruled out in silence.** A report with something marked as failing either may
-    reach someone, or is among the reports to warn of. Only reports that contradict themselves are
+    reach someone, or is fixed everywhere and still in the total, or is among the reports to warn of.
+    Only reports that contradict themselves are
     among those, and the lists that are picked for a warning are just the ones that are all working.
     The warning's words, and that the page shows it, are only tested.
 
@@ -169,22 +177,26 @@ after it was reported, the page says that it couldn't be read and shows the dril
 - The customer breakdown and the thresholds of the severity rules. These are compared with answers
   worked out by hand, and the thresholds with a plain model on generated reports
   (site/src/model.tests).
+- The peak and its time, which are compared with a replay of generated incidents, a minute at a time.
+  Generated incidents also test that it's never below the severity now, that a fix at the present
+  minute leaves it, that answers keep it within its range, and that more damage never lowers it.
+- The total, the timeline, and the record's words.
 - The exact size of each stake. For a feature, a region or a version, it's compared with the plain
   model too.
 - The number of customers that reports share, the date in the message, and that two reports which
   say the same get one paragraph.
 - The words of the questions, and that each button gives the answer that it names.
-- Undo, saving, the clock, the field for a start, and that notes are kept whole.
+- Undo, saving, the clock, the fields for times, and that notes are kept whole.
 - All that the page draws and does. Page tests read back the figures, the map, the tables and the
   message, and try undo, reloading, two tabs at once, the keys and a phone's width.
 
 ## The code
 
-In site/src, the rules are plain functions: `customers`, `report`, `impact`, `severity`,
-`escalation`, `incident`, `interview`, `contradiction`, `facts` and `message`, which are best read
-in that order. `desk` and `clock` hold the state, and views/ draws it.
+In site/src, the rules are plain functions: `customers`, `report`, `remedy`, `impact`, `severity`,
+`escalation`, `incident`, `interview`, `contradiction`, `resolution`, `facts`, `message`, `spell`,
+`peak` and `record`, which are best read in that order. `desk` and `clock` hold the state, and views/ draws it.
 
 The page uses Stet's look, data tables, undo, dialogs, tabs, toasts, tooltips, shortcuts and icons.
 It leaves out widgets/relative_time, because the countdown has to be to the minute and to follow the
 same clock as the severity. The map is a picture and not a data table, and the Customer groups tab
-has its figures as one.
+has its figures as one. The timeline is a plain list, since its lines are sentences in a fixed order.
