@@ -1,0 +1,70 @@
+// What a fix may change, and when it's safe to say that the harm is over.
+import ../contradiction { reports_to_warn_of }
+import ../customers { Feature, Group, Region, Version, groups }
+import ../facts { has_failed_in, has_recovered }
+import ../impact { count, total, was_hit }
+import ../report { Bound, Report }
+import ../resolution { is_resolved }
+import ../severity { level }
+import ./growth { hits_as_many, level_grows }
+import ./safety { harm_gives_a_severity }
+
+// The report has all the fixes that it had, and perhaps more. Nothing else about it has changed.
+spec fn only_gains_fixes(report: Report, was: Report) -> Bool {
+  report.reported_at == was.reported_at
+    and report.started_at == was.started_at
+    and report.workaround == was.workaround
+    and report.workaround_at == was.workaround_at
+    and identical(report.answers, was.answers)
+    and every it: Region {
+      not was.fixes.has(it) or report.fixes.get(it) == was.fixes.get(it)
+    }
+}
+
+// New fixes never raise a severity, or change the total.
+pub proof fn new_fixes_do_no_harm(before: [Report], after: [Report], bound: Bound, now: Int) {
+  require before.size == after.size
+  require every i in 0..before.size { only_gains_fixes(after[i], before[i]) }
+
+  claim not level(after, bound, now).is_above(level(before, bound, now))
+  claim total(after, bound) == total(before, bound)
+
+  prove every i in 0..before.size { hits_as_many(before[i], bound, after[i], bound) }
+
+  level_grows(after, bound, now, before, bound, now)
+  prove every group in groups {
+    was_hit(after, group, bound) == was_hit(before, group, bound)
+  }
+}
+
+pub proof fn resolved_means_nobody_is_affected(reports: [Report], now: Int) {
+  require is_resolved(reports)
+
+  claim count(reports, :affected, :possible) == 0 and reports_to_warn_of(reports).is_empty()
+  claim level(reports, :possible, now) == :clear
+
+  harm_gives_a_severity(reports, :possible, now)
+}
+
+// If a feature is said to be working again in a region, no report may still have it failing there,
+// on any version.
+pub proof fn working_again_is_true(
+  reports: [Report],
+  report: Report,
+  feature: Feature,
+  region: Region,
+  version: Version,
+) {
+  require has_recovered(report, reports)
+  require report.answer(:feature(feature)) == :failing and has_failed_in(report, region, :fixed)
+
+  claim every other in reports {
+    other.fixes.has(region)
+      or other.answer(:feature(feature)) == :working
+      or other.answer(:region(region)) == :working
+      or other.answer(:version(version)) == :working
+  }
+
+  prove Feature.all.filter(it => report.answer(:feature(it)) == :failing).has(feature)
+  prove Region.all.filter(it => has_failed_in(report, it, :fixed)).has(region)
+}
