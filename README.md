@@ -120,9 +120,9 @@ These are proved for any reports, at any time. The claims are in site/src/guaran
 functions that they're about.
 
 1. **A customer hit by several failures is counted once.** A count is exactly the customers whom at
-   least one report still harms, as set out above. The count for two sets of reports is their two counts
-   less the customers that they share, and never exceeds the whole breakdown. A blocked customer is
-   always among the affected.
+   least one report still harms, as set out above. The count for two sets of reports is their two
+   counts less the customers that they share, and never exceeds the whole breakdown. A blocked
+   customer is always among the affected.
 2. **An unknown answer widens the range, and is never read as healthy.** However the unknowns turn
    out, the counts and the severity stay within the range that was given. An unknown feature, region
    or version gives the same upper count and severity to act on as a failing one.
@@ -138,16 +138,15 @@ functions that they're about.
    versions, and its start and workaround if they're known. Every report that isn't ruled out and
    has a failing feature gets one, until its fixes take it away. Then come the paragraphs on what's
    working again, as set out above. Until the incident is resolved, the last paragraph gives the
-   lower count, if that isn't zero, and says whether there may be more. The
-   advice that you type for a workaround is published as you typed it, less any spaces around it.
+   lower count, if that isn't zero, and says whether there may be more. The advice that you type for
+   a workaround is published as you typed it, less any spaces around it.
 6. **The escalation time is exact.** The severity rises at that minute and not before, and if no
    time is given, time alone never raises it.
 7. **Every unknown gets a question,** unless its report is ruled out, which it is just when it can
-   never have reached anyone.
-   Nothing else is asked, and of the questions that aren't put off, one with the
-   largest stake comes first. Each answer that's offered settles its question, and none widens the
-   range. When there's nothing left to ask, each count is one number, and the two severities agree,
-   now and later.
+   never have reached anyone. Nothing else is asked, and of the questions that aren't put off, one
+   with the largest stake comes first. Each answer that's offered settles its question, and none
+   widens the range. When there's nothing left to ask, each count is one number, and the two
+   severities agree, now and later.
 8. **A stake limits what an answer can change.** An answer about a feature, a region or a version
    moves neither end of the affected range, nor of the blocked range, by more than its stake, which
    is never more than the two ranges' widths together. The stake sets no limit on the severity.
@@ -157,10 +156,15 @@ functions that they're about.
    question or stake. Withdrawing a report leaves the others as they were, and "Don't know yet"
    changes no report.
 10. **No failure is ruled out in silence.** A report with something marked as failing either may
-    reach someone, or is fixed everywhere and still in the total, or is among the reports to warn of.
-    Only reports that contradict themselves are
-    among those, and the lists that are picked for a warning are just the ones that are all working.
-    The warning's words, and that the page shows it, are only tested.
+    reach someone, or is fixed everywhere and still in the total, or is among the reports to warn
+    of. Only reports that contradict themselves are among those, and the lists that are picked for a
+    warning are just the ones that are all working. The warning's words, and that the page shows it,
+    are only tested.
+11. **The all-clear is true.** A resolved incident has nobody who may be affected, no severity and no
+    warning. Where the message says that a feature is working again, every report is fixed, or has
+    that feature, that region or all its versions working. The map's recovered can't still be hit.
+12. **A new fix never raises a severity or changes the total,** and no answer adds or removes one.
+    That marking a fix stores just that fix, within its limits, is only tested.
 
 **Where the proofs stop.** They're about the plain functions, and not about what the page passes to
 them or draws from them. They speak of calls that return, and don't show that a call ends or never
@@ -170,7 +174,8 @@ shares its calendar with the code.
 ## What's checked as it runs
 
 A saved incident is checked each time that it's read. If two of its reports share an id, or one began
-after it was reported, the page says that it couldn't be read and shows the drill.
+after it was reported, or has a fix or a workaround time before that, the page says that it couldn't
+be read and shows the drill.
 
 ## What's only tested
 
@@ -180,7 +185,8 @@ after it was reported, the page says that it couldn't be read and shows the dril
 - The peak and its time, which are compared with a replay of generated incidents, a minute at a time.
   Generated incidents also test that it's never below the severity now, that a fix at the present
   minute leaves it, that answers keep it within its range, and that more damage never lowers it.
-- The total, the timeline, and the record's words.
+- The total's size, which answers only narrow and damage never lowers, the timeline,
+  and the record's words.
 - The exact size of each stake. For a feature, a region or a version, it's compared with the plain
   model too.
 - The number of customers that reports share, the date in the message, and that two reports which
