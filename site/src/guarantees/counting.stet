@@ -1,7 +1,7 @@
 // A customer who is hit by several failures is counted once.
 import ../customers { Group, groups }
 import ../impact { count, count_among, is_hit }
-import ../report { Bound, Harm, Report }
+import ../report { Bound, Harm, Part, Report }
 
 // Putting two sets of reports together counts the customers that they share once.
 pub proof fn overlap_is_counted_once(
@@ -19,9 +19,53 @@ pub proof fn overlap_is_counted_once(
   prove every group in groups {
     is_hit(both, group, harm, bound)
       == (is_hit(first, group, harm, bound) or is_hit(second, group, harm, bound))
+  } by {
+    either_hits(group, first, second, both, harm, bound)
   }
 
   union_adds_up(groups, first, second, both, harm, bound)
+}
+
+proof fn either_hits(
+  group: Group,
+  first: [Report],
+  second: [Report],
+  both: [Report],
+  harm: Harm,
+  bound: Bound,
+) {
+  require both == first + second
+
+  claim is_hit(both, group, harm, bound)
+    == (is_hit(first, group, harm, bound) or is_hit(second, group, harm, bound))
+
+  prove every i in 0..first.size {
+    both[i].hits(group, harm, bound) == first[i].hits(group, harm, bound)
+  } by {
+    equals_hit_alike(both[i], first[i], group, harm, bound)
+  }
+
+  prove every i in 0..second.size {
+    both[first.size + i].hits(group, harm, bound) == second[i].hits(group, harm, bound)
+  } by {
+    equals_hit_alike(both[first.size + i], second[i], group, harm, bound)
+  }
+
+  prove every i in first.size..both.size {
+    both[i].hits(group, harm, bound) == second[i - first.size].hits(group, harm, bound)
+  } by {
+    equals_hit_alike(both[i], second[i - first.size], group, harm, bound)
+  }
+}
+
+// Equal reports may hold their answers and fixes in different orders.
+proof fn equals_hit_alike(one: Report, other: Report, group: Group, harm: Harm, bound: Bound) {
+  require one == other
+
+  claim one.hits(group, harm, bound) == other.hits(group, harm, bound)
+
+  prove every part: Part { one.answer(part) == other.answer(part) }
+  prove one.fixes.has(group.region) == other.fixes.has(group.region)
 }
 
 spec fn overlap(
