@@ -36,6 +36,8 @@ pub fn next(reports: [Report], bound: Bound, now: Int) -> Escalation? {
   var stride = 64
   while steady < risen - 1 {
     invariant now <= steady < risen and stride > 0
+
+    // The rise is always between these two minutes.
     invariant not level(reports, bound, steady).is_above(current)
     invariant level(reports, bound, risen).is_above(current)
 

@@ -27,11 +27,7 @@ pub fn on_failures(facts: Facts) -> List<Text> {
   }
 
   var written = List<Text>()
-  for at, failure in facts.failures {
-    invariant every it in facts.failures[..at] {
-      any text in written { wording.tells_of(text, it) }
-    }
-
+  for failure in facts.failures {
     // Two teams may well have reported the same thing.
     paragraph = describe(failure)
     if not written.has(paragraph) { written.push(paragraph) }

@@ -39,6 +39,7 @@ proof fn either_hits(
   claim is_hit(both, group, harm, bound)
     == (is_hit(first, group, harm, bound) or is_hit(second, group, harm, bound))
 
+  // Each report hits the same groups as its copy in the joined list.
   prove every i in 0..first.size {
     both[i].hits(group, harm, bound) == first[i].hits(group, harm, bound)
   } by {

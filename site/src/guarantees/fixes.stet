@@ -6,7 +6,7 @@ import ../impact { count, total, was_hit }
 import ../report { Bound, Report }
 import ../resolution { is_resolved }
 import ../severity { level }
-import ./growth { hits_as_many, level_grows }
+import ./growth { level_grows }
 import ./safety { harm_gives_a_severity }
 
 // The report has all the fixes that it had, and perhaps more. Nothing else about it has changed.
@@ -28,8 +28,6 @@ pub proof fn new_fixes_do_no_harm(before: [Report], after: [Report], bound: Boun
 
   claim not level(after, bound, now).is_above(level(before, bound, now))
   claim total(after, bound) == total(before, bound)
-
-  prove every i in 0..before.size { hits_as_many(before[i], bound, after[i], bound) }
 
   level_grows(after, bound, now, before, bound, now)
   prove every group in groups {

@@ -67,9 +67,7 @@ pub proof fn harm_gives_a_severity(reports: [Report], bound: Bound, now: Int) {
   claim (level(reports, bound, now) != :clear) == (count(reports, :affected, bound) > 0)
 
   spec mildest = rules[rules.size - 1]
-  prove mildest == Rule { severity: :sev4, harm: :affected, customers: 1 }
   no_wait_counts_everyone(mildest, reports, bound, now)
-  prove if count(reports, :affected, bound) > 0 { level(reports, bound, now) != :clear }
   blocked_are_affected(reports, bound)
   prove every rule in rules {
     rule.reach(reports, bound, now) <= count(reports, rule.harm, bound)

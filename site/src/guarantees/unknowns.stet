@@ -30,6 +30,7 @@ pub proof fn answers_only_narrow(earlier: [Report], later: [Report], harm: Harm,
   claim not level(earlier, :confirmed, now).is_above(level(later, :confirmed, now))
   claim not level(later, :possible, now).is_above(level(earlier, :possible, now))
 
+  // The confirmed harm can only grow, and the possible harm only shrink.
   settling_narrows(earlier, later)
   outweighed_counts_fewer(earlier, :confirmed, later, :confirmed, harm)
   outweighed_counts_fewer(later, :possible, earlier, :possible, harm)
