@@ -14,9 +14,10 @@ server, and keeps the incident in your browser.
 
 ## Open questions
 
-- **Should a report that contradicts itself hold back "working again"?** Say that it has Checkout
-  failing in Europe, and every version working. It counts nobody, but one of its answers is wrong.
-  For now it holds back the paragraph on Checkout in Europe, just as it holds back "Resolved".
+- **With an unknown start, should an early fix or workaround confirm a longer wait?** Say that a
+  report came in at 9:00 for two regions, and one was fixed at 7:30. The other must then have been
+  failing since 7:30, but counting that would let a fix raise the severity. So for now its confirmed
+  wait runs from 9:00 until you give the start. The severity to act on assumes a long wait anyway.
 
 ## Using it
 
@@ -36,14 +37,22 @@ The page opens on a drill. **New incident** starts an empty one.
 ## Following an incident to its end
 
 - **A fix** ends a report's harm in one region. "Everywhere" means each unfixed region that isn't
-  marked as working. Its time is now unless you type one, and can't be before the report or after
-  now. Marking, changing or taking back a fix is one step of Undo. Answers never add or remove one.
-  A fix on a working region is ignored, and counts again if that answer changes.
+  marked as working. Its time is now unless you type one. It may be before the report, as far back
+  as the minute when the failure began, and can't be after now. Marking, changing or taking back a
+  fix is one step of Undo. Answers never add or remove one. A fix on a working region is ignored,
+  and counts again if that answer changes.
 - **Fixes have two limits.** They go by region alone, and not by feature or version. And a failure
   that returns is a new report, since taking a fix back says that it never ended.
 - **An available workaround can have the time it was found,** within a fix's limits. Until then
   there was none, and without a time it was always there. Like the advice, the time is kept but
   ignored while the workaround isn't marked as available.
+- **A start can't be moved past a fix or a workaround time.** That goes for an ignored one too,
+  since it may count again. The reason names the time that's in the way.
+- **While the start is unknown,** a fix or a workaround may have any time from 1970 up to now, and
+  **Mark as unknown** keeps those that were given. The interview then offers starts that count back
+  from the earliest of them, if that's before the report. Confirmed harm still counts from the
+  report, except that a region which was fixed before it counts toward the peak in the minute of its
+  fix. So a workaround that was found before then leaves nobody confirmed to have been blocked.
 - **Counts, severities, escalation and stakes** cover only the harm that remains. But a customer's
   wait runs from the start of their unbroken harm of that kind, through fixed failures too. Harm
   that begins in the minute when another ends continues it.
@@ -56,8 +65,8 @@ The page opens on a drill. **New incident** starts an empty one.
   the time when the confirmed one was first reached. It's worked out from the answers as they stand,
   and harm still counts in the minute when it ends.
 - **The timeline** has the known starts, reports, workaround times and fixes of the reports that
-  aren't ruled out, earliest first. Within a minute it follows the order of the reports, and a
-  report's fixes share a line.
+  aren't ruled out, earliest first. A report keeps the time when it came in, so a fix can come
+  before it. Within a minute it follows the order of the reports, and a report's fixes share a line.
 - **Unknowns are still asked after a fix.** For a report that's fixed everywhere, the answers show
   the total and the peak that they'd lead to, and the severity now if they'd change it.
 - **In the message,** a report with a fix names only its unfixed failing regions, and its paragraph
@@ -66,6 +75,9 @@ The page opens on a drill. **New incident** starts an empty one.
   That's left out while any report may still have one of those features failing in one of those
   regions. Once resolved, the message says so, and ends with the total's lower end. If that's zero,
   it has no ending.
+- **A report that contradicts itself holds back "working again",** as it holds back "Resolved". One
+  with Checkout failing in Europe and every version working counts nobody, but one of its answers is
+  wrong, so the message doesn't say that Checkout is working again in Europe.
 - **If the clock is set back,** a fix or a workaround that it hasn't reached again still stands. The
   peak then covers the minutes up to the clock's, and all the harm that remains.
 
@@ -109,7 +121,8 @@ The page opens on a drill. **New incident** starts an empty one.
 - **A fix's or a workaround's time** has the same kind of field, so **Done** uses one that you've
   typed, or stays open if it's refused. An untyped one shows the present minute, and only its own
   button uses that. If you've typed several, each is a step of Undo, and a region's own time comes
-  before "everywhere".
+  before "everywhere". A typed start comes first, unless a fix or a workaround time is in its way.
+  Then it comes last, so that **Done** can move both.
 - **Times** are in your zone on the page, with the year if it isn't this one. The message and the
   copied record give UTC and the whole date. A start can't be later than its report, or before 1970.
   When the clocks go back, a typed time that comes twice is taken as the earlier one.
