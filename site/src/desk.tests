@@ -1,6 +1,8 @@
 import test_tabs { BrowserTab, css, open_tab, role, wait }
 import ./customers { Version }
-import ./pages { customers_of, nine_o_clock, open_with, question_of, read, reported, severity_of }
+import ./pages {
+  customers_of, message_of, nine_o_clock, open_with, question_of, read, reported, severity_of,
+}
 
 with test_tabs
 
@@ -229,4 +231,42 @@ test "pressing Unknown on what nobody has answered leaves Redo as it was" {
   tab.click("Order tracking is unknown")
   tab.click("Done")
   expect tab.is_disabled("Undo") and tab.is_enabled("Redo")
+}
+
+// This is just as the page wrote it when no fix could be earlier than its report.
+const saved_before_early_fixes: Str = embed "../test_data/before_early_fixes.json"
+
+test "an incident from before fixes could be early has the figures, record and message that it had" {
+  tab = open_tab("/")
+  tab.store(:local, "incident", saved_before_early_fixes)
+  tab.reload()
+  expect customers_of(tab) == "29,400 to 64,800" and read(tab, "#customers b") == "0"
+  expect tab.texts(css(".forecast span")) == ["SEV-2", "SEV-3", "SEV-2 at 10:58 AM"]
+  expect question_of(tab) == "Identity: Is it failing on app version 8.0?"
+  expect message_of(tab) == [
+    "We are investigating reports of a problem with Tiffin.",
+    "Sign-in is failing for customers in Europe and Latin America on app versions 8.2 and 8.1. This began at about 08:20 UTC on 1 March 2027. Workaround: Sign in with your password instead of a code.",
+    "Search is failing for customers in Asia-Pacific on app version 8.2.",
+    "Checkout is working again for customers in Europe on app version 8.2. This was fixed at about 08:55 UTC on 1 March 2027.",
+    "Search is working again for customers in Europe on app version 8.2. This was fixed at about 09:00 UTC on 1 March 2027.",
+    "At least 29,400 customers are affected, and we are checking for others.",
+  ]
+
+  tab.click("Copy record")
+  expect tab.copied() == """
+    Tiffin incident record, as of 09:00 UTC on 1 March 2027
+
+    Customers affected in total: 39,400 to 110,400
+    Peak: SEV-1. Not ruled out. SEV-2 is confirmed, and was first reached at 08:20 UTC on 1 March 2027.
+
+    Timeline:
+    08:20 UTC on 1 March 2027 - Identity: Failure began
+    08:35 UTC on 1 March 2027 - Payments: Failure began
+    08:51 UTC on 1 March 2027 - Payments: Reported
+    08:54 UTC on 1 March 2027 - Identity: Reported
+    08:55 UTC on 1 March 2027 - Payments: Fixed in Europe and Asia-Pacific
+    08:56 UTC on 1 March 2027 - Identity: Workaround found
+    08:58 UTC on 1 March 2027 - Discovery: Reported
+    09:00 UTC on 1 March 2027 - Discovery: Fixed in Europe
+    """
 }
