@@ -12,9 +12,9 @@ pub fn Remedy.time(self) -> Minute? {
   }
 }
 
-// A time that's before the report or after now is turned down.
+// A time that's before a known start or after now is turned down.
 pub fn remedied(take report: Report, remedy: Remedy, now: Minute) -> Report {
-  if remedy.time() is some(at) and (at < report.reported_at or at > now) { return report }
+  if remedy.time() is some(at) and (at < (report.started_at else 0) or at > now) { return report }
   match remedy {
     :fix(region, some(at)) => report.fixes[region] = at
     :fix(region, none) => _ = report.fixes.swap_remove(region)

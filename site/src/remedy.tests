@@ -5,6 +5,7 @@ import ./report { Finding, Harm }
 import ./samples { failing_since, fixed, noon, unsure_of }
 
 const checkout: Report = failing_since(noon - 30, [:checkout], [:north_america, :europe])
+const told_late: Report = Report { ..checkout, reported_at: noon - 10 }
 
 fn fix_times(report: Report) -> List<Minute?> { Region.all.map(it => report.fixed_at(it)) }
 
@@ -23,10 +24,22 @@ test "everywhere means each unfixed region that isn't marked as working" {
     == [noon, noon - 9, noon, none]
 }
 
-test "a time is taken from the report's minute up to now, and refused outside that" {
+test "a time is taken from the start's minute up to now, and refused outside that" {
+  report = each(checkout, told_late)
   (at, is_taken) = each((noon - 31, false), (noon - 30, true), (noon, true), (noon + 1, false))
   remedy = each(Remedy.fix(:europe, at), Remedy.fix_everywhere(at), Remedy.workaround_found(at))
-  expect (remedied(checkout, remedy, noon) != checkout) == is_taken
+  expect (remedied(report, remedy, noon) != report) == is_taken
+}
+
+test "a start can be moved up to a fix or a workaround time, even an ignored one, and not past it" {
+  report = each(
+    fixed(fixed(told_late, :north_america, noon - 15), :europe, noon - 20),
+    fixed(told_late, :latin_america, noon - 20),
+    Report { ..told_late, workaround: :available, workaround_at: noon - 20 },
+    Report { ..fixed(told_late, :europe, noon - 15), workaround_at: noon - 20 },
+  )
+  expect report.updated(:start(noon - 20)).started_at == noon - 20
+  expect report.updated(:start(noon - 19)) == report
 }
 
 test "a fix is ignored while its region is marked as working" {
@@ -47,9 +60,10 @@ test "unknowns are still asked after a fix, with only the harm that remains at s
   expect open_questions([fixed(partly, :europe, noon)]).map(it => it.stake) == [0, 0, 0]
 }
 
-test "a saved fix or workaround time that's before its report isn't read" {
-  report = each(fixed(checkout, :europe, noon), Report { ..checkout, workaround_at: noon })
+test "a saved fix or workaround time that's before its start isn't read" {
+  report = each(fixed(told_late, :europe, noon), Report { ..told_late, workaround_at: noon })
   saved = json.encode(report)
   expect json.try_decode<Report>(saved) == report
+  expect json.try_decode<Report>(saved.replace("{noon}", "{noon - 30}")) is not none
   expect json.try_decode<Report>(saved.replace("{noon}", "{noon - 31}")) is none
 }

@@ -50,8 +50,8 @@ pub data Report {
   fixes: Map<Region, Minute> = Map(),
 }
   where (started_at else reported_at) <= reported_at, "can't begin after it was reported",
-    (workaround_at else reported_at) >= reported_at, "can't be eased before it was reported",
-    fixes.all((_, at) => at >= reported_at), "can't be fixed before it was reported"
+    (workaround_at else last_minute) >= (started_at else 0), "can't be eased before it began",
+    fixes.all((_, at) => at >= (started_at else 0)), "can't be fixed before it began"
 
 pub Report is Json
 
@@ -62,7 +62,7 @@ pub fn Report.title(self) -> Text {
 // One thing that a team has found out, or has taken back.
 pub type Finding = part(Part, Answer) | start(Minute?) | workaround(Workaround)
 
-// A start that's later than the report itself is turned down.
+// A start that's later than the report, one of its fixes or its workaround time is turned down.
 pub fn Report.updated(take self, finding: Finding) -> Report {
   // It sets the one answer that the finding is about, and leaves the rest of the report as it was.
   claim match finding {
@@ -71,7 +71,7 @@ pub fn Report.updated(take self, finding: Finding) -> Report {
       and every other: Part {
         other == part or result.answer(other) == (old self).answer(other)
       }
-    :start(some(start)) if start > old @reported_at => identical(result, old self)
+    :start(some(start)) if start > (old self).latest_start() => identical(result, old self)
     :start(start) => identical(result, Report { ..old self, started_at: start })
     :workaround(workaround) => identical(result, Report { ..old self, workaround })
   }
@@ -81,7 +81,7 @@ pub fn Report.updated(take self, finding: Finding) -> Report {
 
   match finding {
     :part(part, answer) => if @answer(part) != answer { @answers[part] = answer }
-    :start(start) => if (start else @reported_at) <= @reported_at { @started_at = start }
+    :start(start) => if (start else 0) <= @latest_start() { @started_at = start }
     :workaround(workaround) => @workaround = workaround
   }
 
@@ -178,6 +178,22 @@ pub fn Report.is_fixed_everywhere(self) -> Bool {
 pub fn Report.workaround_found_at(self) -> Minute? {
   if @workaround == :available { @workaround_at } else { none }
 }
+
+// Something that can only have happened once the failure had begun.
+pub type Sign = report | workaround | fix(Region)
+
+// The earliest sign, and its time. A time that's ignored is one too, since it may count again.
+pub fn Report.first_sign(self) -> (Sign, Minute) {
+  var sign = Sign.report, first = @reported_at
+  for region in Region.all {
+    if @fixes.get(region) is some(at) and at < first { (sign, first) = (:fix(region), at) }
+  }
+
+  if @workaround_at is some(at) and at < first { return (:workaround, at) }
+  (sign, first)
+}
+
+pub fn Report.latest_start(self) -> Minute { @first_sign().1 }
 
 // A report is ruled out once every feature, every region or every version is known to work.
 pub fn Report.is_ruled_out(self) -> Bool {

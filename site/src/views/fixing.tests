@@ -55,13 +55,13 @@ test "Done marks a fix just where a time was typed" {
   expect fixes_of(tab) == ["Europe at 8:45 AM", "Asia-Pacific at 8:30 AM"]
 }
 
-test "a fix before the report or after now is refused, and an empty time isn't taken for now" {
+test "a fix before the start or after now is refused, and an empty time isn't taken for now" {
   set_time_limit(120s)
   tab = open_with([payments])
   tab.click("Edit Payments")
   (place, button) = each(("everywhere", "Done"), ("in Europe", "Mark fixed in Europe"))
   for (typed, why) in [
-    ("2027-03-01T07:49", "It was reported at 7:50 AM, so this can't be earlier."),
+    ("2027-03-01T07:49", "It began at 7:50 AM, so this can't be earlier."),
     ("2027-03-01T09:01", "It's only 9:00 AM, so this can't be later."),
     ("", "Give both a date and a time."),
   ] {

@@ -22,7 +22,7 @@ fn recorded_time(occasion: Occasion, report: Report) -> Minute? {
 
 // What the field shows until it's typed in.
 fn offered_time(occasion: Occasion, report: Report, now: Minute) -> Minute {
-  recorded_time(occasion, report) else if occasion == :start { report.reported_at } else { now }
+  recorded_time(occasion, report) else if occasion == :start { report.latest_start() } else { now }
 }
 
 pub fn Occasion.applies_to(self, report: Report) -> Bool {
@@ -74,17 +74,33 @@ pub fn TimeEntry.take_time(edit self, report: Report, now: Minute) -> Minute? {
 fn refusal(occasion: Occasion, moment: Moment, report: Report, now: Minute) -> Text? {
   if moment < clock.moment_of(0) { return "That's too long ago. Check the year." }
   at = clock.minute_of(moment)
-  reported = "It was reported at {clock.show(report.reported_at, now)}"
   if occasion == :start {
-    return if at > report.reported_at { "{reported}, so it can't have begun later." } else { none }
+    return if at > report.latest_start() { why_no_later_start(report, now) } else { none }
   }
 
-  if at < report.reported_at { return "{reported}, so this can't be earlier." }
+  if report.started_at is some(start) and at < start {
+    return "It began at {clock.show(start, now)}, so this can't be earlier."
+  }
+
   if at > now {
     return "It's only {clock.show(now, now)}, so this can't be later."
   }
 
   none
+}
+
+fn why_no_later_start(report: Report, now: Minute) -> Text {
+  (sign, at) = report.first_sign()
+  limit = "{clock.show(at, now)}, so it can't have begun later."
+  match sign {
+    :report => "It was reported at {limit}"
+    :fix(region) if report.fixed_at(region) is none =>
+      "{region.label} still has a fix at {limit} Take that fix back first."
+    :fix(region) => "It was fixed in {region.label} at {limit}"
+    :workaround if report.workaround != :available =>
+      "It still has a workaround time of {limit} Mark the workaround as available to change that."
+    :workaround => "The workaround was found at {limit}"
+  }
 }
 
 fn field_label(occasion: Occasion) -> Text {

@@ -158,10 +158,10 @@ test "a workaround's time is shown, saved and taken back, each in one step" {
   expect workaround_of(tab) == "Has a workaround, found at 8:55 AM" and tab.is_disabled("Undo")
 }
 
-test "a workaround can't have been found before the report, or after now" {
+test "a workaround can't have been found before the start, or after now" {
   tab = edit_workaround()
   (typed, why) = each(
-    ("2027-03-01T07:49", "It was reported at 7:50 AM, so this can't be earlier."),
+    ("2027-03-01T07:49", "It began at 7:50 AM, so this can't be earlier."),
     ("2027-03-01T09:01", "It's only 9:00 AM, so this can't be later."),
   )
   tab.type("When the workaround was found", typed)
