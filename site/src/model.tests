@@ -130,8 +130,9 @@ fn stretch_of(report: Report, group: Group, is_worst: Bool) -> Stretch? {
     :available => report.workaround_at else 0
   }
 
+  // With no start, it's only sure to have begun by its report, or by its fix if that came first.
   Stretch {
-    first: report.started_at else if is_worst { dawn } else { report.reported_at },
+    first: report.started_at else if is_worst { dawn } else { min(report.reported_at, fix) },
     last_affected: fix,
     last_blocked: if lost.has(:sign_in) or lost.has(:checkout) { min(fix, eased) } else { 0 },
   }

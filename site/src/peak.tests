@@ -46,6 +46,37 @@ test "an unknown start may have been long ago, but is only confirmed from the re
   expect confirmed([report]) == (:sev2, 70)
 }
 
+const told_late: Report = Report { ..payments, reported_at: noon, started_at: none }
+
+test "with an unknown start, a fix before the report confirms the harm in its own minute" {
+  report = fixed(told_late, :europe, noon - 20)
+  expect so_far([report], :possible, noon).severity == :sev1
+  expect confirmed([report]) == (:sev2, 20)
+
+  // It neither lengthens another failure's wait, nor breaks it.
+  expect confirmed([report, failing_since(noon - 19, [:checkout], [:europe])]) == (:sev2, 20)
+  expect confirmed([report, payments]) == (:sev1, 10)
+}
+
+test "with an unknown start, one region's early fix doesn't lengthen another's confirmed wait" {
+  report =
+    fixed(told_late.updated(:part(:region(:latin_america), :failing)), :latin_america, noon - 90)
+  expect level([report], :confirmed, noon) == :sev2 and confirmed([report]) == (:sev2, 90)
+}
+
+// Counting its minute would let "there's no workaround" lower the peak, by hiding that time.
+test "with an unknown start, a workaround before the report leaves nobody confirmed as blocked" {
+  eased = Report { ..told_late, workaround: :available, workaround_at: noon - 40 }
+  expect so_far([eased], :possible, noon).severity == :sev1
+  expect confirmed([eased]) == (:sev3, 0)
+  expect confirmed([eased.updated(:start(noon - 40))]) == (:sev2, 40)
+}
+
+test "whoever is in the total is in a peak" (stories: [Story; 2], bound: Bound) {
+  reports = reports_of(stories[..each(1, 2)])
+  expect (total(reports, bound) > 0) == (so_far(reports, bound, noon).severity != :clear)
+}
+
 test "a rise that's still to come isn't the peak" {
   expect so_far([payments], :confirmed, noon - 11) == Peak { severity: :sev2, at: noon - 70 }
 }
@@ -98,6 +129,7 @@ test "an answer only narrows the record, and more damage never lowers it" (stori
   // Each finding, whether it settles an unknown, and whether it's damage.
   var findings: List<(Finding, Bool, Bool)> = [
     (Finding.start(noon - 121), report.started_at is none, report.started_at is not none),
+    (Finding.start(report.latest_start()), report.started_at is none, false),
   ]
   for it in Workaround.all {
     findings.push((:workaround(it), report.workaround == :unknown, it == :unavailable))

@@ -67,7 +67,7 @@ pub table Ago | minutes: Age {
   m1          | 1
 }
 
-// A report with a past. A time that's out of order is moved to the report's.
+// A report with a past. A start after the report is moved to it, and a time before the start to that.
 pub data Story {
   answers: [Answer; 13],
   workaround: Workaround,
@@ -90,10 +90,11 @@ pub fn reports_of(stories: [Story]) -> List<Report> {
 
     report.id = i + 1
     if story.started is some(ago) { report.started_at = noon - max(ago.minutes, reported_ago) }
-    if story.found is some(ago) { report.workaround_at = noon - min(ago.minutes, reported_ago) }
+    earliest = report.started_at else 0
+    if story.found is some(ago) { report.workaround_at = max(noon - ago.minutes, earliest) }
     for region in Region.all {
       ago = story.fixes[Int(region)] else continue
-      report.fixes[region] = noon - min(ago.minutes, reported_ago)
+      report.fixes[region] = max(noon - ago.minutes, earliest)
     }
 
     reports.push(report)
