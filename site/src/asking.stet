@@ -2,7 +2,7 @@
 import ./impact
 import ./incident { with_finding }
 import ./interview { Topic, is_open, topic_of }
-import ./report { Finding, Part, Report }
+import ./report { Finding, Part, Report, Sign }
 import ./words
 
 pub data Choice { key label: Text, finding: Finding, keys: Text }
@@ -75,16 +75,20 @@ pub fn decides_blocked(part: Part, report_id: Int, reports: [Report]) -> Bool {
   impact.range(yes, :blocked) != impact.range(no, :blocked)
 }
 
+table words_for(sign: Sign) -> (Str, Str) {
+  :report     => ("As it was reported", "the report")
+  :workaround => ("As the workaround was found", "the workaround")
+  :fix(_)     => ("As it was fixed", "the fix")
+}
+
+// These count back from the latest start that the report can have, so that none is turned down.
 fn start_choices(report: Report) -> List<Choice> {
+  (sign, latest) = report.first_sign()
+  (at_once, noun) = words_for(sign)
   var offered = List<Choice>()
   for i, lead in [0, 15, 60] {
-    label = if lead == 0 {
-      "As it was reported"
-    } else {
-      "{words.duration(lead)} before the report"
-    }
-
-    start = max(0, report.reported_at - lead)
+    label: Text = if lead == 0 { at_once } else { "{words.duration(lead)} before {noun}" }
+    start = max(0, latest - lead)
     offered.push(Choice { label, finding: :start(start), keys: "{i + 1}" })
   }
 

@@ -3,7 +3,7 @@ import ./impact
 import ./incident { Incident }
 import ./interview { agenda, open_questions }
 import ./report { Harm }
-import ./samples { Sketch, noon, report_of }
+import ./samples { Sketch, Story, noon, report_of, reports_of }
 
 test "any interview comes to an end, on one figure within the first range" (
   sketches: [Sketch; 2],
@@ -37,4 +37,13 @@ test "only a question with nobody at stake is said not to narrow the count" {
   topic = Topic.part(:region(:europe))
   expect reason(topic, 200) == "It bears on 200 customers who are still in doubt."
   expect reason(topic, 0).starts_with("It won't narrow the count")
+}
+
+test "each start that's offered is taken, wherever the fixes and the workaround are" (
+  story: Story,
+) {
+  report = reports_of([story])[0].updated(:start(none))
+  for choice in choices(:start, report) {
+    expect Finding.start(report.updated(choice.finding).started_at) == choice.finding
+  }
 }

@@ -161,3 +161,42 @@ test "a typed fix is judged by the start that another tab has given meanwhile" {
   expect first.texts(role(:alert)) == ["It began at 8:45 AM, so this can't be earlier."]
   expect severity_of(second) == "SEV-2" and second.count(css(".chip.fixed")) == 0
 }
+
+test "an early fix stands while the start is unknown, whichever came first" {
+  is_unknown_first = each(true, false)
+  tab = open_with([if is_unknown_first { Report { ..payments, started_at: none } } else { mended }])
+  if is_unknown_first {
+    mark_fixed(tab, "Payments", "everywhere", time: "08:40")
+  } else {
+    tab.click("Edit Payments")
+    tab.click("Mark as unknown")
+  }
+
+  tab.reload()
+  expect severity_of(tab) == "Resolved" and total_of(tab) == "41,800"
+  expect peak_of(tab)
+    == "SEV-1 Not ruled out. SEV-2 is confirmed, and was first reached at 8:40 AM."
+  expect timeline_of(tab) == ["8:40 AM Payments: Fixed in Europe", "9:00 AM Payments: Reported"]
+  expect message_of(tab)[1].ends_with("This was fixed at about 08:40 UTC on 1 March 2027.")
+}
+
+test "the interview offers starts that count back from an early fix" {
+  tab = open_with([Report { ..mended, started_at: none }])
+  expect tab.texts(css(".choice b"))[..3]
+    == ["As it was fixed", "15 min before the fix", "1 h before the fix"]
+  expect tab.texts(css(".outcome span:first-child")) == ["8:40 AM", "8:25 AM", "7:40 AM"]
+  expect tab.value("When it began") == "2027-03-01T08:40"
+  why = "It was fixed in Europe at 8:40 AM, so it can't have begun later."
+  expect_refusal(tab, "When it began", "08:41", "Use this time", why)
+  tab.click("15 min before the fix")
+  expect peak_of(tab) == "SEV-2 Confirmed, and first reached at 8:25 AM."
+}
+
+test "the interview offers starts that count back from a workaround that came first" {
+  eased = Report { ..mended, started_at: none, workaround: :available, workaround_at: at(8, 20) }
+  tab = open_with([eased])
+  expect tab.texts(css(".choice b"))[..2]
+    == ["As the workaround was found", "15 min before the workaround"]
+  tab.press("3")
+  expect peak_of(tab) == "SEV-1 Confirmed, and first reached at 8:20 AM."
+}
