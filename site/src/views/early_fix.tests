@@ -18,6 +18,10 @@ fn timeline_of(tab: BrowserTab) -> List<Text> { tab.texts(css("#record li")) }
 
 fn forecast_of(tab: BrowserTab) -> Text { tab.texts(css("[data-bound=possible] span")).join(", ") }
 
+fn times_of(tab: BrowserTab) -> Text {
+  tab.texts(css(".circumstances .chip:first-child, .chip.fixed")).join(", ")
+}
+
 // Types the time, presses the button, and expects this reason with nothing saved.
 fn expect_refusal(tab: BrowserTab, field: Str, time: Str, button: Str, why: Str) {
   before = tab.stored(:local, "incident")
@@ -199,4 +203,53 @@ test "the interview offers starts that count back from a workaround that came fi
     == ["As the workaround was found", "15 min before the workaround"]
   tab.press("3")
   expect peak_of(tab) == "SEV-1 Confirmed, and first reached at 8:20 AM."
+}
+
+test "Done moves a start and a fix together, either way, and each is a step of Undo" {
+  (start, fix, halfway) = each(
+    ("7:00", "7:30", "Since 7:00 AM, Europe at 8:40 AM"),
+    ("8:45", "8:50", "Since 7:50 AM, Europe at 8:50 AM"),
+  )
+  tab = open_with([mended])
+  tab.click("Edit Payments")
+  tab.type("When it began", "2027-03-01T0{start}")
+  tab.type("When it was fixed in Europe", "2027-03-01T0{fix}")
+  tab.click("Done")
+  expect tab.count(css(".editor")) == 0
+  expect times_of(tab) == "Since {start} AM, Europe at {fix} AM"
+  tab.click("Undo")
+  expect times_of(tab) == halfway
+  tab.click("Undo")
+  expect times_of(tab) == "Since 7:50 AM, Europe at 8:40 AM" and tab.is_disabled("Undo")
+}
+
+test "Done stays open if the typed start and fix can't both stand, and never drops one in silence" {
+  (start, fix, why, kept) = each(
+    (
+      "8:30",
+      "8:20",
+      "It began at 8:30 AM, so this can't be earlier.",
+      "Since 8:30 AM, Europe at 8:40 AM",
+    ),
+    (
+      "8:55",
+      "8:50",
+      "It was fixed in Europe at 8:50 AM, so it can't have begun later.",
+      "Since 7:50 AM, Europe at 8:50 AM",
+    ),
+    (
+      "9:01",
+      "8:50",
+      "It was fixed in Europe at 8:40 AM, so it can't have begun later.",
+      "Since 7:50 AM, Europe at 8:40 AM",
+    ),
+  )
+  tab = open_with([mended])
+  tab.click("Edit Payments")
+  tab.type("When it began", "2027-03-01T0{start}")
+  tab.type("When it was fixed in Europe", "2027-03-01T0{fix}")
+  tab.click("Done")
+  expect tab.texts(role(:alert)) == [why]
+  tab.reload()
+  expect times_of(tab) == kept
 }

@@ -6,7 +6,7 @@ import ../desk
 import ../impact
 import ../report { Answer, Part, Report, Workaround, feature_parts, region_parts, version_parts }
 import ../severity { level }
-import ./time_field { Occasion, TimeEntry, TimeField, occasions }
+import ./time_field { Occasion, TimeEntry, TimeField, occasions, order_of_use }
 import ./warnings { Warnings }
 
 type Open = nothing | adding | editing(report_id: Int)
@@ -70,9 +70,11 @@ view Editor(report: Report) {
   var entries = Map.of(occasions, it => (it, TimeEntry(it, report)))
 
   fn finish() {
-    for occasion in occasions {
-      if not @entries[occasion].is_pending or not occasion.applies_to(report) { continue }
-      at = @entries[occasion].take_time(report, clock.now) else {
+    for occasion in order_of_use(@entries[:start], report) {
+      // Each time that's used moves the limits of the next, and `report` is only what was drawn.
+      current = desk.find_report(report.id) else break
+      if not @entries[occasion].is_pending or not occasion.applies_to(current) { continue }
+      at = @entries[occasion].take_time(current, clock.now) else {
         Window.scroll_into_view(id_of(occasion))
         return
       }

@@ -55,6 +55,16 @@ pub fn TimeEntry.new(occasion: Occasion, report: Report) -> TimeEntry {
   TimeEntry { occasion, moment: clock.moment_of(offered_time(occasion, report, clock.now)) }
 }
 
+// The start comes first, unless a fix or a workaround time is in its way, and may be about to move.
+pub fn order_of_use(start: TimeEntry, report: Report) -> List<Occasion> {
+  if start.moment is some(moment)
+      and report.latest_start() < clock.minute_of(moment) <= report.reported_at {
+    return occasions.filter(it => it != :start) + [Occasion.start]
+  }
+
+  occasions
+}
+
 // Hands over the time in the field. One that's refused stays there, with the reason.
 pub fn TimeEntry.take_time(edit self, report: Report, now: Minute) -> Minute? {
   moment = @moment else {
