@@ -253,3 +253,18 @@ test "Done stays open if the typed start and fix can't both stand, and never dro
   tab.reload()
   expect times_of(tab) == kept
 }
+
+test "a refused fix's reason follows the start, and goes once the start has made room for it" {
+  tab = open_with([payments])
+  tab.click("Edit Payments")
+  why = "It began at 7:50 AM, so this can't be earlier."
+  expect_refusal(tab, "When it was fixed everywhere", "07:30", "Mark fixed everywhere", why)
+  tab.type("When it began", "2027-03-01T07:40")
+  tab.click("Use this time")
+  expect tab.texts(role(:alert)) == ["It began at 7:40 AM, so this can't be earlier."]
+  tab.type("When it began", "2027-03-01T07:00")
+  tab.click("Use this time")
+  expect tab.count(role(:alert)) == 0 and tab.is_visible("This time isn't in use yet.")
+  tab.click("Done")
+  expect times_of(tab) == "Since 7:00 AM, Europe at 7:30 AM"
+}

@@ -48,7 +48,7 @@ pub type TimeEntry {
   occasion: Occasion,
   moment: Moment?,
   pub readonly is_pending: Bool = false,
-  problem: Text = "",
+  was_refused: Bool = false,
 }
 
 pub fn TimeEntry.new(occasion: Occasion, report: Report) -> TimeEntry {
@@ -67,21 +67,14 @@ pub fn order_of_use(start: TimeEntry, report: Report) -> List<Occasion> {
 
 // Hands over the time in the field. One that's refused stays there, with the reason.
 pub fn TimeEntry.take_time(edit self, report: Report, now: Minute) -> Minute? {
-  moment = @moment else {
-    @problem = "Give both a date and a time."
-    return none
-  }
-
-  if refusal(@occasion, moment, report, now) is some(reason) {
-    @problem = reason
-    return none
-  }
-
+  @was_refused = refusal(@occasion, @moment, report, now) is not none
+  if @was_refused { return none }
   @is_pending = false
-  clock.minute_of(moment)
+  clock.minute_of(try @moment)
 }
 
-fn refusal(occasion: Occasion, moment: Moment, report: Report, now: Minute) -> Text? {
+fn refusal(occasion: Occasion, typed: Moment?, report: Report, now: Minute) -> Text? {
+  moment = typed else return "Give both a date and a time."
   if moment < clock.moment_of(0) { return "That's too long ago. Check the year." }
   at = clock.minute_of(moment)
   if occasion == :start {
@@ -169,7 +162,7 @@ pub view TimeField(report: Report, edit entry: TimeEntry) {
       type="datetime-local"
       aria-label={field_label(@occasion)}
       value={edit @entry.moment}
-      on.input={(@entry.problem, @entry.is_pending) = ("", true)}
+      on.input={(@entry.was_refused, @entry.is_pending) = (false, true)}
     />
     <button
       aria-label={button_label(@occasion, report)}
@@ -178,8 +171,10 @@ pub view TimeField(report: Report, edit entry: TimeEntry) {
     >
       {button_text(@occasion, report)}
     </button>
-    if not @entry.problem.is_empty() {
-      <p class="danger" role="alert">{@entry.problem}</p>
+
+    // The reason is worked out afresh, since the time that was in the way may have been moved.
+    if @entry.was_refused and refusal(@occasion, @entry.moment, report, clock.now) is some(reason) {
+      <p class="danger" role="alert">{reason}</p>
     } else if @entry.is_pending {
       <p class="warning">"This time isn't in use yet."</p>
     }
