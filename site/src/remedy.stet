@@ -14,6 +14,15 @@ pub fn Remedy.time(self) -> Minute? {
 
 // A time that's before a known start or after now is turned down.
 pub fn remedied(take report: Report, remedy: Remedy, now: Minute) -> Report {
+  claim if is_in_time(remedy, old report, now) {
+    stores_just(remedy, result, old report)
+  } else {
+    identical(result, old report)
+  }
+
+  // So no time can make a report that would be refused when it's read back.
+  claim never panics
+
   if remedy.time() is some(at) and (at < (report.started_at else 0) or at > now) { return report }
   match remedy {
     :fix(region, some(at)) => report.fixes[region] = at
@@ -25,6 +34,36 @@ pub fn remedied(take report: Report, remedy: Remedy, now: Minute) -> Report {
   }
 
   report
+}
+
+spec fn is_in_time(remedy: Remedy, report: Report, now: Minute) -> Bool {
+  match remedy {
+    :fix(_, none) | :workaround_found(none) => true
+    :fix(_, some(at)) | :workaround_found(some(at)) | :fix_everywhere(at) => at <= now
+      and if report.started_at is some(start) { start <= at }
+  }
+}
+
+// The report has the very time that was given, and nothing else about it has changed.
+spec fn stores_just(remedy: Remedy, report: Report, was: Report) -> Bool {
+  report.id == was.id
+    and report.team == was.team
+    and report.summary == was.summary
+    and report.reported_at == was.reported_at
+    and identical(report.answers, was.answers)
+    and report.started_at == was.started_at
+    and report.workaround == was.workaround
+    and report.advice == was.advice
+    and report.workaround_at
+      == (if remedy is :workaround_found(at) { at } else { was.workaround_at })
+    and every it: Region {
+      is_open = was.answer(:region(it)) != :working and not was.fixes.has(it)
+      report.fixes.get(it) == match remedy {
+        :fix(region, at) if region == it => at
+        :fix_everywhere(at) if is_open => some(at)
+        else => was.fixes.get(it)
+      }
+    }
 }
 
 pub fn with_remedy(reports: [Report], id: Int, remedy: Remedy, now: Minute) -> List<Report> {

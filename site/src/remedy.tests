@@ -2,7 +2,7 @@ import json
 import ./impact
 import ./interview { open_questions }
 import ./report { Finding, Harm }
-import ./samples { failing_since, fixed, noon, unsure_of }
+import ./samples { Ago, failing_since, fixed, noon, unsure_of }
 
 const checkout: Report = failing_since(noon - 30, [:checkout], [:north_america, :europe])
 const told_late: Report = Report { ..checkout, reported_at: noon - 10 }
@@ -67,3 +67,24 @@ test "a saved fix or workaround time that's before its start isn't read" {
   expect json.try_decode<Report>(saved.replace("{noon}", "{noon - 30}")) is not none
   expect json.try_decode<Report>(saved.replace("{noon}", "{noon - 31}")) is none
 }
+
+// A time that someone gives or takes back.
+type Timing = start(Ago?) | fix(Region, Ago?) | fix_everywhere(Ago) | workaround(Ago?)
+
+test "whatever order the times are given in, the report reads back as it was left" (
+  timings: [Timing; 8],
+) {
+  var report = Report { ..checkout, reported_at: noon - 1 }
+  for timing in timings {
+    report = match timing {
+      :start(ago) => report.updated(:start(ago.map(it => minute_of(it))))
+      :fix(region, ago) => remedied(report, :fix(region, ago.map(it => minute_of(it))), noon)
+      :fix_everywhere(ago) => remedied(report, :fix_everywhere(minute_of(ago)), noon)
+      :workaround(ago) => remedied(report, :workaround_found(ago.map(it => minute_of(it))), noon)
+    }
+
+    expect json.try_decode<Report>(json.encode(report)) == report
+  }
+}
+
+fn minute_of(ago: Ago) -> Minute { noon - ago.minutes }

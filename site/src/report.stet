@@ -79,6 +79,9 @@ pub fn Report.updated(take self, finding: Finding) -> Report {
   // A finding that's no news leaves nothing behind, not even a step to undo.
   claim if (old self).already_says(finding) { identical(result, old self) }
 
+  // So no finding can make a report that would be refused when it's read back.
+  claim never panics
+
   match finding {
     :part(part, answer) => if @answer(part) != answer { @answers[part] = answer }
     :start(start) => if (start else 0) <= @latest_start() { @started_at = start }
@@ -184,6 +187,14 @@ pub type Sign = report | workaround | fix(Region)
 
 // The earliest sign, and its time. A time that's ignored is one too, since it may count again.
 pub fn Report.first_sign(self) -> (Sign, Minute) {
+  claim result.1 <= @reported_at and result.1 <= (@workaround_at else last_minute)
+  claim every _, at in @fixes { result.1 <= at }
+  claim some(result.1) == match result.0 {
+    :report => some(@reported_at)
+    :workaround => @workaround_at
+    :fix(region) => @fixes.get(region)
+  }
+
   var sign = Sign.report, first = @reported_at
   for region in Region.all {
     if @fixes.get(region) is some(at) and at < first { (sign, first) = (:fix(region), at) }
