@@ -124,8 +124,9 @@ The page opens on a drill. **New incident** starts an empty one.
   before "everywhere". A typed start comes first, unless a fix or a workaround time is in its way.
   Then it comes last, so that **Done** can move both.
 - **Times** are in your zone on the page, with the year if it isn't this one. The message and the
-  copied record give UTC and the whole date. A start can't be later than its report, or before 1970.
-  When the clocks go back, a typed time that comes twice is taken as the earlier one.
+  copied record give UTC and the whole date. A start can't be later than its report, a fix or a
+  workaround time, or before 1970. When the clocks go back, a typed time that comes twice is taken
+  as the earlier one.
 
 ## The rules, and what's proved
 
@@ -177,7 +178,13 @@ functions that they're about.
     warning. Where the message says that a feature is working again, every report is fixed, or has
     that feature, that region or all its versions working. The map's recovered can't still be hit.
 12. **A new fix never raises a severity or changes the total,** and no answer adds or removes one.
-    That marking a fix stores just that fix, within its limits, is only tested.
+    This doesn't cover the peak. With an unknown start, an early fix can show that two failures
+    overlapped, and so raise the confirmed peak.
+13. **A time is stored as you gave it, or changes nothing.** A fix or a workaround time that's
+    neither before a known start nor after now is stored, and the rest of the report stays as it
+    was. Any other leaves the report alone, and so does a start that's after the report, a fix or a
+    workaround time. None of these can put a report's times out of order. The reasons, the order in
+    which Done uses times, and that they outlast a reload are only tested.
 
 **Where the proofs stop.** They're about the plain functions, and not about what the page passes to
 them or draws from them. They speak of calls that return, and don't show that a call ends or never
@@ -187,8 +194,8 @@ shares its calendar with the code.
 ## What's checked as it runs
 
 A saved incident is checked each time that it's read. If two of its reports share an id, or one began
-after it was reported, or has a fix or a workaround time before that, the page says that it couldn't
-be read and shows the drill.
+after it was reported, or has a fix or a workaround time before its start, the page says that it
+couldn't be read and shows the drill. So does an older build, for a time that's before its report.
 
 ## What's only tested
 
@@ -205,6 +212,7 @@ be read and shows the drill.
 - The number of customers that reports share, the date in the message, and that two reports which
   say the same get one paragraph.
 - The words of the questions, and that each button gives the answer that it names.
+- That an incident which was saved before fixes could be early opens as it did.
 - Undo, saving, the clock, the fields for times, and that notes are kept whole.
 - All that the page draws and does. Page tests read back the figures, the map, the tables and the
   message, and try undo, reloading, two tabs at once, the keys and a phone's width.
