@@ -67,7 +67,8 @@ pub table Ago | minutes: Age {
   m1          | 1
 }
 
-// A report with a past. A start after the report is moved to it, and a time before the start to that.
+// A report with a past. A start after the report is moved to it, and a time before the start to
+// that.
 pub data Story {
   answers: [Answer; 13],
   workaround: Workaround,
