@@ -134,68 +134,77 @@ These are proved for any reports, at any time. The claims are in site/src/guaran
 functions that they're about.
 
 1. **A customer hit by several failures is counted once.** A count is exactly the customers whom at
-   least one report still harms, as set out above. The count for two sets of reports is their two
-   counts less the customers that they share, and never exceeds the whole breakdown. A blocked
-   customer is always among the affected.
+   least one report still harms, so it's never more than all the customers. A blocked customer is
+   always among the affected.
 2. **An unknown answer widens the range, and is never read as healthy.** However the unknowns turn
    out, the counts and the severity stay within the range that was given. An unknown feature, region
    or version gives the same upper count and severity to act on as a failing one.
-3. **Harm always gives a severity.** There's one to act on just when someone may be affected, and a
-   confirmed one just when someone is confirmed to be. Anyone blocked makes it SEV-3 or worse. It's
-   the worst rule that's met, and a rule counts just the customers who have waited long enough.
+3. **Harm always gives a severity.** There's a severity to act on if anyone may be affected, and a
+   confirmed one if anyone is confirmed to be. Otherwise there's none. The worst rule that's met
+   sets it, and a rule counts just the customers who have waited long enough. Anyone blocked
+   makes it SEV-3 or worse.
 4. **Confirming more damage never lowers the severity,** whether it's the confirmed one or the one
    to act on. That covers marking something or "the rest" as failing, finding that there's no
    workaround, moving a known start earlier, adding a report, and time passing. Giving a start that
    was unknown never lowers the confirmed one.
-5. **The public message states only confirmed facts, word for word.** After the opening, each
-   paragraph on a failure gives one report's failing features, unfixed failing regions and failing
-   versions, and its start and workaround if they're known. Every report that isn't ruled out and
-   has a failing feature gets one, until its fixes take it away. Then come the paragraphs on what's
-   working again, as set out above. Until the incident is resolved, the last paragraph gives the
-   lower count, if that isn't zero, and says whether there may be more. The advice that you type for
-   a workaround is published as you typed it, less any spaces around it.
+5. **The public message states only confirmed facts, word for word.** A paragraph on a failure gives
+   one report's failing features, unfixed failing regions and failing versions, and its start and
+   workaround if they're known. Every report that isn't ruled out and has a failing feature gets
+   one, until its fixes take it away. Your advice on a workaround appears as you typed it, less any
+   spaces around it. A paragraph on what's working again gives one report's fixed failing regions
+   and their latest fix. Until the incident is resolved, the message ends with the lower count, if
+   that isn't zero, and says whether there may be more.
 6. **The escalation time is exact.** The severity rises at that minute and not before, and if no
    time is given, time alone never raises it.
-7. **Every unknown gets a question,** unless its report is ruled out, which it is just when it can
-   never have reached anyone. Nothing else is asked, and of the questions that aren't put off, one
-   with the largest stake comes first. Each answer that's offered settles its question, and none
-   widens the range. When there's nothing left to ask, each count is one number, and the two
-   severities agree, now and later.
-8. **A stake limits what an answer can change.** An answer about a feature, a region or a version
-   moves neither end of the affected range, nor of the blocked range, by more than its stake, which
-   is never more than the two ranges' widths together. The stake sets no limit on the severity.
+7. **Every unknown gets a question,** unless its report is ruled out. A report is ruled out just
+   when it can't have reached anyone. Nothing else is asked. Of the questions that aren't put off,
+   the largest stake comes first. Each answer that's offered settles its question, and none widens
+   the range. When there's nothing left to ask, each count is one number, and the two severities
+   agree, now and later.
+8. **A stake limits what an answer can change.** Answering a question about a feature, a region or a
+   version moves neither end of the affected or the blocked range by more than its stake. That stake
+   is never more than the two ranges' widths together. It sets no limit on the severity.
 9. **An edit changes only what it's about.** No two reports share an id. An answer changes that one
    answer, and giving it again leaves the report as it was. "The rest are failing / working" fills
    in just the unknowns of that list in that report. Typing a note changes no count, severity,
    question or stake. Withdrawing a report leaves the others as they were, and "Don't know yet"
    changes no report.
-10. **No failure is ruled out in silence.** A report with something marked as failing either may
-    reach someone, or is fixed everywhere and still in the total, or is among the reports to warn
-    of. Only reports that contradict themselves are among those, and the lists that are picked for a
-    warning are just the ones that are all working. The warning's words, and that the page shows it,
-    are only tested.
+10. **No failure is ruled out in silence.** A report with something marked as failing counts in the
+    range, or is fixed everywhere and still in the total, or gets a warning. Only a report that
+    contradicts itself gets one, and the warning names the lists that are all marked as working.
 11. **The all-clear is true.** A resolved incident has nobody who may be affected, no severity and no
-    warning. Where the message says that a feature is working again, every report is fixed, or has
-    that feature, that region or all its versions working. The map's recovered can't still be hit.
-12. **A new fix never raises a severity or changes the total,** and no answer adds or removes one.
-    This doesn't cover the peak. With an unknown start, an early fix can show that two failures
-    overlapped, and so raise the confirmed peak.
-13. **A time is stored as you gave it, or changes nothing.** A fix or a workaround time that's
-    neither before a known start nor after now is stored, and the rest of the report stays as it
-    was. Any other leaves the report alone, and so does a start that's after the report, a fix or a
-    workaround time. None of these can put a report's times out of order. The reasons, the order in
-    which Done uses times, and that they outlast a reload are only tested.
+    warning. If the message says that a feature is working again in a region, no report counts
+    anyone as losing it there, even at the upper end. Nobody whom the map shows as recovered may
+    still be hit.
+12. **A new fix never raises a severity or changes the total,** and no answer adds or removes a fix.
+    It can raise the confirmed peak, since with an unknown start, an early fix can show that two
+    failures overlapped.
+13. **A time is stored as you gave it, or changes nothing.** A fix or a workaround time is stored if
+    it's neither before a known start nor after now, and the rest of that report stays as it was.
+    Otherwise the report doesn't change. A start that's after the report, a fix or a workaround time
+    changes nothing either.
 
-**Where the proofs stop.** They're about the plain functions, and not about what the page passes to
-them or draws from them. They speak of calls that return, and don't show that a call ends or never
-panics. They take the tables of customers, labels and severity rules as given. The message's proof
-shares its calendar with the code.
+**Where the proofs stop.** These parts aren't proved, and rest on tests alone:
+
+- **The total and the peak.** Rules 1 to 4 are about the harm that remains. So the number in a
+  resolved message, "At least … customers were affected", isn't proved to be right.
+- **That the all-clear comes when it's due.** The proofs would allow "Resolved" or "working again"
+  to be held back for no reason.
+- **That a report which contradicts itself holds back "working again".** Today it doesn't if its
+  features or its regions are all marked as working (REVIEWS.md).
+- **That a fix or a workaround time goes to the report that you chose,** and to no other.
+- **The page around the rules.** That includes reading a typed time in your zone, the order in which
+  Done uses times, saving them, and showing warnings and reasons.
+
+The proofs take the customer breakdown, the labels, the severity rules and the calendar as given.
+They don't show that the page never hangs or stops with an error.
 
 ## What's checked as it runs
 
 A saved incident is checked each time that it's read. If two of its reports share an id, or one began
 after it was reported, or has a fix or a workaround time before its start, the page says that it
-couldn't be read and shows the drill. So does an older build, for a time that's before its report.
+couldn't be read and shows the drill. An older build also does that if a fix or a workaround time is
+before its report.
 
 ## What's only tested
 
