@@ -230,3 +230,39 @@ test "with fixes, a feature is said to fail just where one remains, and to work 
     }
   }
 }
+
+// The fixes, or none for no fix, of every failure that may have been of one of these features, in
+// one of these regions and on one of these versions.
+fn ends_of(reports: [Report], named: [Text]) -> List<Minute?> {
+  is_on_any_version = not Version.all.any(it => named.has(it.label))
+  var ends = List<Minute?>()
+  for report in reports {
+    down = (feature_parts + region_parts + version_parts)
+      .filter(it => report.answer(it) != :working)
+      .map(it => it.label())
+    if not Feature.all.any(it => named.has(it.label) and down.has(it.label)) { continue }
+    if not Version.all.any(
+      it => (is_on_any_version or named.has(it.label)) and down.has(it.label)
+    ) {
+      continue
+    }
+
+    for it in Region.all {
+      if named.has(it.label) and down.has(it.label) { ends.push(report.fixes.get(it)) }
+    }
+  }
+
+  ends
+}
+
+test "a fix time reads back as the last end of any failure that its paragraph may be about" (
+  stories: [Story; 3],
+) {
+  reports = reports_of(stories)
+  for paragraph in whole(reports).filter(it => it.contains(" working again ")) {
+    ends = ends_of(reports, named_in(paragraph))
+    expect not ends.has(none)
+    expect paragraph.cut_text("fixed at about ").1
+      == ends.filter_map(it => it).max().map(it => "{in_utc(it)}.")
+  }
+}

@@ -1,7 +1,7 @@
 // What a fix may change, and when it's safe to say that the harm is over.
 import ../contradiction { reports_to_warn_of }
 import ../customers { Feature, Group, Region, Version, groups }
-import ../facts { has_failed_in, has_recovered }
+import ../facts { Facts, Recovery, confirmed, has_failed_in, has_recovered }
 import ../impact { count, total, was_hit }
 import ../report { Bound, Report }
 import ../resolution { is_resolved }
@@ -65,4 +65,26 @@ pub proof fn working_again_is_true(
 
   prove Feature.all.filter(it => report.answer(:feature(it)) == :failing).has(feature)
   prove Region.all.filter(it => has_failed_in(report, it, :fixed)).has(region)
+}
+
+// The message never says that a feature was fixed at a time after which some report may still have
+// had it failing, in the regions and on the versions that it names.
+pub proof fn nothing_failed_after_the_fix(
+  reports: [Report],
+  facts: Facts,
+  recovery: Recovery,
+  feature: Feature,
+  region: Region,
+  version: Version,
+) {
+  require confirmed(reports) == some(facts) and facts.recoveries.has(recovery)
+  require recovery.features.has(feature) and recovery.regions.has(region)
+  require recovery.versions.has(version) or recovery.versions.is_empty()
+
+  claim every other in reports {
+    (other.fixes.get(region) is some(at) and at <= recovery.fixed_at)
+      or other.answer(:feature(feature)) == :working
+      or other.answer(:region(region)) == :working
+      or other.answer(:version(version)) == :working
+  }
 }
