@@ -71,10 +71,12 @@ The page opens on a drill. **New incident** starts an empty one.
   the total and the peak that they'd lead to, and the severity now if they'd change it.
 - **In the message,** a report with a fix names only its unfixed failing regions, and its paragraph
   goes if there are none. After those paragraphs, each report that isn't ruled out says that its
-  failing features are working again in its fixed failing regions, and gives their latest fix.
-  That's left out while any report may still have one of those features failing in one of those
-  regions. Once resolved, the message says so, and ends with the total's lower end. If that's zero,
-  it has no ending.
+  failing features are working again in its fixed failing regions. That's left out while any report
+  may still have one of those features failing in one of those regions. Once resolved, the message
+  says so, and ends with the total's lower end. If that's zero, it has no ending.
+- **The time of "working again"** is the latest fix, in the regions that the paragraph names, of any
+  report that may have broken one of its features there on one of its versions. If it names no
+  version, any version counts. False alarms and ignored fixes don't count.
 - **A report that contradicts itself holds back "working again",** as it holds back "Resolved". One
   with Checkout failing in Europe and every version working counts nobody, but one of its answers is
   wrong, so the message doesn't say that Checkout is working again in Europe.
@@ -151,9 +153,9 @@ functions that they're about.
    one report's failing features, unfixed failing regions and failing versions, and its start and
    workaround if they're known. Every report that isn't ruled out and has a failing feature gets
    one, until its fixes take it away. Your advice on a workaround appears as you typed it, less any
-   spaces around it. A paragraph on what's working again gives one report's fixed failing regions
-   and their latest fix. Until the incident is resolved, the message ends with the lower count, if
-   that isn't zero, and says whether there may be more.
+   spaces around it. A paragraph on what's working again gives one report's fixed failing regions,
+   and the latest fix of any report that may have had that failure. Until the incident is resolved,
+   the message ends with the lower count, if that isn't zero, and says whether there may be more.
 6. **The escalation time is exact.** The severity rises at that minute and not before, and if no
    time is given, time alone never raises it.
 7. **Every unknown gets a question,** unless its report is ruled out. A report is ruled out just
@@ -174,8 +176,9 @@ functions that they're about.
     contradicts itself gets one, and the warning names the lists that are all marked as working.
 11. **The all-clear is true.** A resolved incident has nobody who may be affected, no severity and no
     warning. If the message says that a feature is working again in a region, no report counts
-    anyone as losing it there, even at the upper end. Nobody whom the map shows as recovered may
-    still be hit.
+    anyone as losing it there, even at the upper end. Nor may any report have had it failing after
+    the time that's given, in the regions and on the versions named. Nobody whom the map shows as
+    recovered may still be hit.
 12. **A new fix never raises a severity or changes the total,** and no answer adds or removes a fix.
     It can raise the confirmed peak, since with an unknown start, an early fix can show that two
     failures overlapped.

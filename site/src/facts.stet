@@ -3,7 +3,7 @@
 import ./customers { Feature, Region, Version }
 import ./impact
 import ./report { Minute, Report, Workaround }
-import ./resolution { is_resolved, may_still_fail }
+import ./resolution { is_resolved, last_fix, may_still_fail }
 
 pub data Failure {
   features: List<Feature>,
@@ -14,7 +14,7 @@ pub data Failure {
   advice: Text,
 }
 
-// The time is that of the latest fix among these regions.
+// The time may be that of another report's fix, if its failure went on for longer.
 pub data Recovery {
   features: List<Feature>,
   regions: List<Region>,
@@ -142,30 +142,32 @@ fn recoveries_in(reports: [Report]) -> List<Recovery> {
   recoveries
 }
 
-// Each recovery comes whole from one report that has recovered, and no such report is left out.
+// Each recovery is that of one report that has recovered, and no such report is left out.
 pub spec fn are_the_recoveries(recoveries: [Recovery], reports: [Report]) -> Bool {
   (every recovery in recoveries {
     any report in reports {
-      has_recovered(report, reports) and states_what_is_fixed(recovery, report)
+      has_recovered(report, reports) and is_recovery_of(recovery, report, reports)
     }
   })
     and every report in reports {
       if has_recovered(report, reports) {
-        any recovery in recoveries { states_what_is_fixed(recovery, report) }
+        any recovery in recoveries { is_recovery_of(recovery, report, reports) }
       }
     }
 }
 
 fn recovery_in(report: Report, reports: [Report]) -> Recovery? {
+  proved require any it in reports { identical(it, report) }
   claim (result is not none) == has_recovered(report, reports)
-  claim if result is some(recovery) { states_what_is_fixed(recovery, report) }
+  claim if result is some(recovery) { is_recovery_of(recovery, report, reports) }
 
   regions = Region.all.filter(it => is_named(report, it, :fixed))
-  fixed_at = try regions.filter_map(it => report.fixes.get(it)).max()
   features = Feature.all.filter(it => report.covers(:feature(it), :confirmed))
-  if report.is_ruled_out() or features.is_empty() { return none }
+  if report.is_ruled_out() or features.is_empty() or regions.is_empty() { return none }
   if may_still_fail(reports, features, regions) { return none }
   versions = Version.all.filter(it => report.covers(:version(it), :confirmed))
+  prove report.fixed_at(regions[0]) is not none
+  fixed_at = try last_fix(reports, features, regions, versions)
   Recovery { features, regions, versions, fixed_at }
 }
 
@@ -180,16 +182,21 @@ pub spec fn has_recovered(report: Report, reports: [Report]) -> Bool {
     and not may_still_fail(reports, features, regions)
 }
 
+spec fn is_recovery_of(recovery: Recovery, report: Report, reports: [Report]) -> Bool {
+  states_what_is_fixed(recovery, report) and fix_time(report, reports) == some(recovery.fixed_at)
+}
+
 pub spec fn states_what_is_fixed(recovery: Recovery, report: Report) -> Bool {
   recovery.features == Feature.all.filter(it => report.answer(:feature(it)) == :failing)
     and recovery.regions == Region.all.filter(it => has_failed_in(report, it, :fixed))
     and recovery.versions == Version.all.filter(it => report.answer(:version(it)) == :failing)
-    and latest_fix(report) == some(recovery.fixed_at)
 }
 
-pub spec fn latest_fix(report: Report) -> Minute? {
-  Region.all
-    .filter(it => has_failed_in(report, it, :fixed))
-    .filter_map(it => report.fixes.get(it))
-    .max()
+pub spec fn fix_time(report: Report, reports: [Report]) -> Minute? {
+  last_fix(
+    reports,
+    Feature.all.filter(it => report.answer(:feature(it)) == :failing),
+    Region.all.filter(it => has_failed_in(report, it, :fixed)),
+    Version.all.filter(it => report.answer(:version(it)) == :failing),
+  )
 }

@@ -4,7 +4,7 @@ import ../customers { Feature, Group, Region, Version, groups }
 import ../facts { Facts, Recovery, confirmed, has_failed_in, has_recovered }
 import ../impact { count, total, was_hit }
 import ../report { Bound, Report }
-import ../resolution { is_resolved }
+import ../resolution { is_resolved, last_fix, may_have_broken, may_still_fail }
 import ../severity { level }
 import ./growth { level_grows }
 import ./safety { harm_gives_a_severity }
@@ -85,6 +85,15 @@ pub proof fn nothing_failed_after_the_fix(
     (other.fixes.get(region) is some(at) and at <= recovery.fixed_at)
       or other.answer(:feature(feature)) == :working
       or other.answer(:region(region)) == :working
+      or other.answer(:version(version)) == :working
+  }
+
+  prove not may_still_fail(reports, recovery.features, recovery.regions)
+  prove last_fix(reports, recovery.features, recovery.regions, recovery.versions)
+    == some(recovery.fixed_at)
+  prove every other in reports {
+    may_have_broken(other, recovery.features, recovery.versions)
+      or other.answer(:feature(feature)) == :working
       or other.answer(:version(version)) == :working
   }
 }

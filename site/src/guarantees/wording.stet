@@ -3,8 +3,8 @@
 import time
 import ../customers { Feature, Region, Version }
 import ../facts {
-  Facts, Failure, Progress, Recovery, confirmed, has_failed_in, has_recovered, latest_fix,
-  is_public, states_what_is_confirmed, states_what_is_fixed,
+  Facts, Failure, Progress, Recovery, confirmed, fix_time, has_failed_in, has_recovered, is_public,
+  states_what_is_confirmed, states_what_is_fixed,
 }
 import ../impact { count, total }
 import ../message { on_failures, on_recoveries, paragraphs }
@@ -96,14 +96,14 @@ spec fn statement(report: Report) -> [u8] {
     + what_to_do(report)
 }
 
-spec fn all_clear(report: Report) -> [u8] {
+spec fn all_clear(report: Report, fixed_at: Minute?) -> [u8] {
   opaque
 
   what_fails(report)
     + " working again for "
     + audience(report, :fixed)
     + ". This was fixed at about "
-    + (if latest_fix(report) is some(at) { utc_time(at) } else { "" })
+    + (if fixed_at is some(at) { utc_time(at) } else { "" })
     + "."
 }
 
@@ -137,7 +137,7 @@ pub spec fn tells_of(text: [u8], failure: Failure) -> Bool {
 
 pub spec fn tells_of_recovery(text: [u8], recovery: Recovery) -> Bool {
   every report: Report {
-    if states_what_is_fixed(recovery, report) { text == all_clear(report) }
+    if states_what_is_fixed(recovery, report) { text == all_clear(report, recovery.fixed_at) }
   }
 }
 
@@ -178,13 +178,13 @@ pub proof fn message_states_what_is_fixed(reports: [Report], facts: Facts) {
   spec text = on_recoveries(facts)
   claim every paragraph in text {
     any report in reports {
-      has_recovered(report, reports) and paragraph == all_clear(report)
+      has_recovered(report, reports) and paragraph == all_clear(report, fix_time(report, reports))
     }
   }
 
   claim every report in reports {
     if has_recovered(report, reports) {
-      any paragraph in text { paragraph == all_clear(report) }
+      any paragraph in text { paragraph == all_clear(report, fix_time(report, reports)) }
     }
   }
 }
