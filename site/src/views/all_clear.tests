@@ -1,12 +1,14 @@
 // What the message says is working again, when several reports bear on it.
-import test_tabs { css }
+import test_tabs { css, role }
 import ../customers { Version }
-import ../pages { at, message_of, open_with, reported }
+import ../pages { at, message_of, open_with, reported, severity_of }
 import ../report { Report }
 import ../samples { fixed, unsure_of }
 
 with test_tabs
 
+const investigating = "We are investigating reports of a problem with Tiffin."
+const working_out = "We are still working out who is affected."
 const resolved = "The problem with Tiffin is resolved."
 
 // Checkout failed in Europe between these times.
@@ -44,4 +46,31 @@ test "failures on different versions keep their own fix times" {
     working_again("app version 7.9", "08:55"),
     "At least 19,000 customers were affected.",
   ]
+}
+
+test "a report that contradicts itself holds back the all-clear wherever it may be about" {
+  (orders, is_held_back) = each(
+    (reported("Orders", [:checkout], [], Version.all), true),
+    (reported("Orders", [], [:europe], Version.all), true),
+    (reported("Orders", [:search], [], Version.all), false),
+    (reported("Orders", [], [:north_america], Version.all), false),
+  )
+  tab = open_with([payments, orders])
+  expect severity_of(tab) == "None" and tab.has_text(role(:alert), "Orders contradicts itself.")
+  expect message_of(tab)
+    == if is_held_back {
+      [investigating, working_out]
+    } else {
+      [investigating, working_again("all app versions", "08:40"), working_out]
+    }
+}
+
+test "once such a report is fixed there, its fix counts toward the time" {
+  orders = each(
+    reported("Orders", [:checkout], [], Version.all),
+    reported("Orders", [], [:europe], Version.all),
+    reported("Orders", [:checkout], [:europe], []),
+  )
+  tab = open_with([payments, fixed(orders, :europe, at(8, 55))])
+  expect message_of(tab) == [investigating, working_again("all app versions", "08:55"), working_out]
 }
