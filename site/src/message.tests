@@ -1,6 +1,7 @@
+import ./contradiction { PartList }
 import ./facts { confirmed }
 import ./impact
-import ./report { Report, feature_parts, last_minute, region_parts, version_parts }
+import ./report { Part, Report, feature_parts, last_minute, region_parts, version_parts }
 import ./samples {
   Sketch, Story, blank, failing_since, fixed, noon, outage, report_of, reports_of, unsure_of,
 }
@@ -231,38 +232,71 @@ test "with fixes, a feature is said to fail just where one remains, and to work 
   }
 }
 
-// The fixes, or none for no fix, of every failure that may have been of one of these features, in
-// one of these regions and on one of these versions.
+// Drawn reports seldom have a whole list working, so `lists` says which are, in the first reports.
+fn with_lists_working(stories: [Story], lists: [Set<PartList>]) -> List<Report> {
+  var reports = reports_of(stories)
+  for i, emptied in lists {
+    for list in emptied {
+      for part in all_lists[Int(list)] { reports[i].answers[part] = :working }
+    }
+  }
+
+  reports
+}
+
+const all_lists: List<List<Part>> = [feature_parts, region_parts, version_parts]
+
+// The labels of what may have failed. If anything did, a list that's all working is unknown.
+fn suspects_in(report: Report) -> List<Text> {
+  has_failed = report.answers.any((_, answer) => answer == :failing)
+  all_lists.flat_map(parts => {
+    down = parts.filter(it => report.answer(it) != :working)
+    (if down.is_empty() and has_failed { parts } else { down }).map(it => it.label())
+  })
+}
+
+// The fixes, or none for no fix, of every failure that may have been of a named feature, in a named
+// region and on a named version, if any is named.
 fn ends_of(reports: [Report], named: [Text]) -> List<Minute?> {
   is_on_any_version = not Version.all.any(it => named.has(it.label))
   var ends = List<Minute?>()
   for report in reports {
-    down = (feature_parts + region_parts + version_parts)
-      .filter(it => report.answer(it) != :working)
-      .map(it => it.label())
-    if not Feature.all.any(it => named.has(it.label) and down.has(it.label)) { continue }
-    if not Version.all.any(
-      it => (is_on_any_version or named.has(it.label)) and down.has(it.label)
-    ) {
-      continue
-    }
-
+    down = suspects_in(report)
+    shared = named.filter(it => down.has(it))
+    versions = if is_on_any_version { down } else { shared }
+    if not Feature.all.any(it => shared.has(it.label)) { continue }
+    if not Version.all.any(it => versions.has(it.label)) { continue }
     for it in Region.all {
-      if named.has(it.label) and down.has(it.label) { ends.push(report.fixes.get(it)) }
+      if shared.has(it.label) { ends.push(report.fixes.get(it)) }
     }
   }
 
   ends
 }
 
-test "a fix time reads back as the last end of any failure that its paragraph may be about" (
+test "“working again” comes once every failure that it may be about has ended, with the last end" (
   stories: [Story; 3],
+  lists: [Set<PartList>; 2],
 ) {
-  reports = reports_of(stories)
-  for paragraph in whole(reports).filter(it => it.contains(" working again ")) {
-    ends = ends_of(reports, named_in(paragraph))
-    expect not ends.has(none)
-    expect paragraph.cut_text("fixed at about ").1
-      == ends.filter_map(it => it).max().map(it => "{in_utc(it)}.")
+  reports = with_lists_working(stories, lists)
+  var due = List<(List<Text>, Text?)>()
+  for report in reports.filter(it => not it.is_ruled_out()) {
+    [features, regions, versions] = all_lists.map(parts => {
+      parts
+        .filter(it => report.answer(it) == :failing)
+        .filter(it => it is not :region(region) or report.fixes.has(region))
+        .map(it => it.label())
+    }) else panic("there are three lists")
+
+    if features.is_empty() or regions.is_empty() { continue }
+    if ends_of(reports, features + regions).has(none) { continue }
+    named = features + regions + versions
+    paragraph =
+      (named, ends_of(reports, named).filter_map(it => it).max().map(it => "{in_utc(it)}."))
+    if not due.has(paragraph) { due.push(paragraph) }
   }
+
+  given = whole(reports).filter(it => it.contains(" working again "))
+  expect given.map(it => (named_in(it), it.cut_text("fixed at about ").1.map(at => Text(at))))
+    == due
 }

@@ -3,7 +3,7 @@ import ../contradiction { reports_to_warn_of }
 import ../customers { Feature, Group, Region, Version, groups }
 import ../facts { Facts, Recovery, confirmed, has_failed_in, has_recovered }
 import ../impact { count, total, was_hit }
-import ../report { Bound, Report }
+import ../report { Bound, Part, Report }
 import ../resolution { is_resolved, last_fix, may_have_broken, may_still_fail }
 import ../severity { level }
 import ./growth { level_grows }
@@ -44,6 +44,19 @@ pub proof fn resolved_means_nobody_is_affected(reports: [Report], now: Int) {
   harm_gives_a_severity(reports, :possible, now)
 }
 
+// If something in a report is failing, a list that's all marked as working has a wrong answer in
+// it, and that may be any of them.
+spec fn is_surely_working(report: Report, part: Part) -> Bool {
+  is_whole_list_working = match part {
+    :feature(_) => every it: Feature { report.answer(:feature(it)) == :working }
+    :region(_) => every it: Region { report.answer(:region(it)) == :working }
+    :version(_) => every it: Version { report.answer(:version(it)) == :working }
+  }
+
+  report.answer(part) == :working
+    and not (is_whole_list_working and any it: Part { report.answer(it) == :failing })
+}
+
 // If a feature is said to be working again in a region, no report may still have it failing there,
 // on any version.
 pub proof fn working_again_is_true(
@@ -58,9 +71,9 @@ pub proof fn working_again_is_true(
 
   claim every other in reports {
     other.fixes.has(region)
-      or other.answer(:feature(feature)) == :working
-      or other.answer(:region(region)) == :working
-      or other.answer(:version(version)) == :working
+      or is_surely_working(other, :feature(feature))
+      or is_surely_working(other, :region(region))
+      or is_surely_working(other, :version(version))
   }
 
   prove Feature.all.filter(it => report.answer(:feature(it)) == :failing).has(feature)
@@ -83,9 +96,9 @@ pub proof fn nothing_failed_after_the_fix(
 
   claim every other in reports {
     (other.fixes.get(region) is some(at) and at <= recovery.fixed_at)
-      or other.answer(:feature(feature)) == :working
-      or other.answer(:region(region)) == :working
-      or other.answer(:version(version)) == :working
+      or is_surely_working(other, :feature(feature))
+      or is_surely_working(other, :region(region))
+      or is_surely_working(other, :version(version))
   }
 
   prove not may_still_fail(reports, recovery.features, recovery.regions)
@@ -93,7 +106,7 @@ pub proof fn nothing_failed_after_the_fix(
     == some(recovery.fixed_at)
   prove every other in reports {
     may_have_broken(other, recovery.features, recovery.versions)
-      or other.answer(:feature(feature)) == :working
-      or other.answer(:version(version)) == :working
+      or is_surely_working(other, :feature(feature))
+      or is_surely_working(other, :version(version))
   }
 }
