@@ -78,8 +78,10 @@ The page opens on a drill. **New incident** starts an empty one.
   report that may have broken one of its features there on one of its versions. If it names no
   version, any version counts. False alarms and ignored fixes don't count.
 - **A report that contradicts itself holds back "working again",** as it holds back "Resolved". One
-  with Checkout failing in Europe and every version working counts nobody, but one of its answers is
-  wrong, so the message doesn't say that Checkout is working again in Europe.
+  of its answers is wrong, so for "working again" and its time, each list that's all working is read
+  as unknown. With Checkout failing and every region working, it may be about Europe, so the message
+  doesn't say that Checkout is working again there. If it has a fix in Europe, that then counts, and
+  may give the time. The report still counts nobody, and gets no paragraph of its own.
 - **If the clock is set back,** a fix or a workaround that it hasn't reached again still stands. The
   peak then covers the minutes up to the clock's, and all the harm that remains.
 
@@ -175,10 +177,10 @@ functions that they're about.
     range, or is fixed everywhere and still in the total, or gets a warning. Only a report that
     contradicts itself gets one, and the warning names the lists that are all marked as working.
 11. **The all-clear is true.** A resolved incident has nobody who may be affected, no severity and no
-    warning. If the message says that a feature is working again in a region, no report counts
-    anyone as losing it there, even at the upper end. Nor may any report have had it failing after
-    the time that's given, in the regions and on the versions named. Nobody whom the map shows as
-    recovered may still be hit.
+    warning. If the message says that a feature is working again in a region, no report may still
+    have it failing there, on any version. Nor may any report have had it failing after the time
+    that's given, in the regions and on the versions named. Both go for a report that contradicts
+    itself too. Nobody whom the map shows as recovered may still be hit.
 12. **A new fix never raises a severity or changes the total,** and no answer adds or removes a fix.
     It can raise the confirmed peak, since with an unknown start, an early fix can show that two
     failures overlapped.
@@ -193,8 +195,6 @@ functions that they're about.
   resolved message, "At least … customers were affected", isn't proved to be right.
 - **That the all-clear comes when it's due.** The proofs would allow "Resolved" or "working again"
   to be held back for no reason.
-- **That a report which contradicts itself holds back "working again".** Today it doesn't if its
-  features or its regions are all marked as working (REVIEWS.md).
 - **That a fix or a workaround time goes to the report that you chose,** and to no other.
 - **The page around the rules.** That includes reading a typed time in your zone, the order in which
   Done uses times, saving them, and showing warnings and reasons.

@@ -14,14 +14,19 @@ pub fn reports_to_warn_of(reports: [Report]) -> List<Report> {
       and any part: Part { report.answer(part) == :failing }
   }
 
-  reports.filter(report => contradicts_itself(report))
+  reports.filter(report => has_failing_part(report) and report.is_ruled_out())
 }
 
-pub fn contradicts_itself(report: Report) -> Bool {
-  has_failing_part(report) and report.is_ruled_out()
+// Whether this part may have failed. In a report that contradicts itself, a list that's all marked
+// as working is read as unknown, since any of its answers may be the wrong one.
+pub fn suspects(report: Report, part: Part) -> Bool {
+  report.covers(part, :possible)
+    or is_all_working(report, list_of(part)) and has_failing_part(report)
 }
 
 fn has_failing_part(report: Report) -> Bool {
+  claim result == any part: Part { report.answer(part) == :failing }
+
   (feature_parts + region_parts + version_parts).any(part => report.answer(part) == :failing)
 }
 
@@ -31,7 +36,17 @@ pub fn working_lists(report: Report) -> List<PartList> {
   claim result.has(:versions) == every it: Version { report.answer(:version(it)) == :working }
   claim result.is_empty() == not report.is_ruled_out()
 
-  PartList.all.filter(list => parts_in(list).all(part => report.answer(part) == :working))
+  PartList.all.filter(list => is_all_working(report, list))
+}
+
+fn is_all_working(report: Report, list: PartList) -> Bool {
+  parts_in(list).all(part => report.answer(part) == :working)
+}
+
+table list_of(part: Part) -> PartList {
+  :feature(_) => :features
+  :region(_)  => :regions
+  :version(_) => :versions
 }
 
 fn parts_in(list: PartList) -> [Part] {

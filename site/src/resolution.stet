@@ -1,5 +1,5 @@
 // When it's safe to say that the incident is over, or that a part of it is.
-import ./contradiction { contradicts_itself, reports_to_warn_of }
+import ./contradiction { reports_to_warn_of, suspects }
 import ./customers { Feature, Region, Version }
 import ./impact
 import ./report { Minute, Report }
@@ -10,12 +10,11 @@ pub fn is_resolved(reports: [Report]) -> Bool {
     and reports_to_warn_of(reports).is_empty()
 }
 
-// A report that contradicts itself counts here, since it may be its versions that are wrong.
+// Whether any report may still have one of these features failing in one of these regions.
 pub fn may_still_fail(reports: [Report], features: [Feature], regions: [Region]) -> Bool {
   reports.any(report => {
-    regions.any(region => report.needs_fix(region))
-      and features.any(feature => report.covers(:feature(feature), :possible))
-      and (not report.is_ruled_out() or contradicts_itself(report))
+    regions.any(it => not report.fixes.has(it) and suspects(report, :region(it)))
+      and may_have_broken(report, features, Version.all)
   })
 }
 
@@ -29,7 +28,7 @@ pub fn last_fix(
 ) -> Minute? {
   claim every report in reports {
     every region in regions {
-      if may_have_broken(report, features, versions) and report.fixed_at(region) is some(at) {
+      if may_have_broken(report, features, versions) and fix_in(report, region) is some(at) {
         result is some(last) and at <= last
       }
     }
@@ -37,17 +36,22 @@ pub fn last_fix(
 
   claim result is none or any report in reports {
     may_have_broken(report, features, versions)
-      and any region in regions { report.fixed_at(region) == result }
+      and any region in regions { fix_in(report, region) == result }
   }
 
   reports
     .filter(report => may_have_broken(report, features, versions))
-    .flat_map(report => regions.filter_map(it => report.fixed_at(it)))
+    .flat_map(report => regions.filter_map(it => fix_in(report, it)))
     .max()
 }
 
 pub fn may_have_broken(report: Report, features: [Feature], versions: [Version]) -> Bool {
-  features.any(it => report.covers(:feature(it), :possible)) and Version.all.any(it => {
-    (versions.is_empty() or versions.has(it)) and report.covers(:version(it), :possible)
+  features.any(it => suspects(report, :feature(it))) and Version.all.any(it => {
+    (versions.is_empty() or versions.has(it)) and suspects(report, :version(it))
   })
+}
+
+// A fix counts wherever its report would hold back the all-clear without it.
+fn fix_in(report: Report, region: Region) -> Minute? {
+  if suspects(report, :region(region)) { report.fixes.get(region) } else { none }
 }

@@ -1,5 +1,5 @@
 // What a fix may change, and when it's safe to say that the harm is over.
-import ../contradiction { reports_to_warn_of }
+import ../contradiction { reports_to_warn_of, suspects }
 import ../customers { Feature, Group, Region, Version, groups }
 import ../facts { Facts, Recovery, confirmed, has_failed_in, has_recovered }
 import ../impact { count, total, was_hit }
@@ -57,6 +57,27 @@ spec fn is_surely_working(report: Report, part: Part) -> Bool {
     and not (is_whole_list_working and any it: Part { report.answer(it) == :failing })
 }
 
+proof fn unsuspected_is_working(report: Report, part: Part) {
+  claim suspects(report, part) or is_surely_working(report, part)
+}
+
+proof fn unbroken_is_working(
+  report: Report,
+  features: [Feature],
+  versions: [Version],
+  feature: Feature,
+  version: Version,
+) {
+  require features.has(feature) and (versions.has(version) or versions.is_empty())
+
+  claim may_have_broken(report, features, versions)
+    or is_surely_working(report, :feature(feature))
+    or is_surely_working(report, :version(version))
+
+  unsuspected_is_working(report, :feature(feature))
+  unsuspected_is_working(report, :version(version))
+}
+
 // If a feature is said to be working again in a region, no report may still have it failing there,
 // on any version.
 pub proof fn working_again_is_true(
@@ -69,14 +90,18 @@ pub proof fn working_again_is_true(
   require has_recovered(report, reports)
   require report.answer(:feature(feature)) == :failing and has_failed_in(report, region, :fixed)
 
+  spec features = Feature.all.filter(it => report.answer(:feature(it)) == :failing)
   claim every other in reports {
     other.fixes.has(region)
       or is_surely_working(other, :feature(feature))
       or is_surely_working(other, :region(region))
       or is_surely_working(other, :version(version))
+  } by {
+    unbroken_is_working(other, features, Version.all, feature, version)
+    unsuspected_is_working(other, :region(region))
   }
 
-  prove Feature.all.filter(it => report.answer(:feature(it)) == :failing).has(feature)
+  prove features.has(feature)
   prove Region.all.filter(it => has_failed_in(report, it, :fixed)).has(region)
 }
 
@@ -99,14 +124,13 @@ pub proof fn nothing_failed_after_the_fix(
       or is_surely_working(other, :feature(feature))
       or is_surely_working(other, :region(region))
       or is_surely_working(other, :version(version))
+  } by {
+    unbroken_is_working(other, recovery.features, recovery.versions, feature, version)
+    unbroken_is_working(other, recovery.features, Version.all, feature, version)
+    unsuspected_is_working(other, :region(region))
   }
 
   prove not may_still_fail(reports, recovery.features, recovery.regions)
   prove last_fix(reports, recovery.features, recovery.regions, recovery.versions)
     == some(recovery.fixed_at)
-  prove every other in reports {
-    may_have_broken(other, recovery.features, recovery.versions)
-      or is_surely_working(other, :feature(feature))
-      or is_surely_working(other, :version(version))
-  }
 }
