@@ -1,5 +1,6 @@
+import ./customers { groups, relies_on }
 import ./escalation
-import ./impact
+import ./impact { was_hit }
 import ./incident { Incident }
 import ./interview { agenda, open_questions }
 import ./report { Harm }
@@ -45,5 +46,26 @@ test "each start that's offered is taken, wherever the fixes and the workaround 
   report = reports_of([story])[0].updated(:start(none))
   for choice in choices(:start, report) {
     expect Finding.start(report.updated(choice.finding).started_at) == choice.finding
+  }
+}
+
+test "a question is in the past just when “no” would erase harm that has ended" (story: Story) {
+  report = reports_of([story])[0]
+  ended = groups.filter(it => report.fixes.has(it.region) and was_hit([report], it, :possible))
+  for question in open_questions([report]) {
+    topic = question.about.topic
+    :part(part) = topic else continue
+
+    // Another feature may have hit the same customers, and hide what this one did to them.
+    erases = match part {
+      :feature(feature) => ended.any(it => relies_on(it.habit, feature))
+      else => ended.any(it => not was_hit([report.updated(:part(part, :working))], it, :possible))
+    }
+
+    expect prompt(topic).starts_with(if erases { "Did it ever " } else { "Is it " })
+    expect choices(topic, report).map(it => (it.label, it.keys, it.finding)) == [
+      (if erases { "Yes, it did" } else { "Yes, it's failing" }, "y", :part(part, :failing)),
+      (if erases { "No, it never did" } else { "No, it's working" }, "n", :part(part, :working)),
+    ]
   }
 }
