@@ -41,8 +41,10 @@ The page opens on a drill. **New incident** starts an empty one.
   as the minute when the failure began, and can't be after now. Marking, changing or taking back a
   fix is one step of Undo. Answers never add or remove one. A fix on a working region is ignored,
   and counts again if that answer changes.
-- **Fixes have two limits.** They go by region alone, and not by feature or version. And a failure
-  that returns is a new report, since taking a fix back says that it never ended.
+- **Fixes have two limits.** They go by region alone, and not by feature or version. So a mended
+  feature or version stays marked as failing: "Working" means that it never failed in this report,
+  as the editor says. And a failure that returns is a new report, since taking a fix back says that
+  it never ended.
 - **An available workaround can have the time it was found,** within a fix's limits. Until then
   there was none, and without a time it was always there. Like the advice, the time is kept but
   ignored while the workaround isn't marked as available.
@@ -67,8 +69,11 @@ The page opens on a drill. **New incident** starts an empty one.
 - **The timeline** has the known starts, reports, workaround times and fixes of the reports that
   aren't ruled out, earliest first. A report keeps the time when it came in, so a fix can come
   before it. Within a minute it follows the order of the reports, and a report's fixes share a line.
-- **Unknowns are still asked after a fix.** For a report that's fixed everywhere, the answers show
-  the total and the peak that they'd lead to, and the severity now if they'd change it.
+- **Unknowns are still asked after a fix,** in the past tense. A fixed region gets "Did it ever
+  fail…?", and so do the features and versions of a report with a fix that isn't ignored. The
+  answers are "Yes, it did" and "No, it never did", with the usual keys and effects. For a report
+  that's fixed everywhere, they show the total and the peak that they'd lead to, and the severity
+  now if they'd change it.
 - **In the message,** a report with a fix names only its unfixed failing regions, and its paragraph
   goes if there are none. After those paragraphs, each report that isn't ruled out says that its
   failing features are working again in its fixed failing regions. That's left out while any report
@@ -223,7 +228,7 @@ before its report.
   model too.
 - The number of customers that reports share, the date in the message, and that two reports which
   say the same get one paragraph.
-- The words of the questions, and that each button gives the answer that it names.
+- The words of the questions and their tense, and that each button gives the answer that it names.
 - That an incident which was saved before fixes could be early opens as it did.
 - Undo, saving, the clock, the fields for times, and that notes are kept whole.
 - All that the page draws and does. Page tests read back the figures, the map, the tables and the

@@ -5,10 +5,20 @@ import ./interview { Topic, is_open, topic_of }
 import ./report { Finding, Part, Report, Sign }
 import ./words
 
-pub data Choice { key label: Text, finding: Finding, keys: Text }
+pub data Choice { label: Text, finding: Finding, keys: Text }
 
-pub fn prompt(topic: Topic) -> Text {
+// An answer covers the whole life of the report. So where some of the harm is over, "it's working"
+// would be true today, and would erase that harm.
+fn is_about_the_past(part: Part, report: Report) -> Bool {
+  if part is :region(region) { report.fixed_at(region) is not none } else { report.has_fix() }
+}
+
+pub fn prompt(topic: Topic, report: Report) -> Text {
+  is_past = topic is :part(part) and is_about_the_past(part, report)
   match topic {
+    :part(:feature(feature)) if is_past => "Did it ever break {feature.label}?"
+    :part(:region(region)) if is_past => "Did it ever fail in {region.label}?"
+    :part(:version(version)) if is_past => "Did it ever fail on app version {version.label}?"
     :part(:feature(feature)) => "Is it breaking {feature.label}?"
     :part(:region(region)) => "Is it failing in {region.label}?"
     :part(:version(version)) => "Is it failing on app version {version.label}?"
@@ -52,7 +62,7 @@ pub fn choices(topic: Topic, report: Report) -> List<Choice> {
   }
 
   match topic {
-    :part(part) => part_choices(part)
+    :part(part) => part_choices(part, report)
     :workaround => [
       Choice { label: "Yes, there is one", finding: :workaround(:available), keys: "y" },
       Choice { label: "No, there's none", finding: :workaround(:unavailable), keys: "n" },
@@ -61,10 +71,16 @@ pub fn choices(topic: Topic, report: Report) -> List<Choice> {
   }
 }
 
-fn part_choices(part: Part) -> List<Choice> {
+fn part_choices(part: Part, report: Report) -> List<Choice> {
+  (yes, no) = if is_about_the_past(part, report) {
+    ("Yes, it did", "No, it never did")
+  } else {
+    ("Yes, it's failing", "No, it's working")
+  }
+
   [
-    Choice { label: "Yes, it's failing", finding: :part(part, :failing), keys: "y" },
-    Choice { label: "No, it's working", finding: :part(part, :working), keys: "n" },
+    Choice { label: yes, finding: :part(part, :failing), keys: "y" },
+    Choice { label: no, finding: :part(part, :working), keys: "n" },
   ]
 }
 

@@ -62,7 +62,7 @@ test "a question is in the past just when “no” would erase harm that has end
       else => ended.any(it => not was_hit([report.updated(:part(part, :working))], it, :possible))
     }
 
-    expect prompt(topic).starts_with(if erases { "Did it ever " } else { "Is it " })
+    expect prompt(topic, report).starts_with(if erases { "Did it ever " } else { "Is it " })
     expect choices(topic, report).map(it => (it.label, it.keys, it.finding)) == [
       (if erases { "Yes, it did" } else { "Yes, it's failing" }, "y", :part(part, :failing)),
       (if erases { "No, it never did" } else { "No, it's working" }, "n", :part(part, :working)),

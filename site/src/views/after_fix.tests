@@ -58,6 +58,12 @@ test "each of the other unknowns has the words that its own report calls for" {
   ]
 }
 
+test "Yes keeps the focus when the next question is in the other tense" {
+  tab = open_with([unsure_of(unsure_of(mended, :region(:north_america)), :version(:v7_9))])
+  tab.press_in("Yes, it's failing", "enter")
+  expect tab.is_focused("Yes, it did")
+}
+
 test "the editor says that a recovery isn't “Working”, with or without a fix" {
   tab = open_with([each(payments, mended)])
   tab.click("Edit Payments")

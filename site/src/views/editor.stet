@@ -98,6 +98,7 @@ view Editor(report: Report) {
       </label>
     </div>
     <p class="scope">
+      "“Working” means that it never failed in this report. A recovery is a fix, which you mark below. "
       "Answer for this failure alone. “Working” here doesn't overrule another team's report."
     </p>
     <Parts noun="features" parts={feature_parts} report={report}/>

@@ -42,11 +42,12 @@ view Asking(question: Question, report: Report) {
       <b>{report.title()}</b>
       if not report.summary.is_blank() { " reported: “{report.summary}”" }
     </p>
-    <h3>{asking.prompt(@topic)}</h3>
+    <h3>{asking.prompt(@topic, report)}</h3>
     <p class="reason">{asking.reason_on(report, @topic, question.stake)}</p>
   </div>
   <div class="choices">
-    for choice in asking.choices(@topic, report) {
+    // Yes and No keep the focus from one part to the next, whatever their tense.
+    for choice in asking.choices(@topic, report) key (choice.keys, @topic is :part(_)) {
       <Answer choice={choice} report={report} shows_blocked={@shows_blocked}/>
     }
     if @topic == :start {
@@ -130,10 +131,11 @@ view ComingUp(questions: [Question]) {
     <p><span>"Other unknowns"</span><span>"Customers at stake"</span></p>
     <ol>
       for question in questions key question.about {
+        report = desk.find_report(question.about.report_id) else continue
         <li>
           <span>
-            <b>{desk.find_report(question.about.report_id)?.title() else ""}</b>
-            " {asking.prompt(question.about.topic)}"
+            <b>{report.title()}</b>
+            " {asking.prompt(question.about.topic, report)}"
           </span>
           <span class="number">{question.stake.with_commas()}</span>
         </li>
