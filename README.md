@@ -132,6 +132,11 @@ The page opens on a drill. **New incident** starts an empty one.
   button uses that. If you've typed several, each is a step of Undo, and a region's own time comes
   before "everywhere". A typed start comes first, unless a fix or a workaround time is in its way.
   Then it comes last, so that **Done** can move both.
+- **A typed time belongs to its report.** When that report has gone, its editor closes and drops its
+  typed times, and so does the interview's field for a start, whatever takes its place. Another
+  tab's edit to the same report keeps them. Restarting the drill makes new reports, but the drill
+  that the page opens on is the same one in every tab. Each report has a random token for this. One
+  that an older build saved has none, and is known by its id and the minute when it came in.
 - **Times** are in your zone on the page, with the year if it isn't this one. The message and the
   copied record give UTC and the whole date. A start can't be later than its report, a fix or a
   workaround time, or before 1970. When the clocks go back, a typed time that comes twice is taken
@@ -192,7 +197,8 @@ functions that they're about.
 13. **A time is stored as you gave it, or changes nothing.** A fix or a workaround time is stored if
     it's neither before a known start nor after now, and the rest of that report stays as it was.
     Otherwise the report doesn't change. A start that's after the report, a fix or a workaround time
-    changes nothing either.
+    changes nothing either. A time goes only to the report whose id and token come with it, and
+    changes nothing if that report has gone.
 
 **Where the proofs stop.** These parts aren't proved, and rest on tests alone:
 
@@ -200,7 +206,8 @@ functions that they're about.
   resolved message, "At least … customers were affected", isn't proved to be right.
 - **That the all-clear comes when it's due.** The proofs would allow "Resolved" or "working again"
   to be held back for no reason.
-- **That a fix or a workaround time goes to the report that you chose,** and to no other.
+- **That a time comes with the id and token of the report that it was typed for,** and that a report
+  which takes that one's place has another token.
 - **The page around the rules.** That includes reading a typed time in your zone, the order in which
   Done uses times, saving them, and showing warnings and reasons.
 

@@ -19,7 +19,7 @@ test "any interview comes to an end, on one figure within the first range" (
     question = agenda(open_questions(incident.reports), incident.put_off).first() else break
     report = incident.report(question.about.report_id) else panic("asked about no report")
     offered = choices(question.about.topic, report)
-    incident.record(report.id, offered[Int(pick) % offered.size].finding)
+    incident.record(report.handle(), offered[Int(pick) % offered.size].finding)
   }
 
   expect open_questions(incident.reports).is_empty()

@@ -7,17 +7,19 @@ import ./incident { Incident, Note }
 import ./interview { Unknown }
 import ./record { Record }
 import ./remedy { Remedy }
-import ./report { Answer, Finding, Part, Report }
+import ./report { Answer, Finding, Handle, Part, Report }
 import ./resolution
 
 var opened_at = clock.minute_of(Clock.now())
 var history = undo.History<Incident>.new()
 
 // The text that was last typed into, so that a run of keystrokes is undone as one step.
-var typing_in: (Int, Note)? = none
+var typing_in: (Handle, Note)? = none
 
+// Until something is saved, each tab makes its own drill. They share a token, so that one tab's
+// first answer is an edit to the reports that the others show.
 live saved =
-  storage.slot("incident", drill.starting_at(@opened_at), on.outside_change: forget_history())
+  storage.slot("incident", drill.starting_at(@opened_at, 0), on.outside_change: forget_history())
 
 pub live reports = @saved.value.reports
 pub live is_drill = @saved.value.is_drill
@@ -35,45 +37,51 @@ pub live about_peak = @so_far.about_peak(at => clock.show(at, clock.now))
 
 pub fn find_report(id: Int) -> Report? { @saved.value.report(id) }
 
-pub fn record(id: Int, finding: Finding) { change(it => it.record(id, finding)) }
+pub fn current(handle: Handle) -> Report? { @saved.value.current(handle) }
 
-pub fn record_rest(id: Int, parts: [Part], answer: Answer) {
-  change(it => it.record_rest(id, parts, answer))
+pub fn record(handle: Handle, finding: Finding) { change(it => it.record(handle, finding)) }
+
+pub fn record_rest(handle: Handle, parts: [Part], answer: Answer) {
+  change(it => it.record_rest(handle, parts, answer))
 }
 
-pub fn record_remedy(id: Int, remedy: Remedy) {
+pub fn record_remedy(handle: Handle, remedy: Remedy) {
   now = clock.now
-  change(it => it.record_remedy(id, remedy, now))
+  change(it => it.record_remedy(handle, remedy, now))
 }
 
-pub fn write(id: Int, note: Note, text: Str) {
-  if @typing_in == (id, note) {
-    @saved.change(it => it.write(id, note, text))
+pub fn write(handle: Handle, note: Note, text: Str) {
+  if @typing_in == (handle, note) {
+    @saved.change(it => it.write(handle, note, text))
   } else {
     before = @saved.value
-    change(it => it.write(id, note, text))
+    change(it => it.write(handle, note, text))
 
     // A keystroke that changes nothing makes no step for the next ones to join.
-    if @saved.value != before { @typing_in = (id, note) }
+    if @saved.value != before { @typing_in = (handle, note) }
   }
 }
 
 // Whatever is typed next is a step of its own, even in the same note.
 pub fn end_typing() { @typing_in = none }
 
-// This returns the new report's id.
-pub fn add_report(team: Str, summary: Str) -> Int {
-  now = clock.now
-  change(it => it.add(team, summary, now))
+pub fn add_report(team: Str, summary: Str) -> Handle {
+  (now, token) = (clock.now, new_token())
+  change(it => it.add(team, summary, now, token))
 }
 
-pub fn withdraw(id: Int) { change(it => it.withdraw(id)) }
+// JavaScript reads a number below this exactly.
+fn new_token() -> Int { Random.below(1 << 53) }
+
+pub fn withdraw(handle: Handle) { change(it => it.withdraw(handle)) }
 
 pub fn put_off(unknown: Unknown) { change(it => it.postpone(unknown)) }
 
 pub fn ask_again() { change(it => it.ask_again()) }
 
 pub fn start_over(incident: Incident) { change(it => it = copy incident) }
+
+pub fn run_drill() { start_over(drill.starting_at(clock.now, new_token())) }
 
 pub fn step_back() {
   var incident = copy @saved.value
@@ -92,8 +100,13 @@ fn restore(incident: Incident) {
 
 fn change<R: Owned>(make_change: pure fn(edit Incident) -> R) -> R {
   end_typing()
-  before = @saved.value
-  result = @saved.change(make_change)
+
+  // Another tab may have saved something newer than what this one shows.
+  (before, result) = @saved.change(it => {
+    was = copy it
+    (was, make_change(edit it))
+  })
+
   if @saved.value != before { @history.record(before) }
   result
 }

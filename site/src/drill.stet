@@ -2,8 +2,9 @@
 import ./incident { Incident }
 import ./report { Answer, Minute, Part, Report }
 
-pub fn starting_at(now: Minute) -> Incident {
-  Incident.drill([payments(now), identity(now), discovery(now)])
+pub fn starting_at(now: Minute, token: Int) -> Incident {
+  reports = [payments(now), identity(now), discovery(now)]
+  Incident.drill(reports.map(report => Report { ..report, token }))
 }
 
 fn payments(now: Minute) -> Report {

@@ -4,7 +4,7 @@ import ./guarantees/growth { level_grows }
 import ./guarantees/notes { have_same_figures, notes_change_no_figure }
 import ./interview { Unknown, topic_of }
 import ./remedy { Remedy, with_remedy }
-import ./report { Answer, Bound, Finding, Minute, Part, Report }
+import ./report { Answer, Bound, Finding, Handle, Minute, Part, Report }
 import ./severity { level }
 
 // Other files can't write these fields, so every change is one of the functions below.
@@ -35,29 +35,50 @@ pub fn Incident.drill(take reports: List<Report>) -> Incident {
 
 pub fn Incident.report(self, id: Int) -> Report? { @reports.first_where(report => report.id == id) }
 
-// A new report starts with every answer unknown. This returns its id.
-pub fn Incident.add(edit self, team: Str, summary: Str, now: Minute) -> Int {
-  claim @reports == old @reports + [Report { id: result, team, summary, reported_at: now }]
-  claim every report in old @reports { report.id != result }
-
-  id = (@reports.map(report => report.id).max() else 0) + 1
-  @reports.push(Report { id, team, summary, reported_at: now })
-  id
+// The report as it now stands, or none if it has gone.
+pub fn Incident.current(self, handle: Handle) -> Report? {
+  @reports.first_where(report => report.handle() == handle)
 }
 
-pub fn Incident.withdraw(edit self, id: Int) {
-  // The other reports stay as they were and in their order, and so do their put-off questions.
-  claim identical(@reports, (old @reports).filter(report => report.id != id))
-  claim @put_off == (old @put_off).filter(unknown => unknown.report_id != id)
+// Each change to a report takes its handle, and does nothing if that report has gone.
+fn Incident.has(self, handle: Handle) -> Bool { @reports.any(report => report.handle() == handle) }
 
-  @reports.retain(report => report.id != id)
-  @put_off.retain(unknown => unknown.report_id != id)
+// No other report has changed, and this one can still be found.
+spec fn changes_only(handle: Handle, reports: [Report], were: [Report]) -> Bool {
+  reports.size == were.size and every i, was in were {
+    if was.handle() == handle { reports[i].handle() == handle } else { identical(reports[i], was) }
+  }
+}
+
+// A new report starts with every answer unknown.
+pub fn Incident.add(edit self, team: Str, summary: Str, now: Minute, token: Int) -> Handle {
+  claim @reports
+    == old @reports + [Report { id: result.id, token, team, summary, reported_at: now }]
+  claim result.token == token and every report in old @reports { report.id != result.id }
+
+  id = (@reports.map(report => report.id).max() else 0) + 1
+  @reports.push(Report { id, token, team, summary, reported_at: now })
+  Handle { id, token }
+}
+
+pub fn Incident.withdraw(edit self, handle: Handle) {
+  // The other reports stay as they were and in their order, and so do their put-off questions.
+  claim identical(@reports, (old @reports).filter(report => report.handle() != handle))
+  claim @put_off
+    == if old @has(handle) {
+      (old @put_off).filter(unknown => unknown.report_id != handle.id)
+    } else {
+      old @put_off
+    }
+
+  if @has(handle) { @put_off.retain(unknown => unknown.report_id != handle.id) }
+  @reports.retain(report => report.handle() != handle)
 }
 
 // The parts of a report that are free text, and so have no bearing on the counts.
 pub type Note = team | summary | advice
 
-pub fn Incident.write(edit self, id: Int, note: Note, text: Str) {
+pub fn Incident.write(edit self, handle: Handle, note: Note, text: Str) {
   claim have_same_figures(@reports, old @reports) by {
     notes_change_no_figure(@reports, old @reports)
   }
@@ -67,7 +88,7 @@ pub fn Incident.write(edit self, id: Int, note: Note, text: Str) {
   claim every i, was in old @reports {
     identical(
       @reports[i],
-      if was.id != id {
+      if was.handle() != handle {
         was
       } else {
         match note {
@@ -80,7 +101,7 @@ pub fn Incident.write(edit self, id: Int, note: Note, text: Str) {
   }
 
   for edit report in @reports {
-    if report.id != id { continue }
+    if report.handle() != handle { continue }
     match note {
       :team => report.team = text
       :summary => report.summary = text
@@ -90,7 +111,7 @@ pub fn Incident.write(edit self, id: Int, note: Note, text: Str) {
 }
 
 // Gives this answer for each of the parts that's still unknown.
-pub fn Incident.record_rest(edit self, id: Int, parts: [Part], answer: Answer) {
+pub fn Incident.record_rest(edit self, handle: Handle, parts: [Part], answer: Answer) {
   // "The rest are failing" confirms damage, so it never lowers the severity.
   claim every bound: Bound {
     every now: Int {
@@ -104,25 +125,25 @@ pub fn Incident.record_rest(edit self, id: Int, parts: [Part], answer: Answer) {
 
   claim @reports.size == old @reports.size
   claim every i, was in old @reports {
-    if was.id == id {
+    if was.handle() == handle {
       is_filled_in(@reports[i], was, parts, answer)
     } else {
       identical(@reports[i], was)
     }
   }
 
-  report = @report(id) else return
+  report = @current(handle) else return
   for at, part in parts {
     invariant @reports.size == old @reports.size
     invariant every i, was in old @reports {
-      if was.id == id {
+      if was.handle() == handle {
         is_filled_in(@reports[i], was, parts[..at], answer)
       } else {
         identical(@reports[i], was)
       }
     }
 
-    if report.answer(part) == :unknown { @record(id, :part(part, answer)) }
+    if report.answer(part) == :unknown { @record(handle, :part(part, answer)) }
   }
 }
 
@@ -135,19 +156,27 @@ spec fn is_filled_in(report: Report, was: Report, parts: [Part], answer: Answer)
   }
 }
 
-pub fn Incident.record(edit self, id: Int, finding: Finding) {
-  claim identical(@reports, with_finding(old @reports, id, finding))
+pub fn Incident.record(edit self, handle: Handle, finding: Finding) {
+  claim changes_only(handle, @reports, old @reports)
+  claim if old @has(handle) {
+    identical(@reports, with_finding(old @reports, handle.id, finding))
+  }
 
+  if not @has(handle) { return }
+  id = handle.id
   @reports = with_finding(@reports, id, finding)
 
   // If this answer is taken back later, the question is worth asking again.
   @put_off.retain(unknown => unknown != Unknown { report_id: id, topic: topic_of(finding) })
 }
 
-pub fn Incident.record_remedy(edit self, id: Int, remedy: Remedy, now: Minute) {
-  claim identical(@reports, with_remedy(old @reports, id, remedy, now)) and @put_off == old @put_off
+pub fn Incident.record_remedy(edit self, handle: Handle, remedy: Remedy, now: Minute) {
+  claim changes_only(handle, @reports, old @reports) and @put_off == old @put_off
+  claim if old @has(handle) {
+    identical(@reports, with_remedy(old @reports, handle.id, remedy, now))
+  }
 
-  @reports = with_remedy(@reports, id, remedy, now)
+  if @has(handle) { @reports = with_remedy(@reports, handle.id, remedy, now) }
 }
 
 // "Don't know yet" changes no report, so the unknown stays in the range.

@@ -3,11 +3,11 @@ import widgets/shortcuts { Command }
 import ./asking
 import ./desk
 import ./interview { Unknown }
-import ./report { Finding }
+import ./report { Finding, Handle }
 
 pub const put_off_keys = "d"
 
-type Move = answer(report_id: Int, finding: Finding) | put_off(Unknown) | undo | redo
+type Move = answer(Handle, Finding) | put_off(Unknown) | undo | redo
 
 var listener = shortcuts.Listener()
 
@@ -16,7 +16,7 @@ pub fn press(stroke: KeyEvent) {
   if stroke.repeat { return }
   move = @listener.press(stroke, commands()) else return
   match move {
-    :answer(report_id, finding) => desk.record(report_id, finding)
+    :answer(handle, finding) => desk.record(handle, finding)
     :put_off(unknown) => desk.put_off(unknown)
     :undo => desk.step_back()
     :redo => desk.step_forward()
@@ -33,7 +33,7 @@ fn commands() -> List<Command<Move>> {
   all.push(Command { id: :put_off(about), label: "Don't know yet", keys: put_off_keys })
   for choice in asking.choices(about.topic, report) {
     all.push(Command {
-      id: :answer(report.id, choice.finding),
+      id: :answer(report.handle(), choice.finding),
       label: choice.label,
       keys: choice.keys,
     })

@@ -47,6 +47,7 @@ spec fn is_in_time(remedy: Remedy, report: Report, now: Minute) -> Bool {
 // The report has the very time that was given, and nothing else about it has changed.
 spec fn stores_just(remedy: Remedy, report: Report, was: Report) -> Bool {
   report.id == was.id
+    and report.token == was.token
     and report.team == was.team
     and report.summary == was.summary
     and report.reported_at == was.reported_at

@@ -36,6 +36,8 @@ pub type Harm = affected | blocked
 
 pub data Report {
   key id: Int,
+  // Drawn at random, since a later report may get the same id. Older builds saved none.
+  token: Int? = none,
   team: Text,
   summary: Text = "",
   reported_at: Minute,
@@ -54,6 +56,12 @@ pub data Report {
     fixes.all((_, at) => at >= (started_at else 0)), "can't be fixed before it began"
 
 pub Report is Json
+
+// Names one report for good, through any edit, and never one that has taken its place.
+// Without a token, the time of the report stands in, since no edit changes that either.
+pub data Handle { id: Int, token: Int }
+
+pub fn Report.handle(self) -> Handle { Handle { id: @id, token: @token else @reported_at } }
 
 pub fn Report.title(self) -> Text {
   if @team.is_blank() { "Report {@id}" } else { @team.trim() }

@@ -4,27 +4,29 @@ import ../clock
 import ../customers { Region }
 import ../desk
 import ../impact
-import ../report { Answer, Part, Report, Workaround, feature_parts, region_parts, version_parts }
+import ../report {
+  Answer, Handle, Part, Report, Workaround, feature_parts, region_parts, version_parts,
+}
 import ../severity { level }
 import ./time_field { Occasion, TimeEntry, TimeField, occasions, order_of_use }
 import ./warnings { Warnings }
 
-type Open = nothing | adding | editing(report_id: Int)
+type Open = nothing | adding | editing(Handle)
 
 var shown = Open.nothing
 
 pub fn start_adding() { @shown = :adding }
 
-pub fn open(report_id: Int) {
+pub fn open(handle: Handle) {
   desk.end_typing()
-  @shown = :editing(report_id)
+  @shown = :editing(handle)
 }
 
 fn close() { @shown = :nothing }
 
-// Another tab may withdraw the report that's being edited here.
-task close_when_withdrawn {
-  run while @shown is :editing(id) and desk.find_report(id) is none
+// Another tab may withdraw or replace the report that's being edited here.
+task close_when_gone {
+  run while @shown is :editing(handle) and desk.current(handle) is none
 
   close()
 }
@@ -33,7 +35,9 @@ pub view ReportDialogs() {
   match @shown {
     :nothing => {}
     :adding => <NewReport/>
-    :editing(id) => if desk.find_report(id) is some(report) { <Editor key={id} report={report}/> }
+    :editing(handle) => if desk.current(handle) is some(report) {
+      <Editor key={handle} report={report}/>
+    }
   }
 }
 
@@ -72,14 +76,14 @@ view Editor(report: Report) {
   fn finish() {
     for occasion in order_of_use(@entries[:start], report) {
       // Each time that's used moves the limits of the next, and `report` is only what was drawn.
-      current = desk.find_report(report.id) else break
+      current = desk.current(report.handle()) else break
       if not @entries[occasion].is_pending or not occasion.applies_to(current) { continue }
       at = @entries[occasion].take_time(current, clock.now) else {
         Window.scroll_into_view(id_of(occasion))
         return
       }
 
-      occasion.record(report.id, at)
+      occasion.record(report.handle(), at)
     }
 
     close()
@@ -90,11 +94,11 @@ view Editor(report: Report) {
     <div class="notes">
       <label>
         "Team"
-        <input value={report.team} on.input={desk.write(report.id, :team, value)}/>
+        <input value={report.team} on.input={desk.write(report.handle(), :team, value)}/>
       </label>
       <label>
         "What they see"
-        <input value={report.summary} on.input={desk.write(report.id, :summary, value)}/>
+        <input value={report.summary} on.input={desk.write(report.handle(), :summary, value)}/>
       </label>
     </div>
     <p class="scope">
@@ -125,7 +129,7 @@ view Editor(report: Report) {
         }
       }
     </section>
-    <button class="ghost danger withdraw" on.click={withdraw(report.id)}>
+    <button class="ghost danger withdraw" on.click={withdraw(report.handle())}>
       "Withdraw this report"
     </button>
   </dialog.Sheet>
@@ -140,8 +144,8 @@ fn id_of(occasion: Occasion) -> HtmlName {
   }
 }
 
-fn withdraw(report_id: Int) {
-  desk.withdraw(report_id)
+fn withdraw(handle: Handle) {
+  desk.withdraw(handle)
   close()
 }
 
@@ -182,7 +186,7 @@ view Parts(noun: Str, parts: [Part], report: Report) {
           class="link"
           aria-label="The rest of the {noun} are {answer.name}"
           disabled={not @has_unknowns}
-          on.click={desk.record_rest(report.id, parts, answer)}
+          on.click={desk.record_rest(report.handle(), parts, answer)}
         >
           {answer.name}
         </button>
@@ -197,7 +201,7 @@ view Parts(noun: Str, parts: [Part], report: Report) {
               data-answer={answer.name}
               aria-label="{part.label()} is {answer.name}"
               aria-pressed={report.answer(part) == answer}
-              on.click={desk.record(report.id, :part(part, answer))}
+              on.click={desk.record(report.handle(), :part(part, answer))}
             >
               {answer_label(answer)}
             </button>
@@ -212,7 +216,7 @@ view Start(report: Report, edit entry: TimeEntry) {
   // This also drops a time that was typed before it, or Done would bring that back.
   fn mark_unknown() {
     @entry = TimeEntry(:start, report)
-    desk.record(report.id, :start(none))
+    desk.record(report.handle(), :start(none))
   }
 
   <section id={id_of(:start)}>
@@ -238,7 +242,7 @@ table workaround_label(workaround: Workaround) -> Str {
 view WorkaroundFields(report: Report, edit entry: TimeEntry) {
   fn take_back_time() {
     @entry = TimeEntry(:workaround, report)
-    desk.record_remedy(report.id, :workaround_found(none))
+    desk.record_remedy(report.handle(), :workaround_found(none))
   }
 
   <section id={id_of(:workaround)}>
@@ -250,7 +254,7 @@ view WorkaroundFields(report: Report, edit entry: TimeEntry) {
             data-answer={workaround.name}
             aria-label="Workaround: {workaround_label(workaround)}"
             aria-pressed={report.workaround == workaround}
-            on.click={desk.record(report.id, :workaround(workaround))}
+            on.click={desk.record(report.handle(), :workaround(workaround))}
           >
             {workaround_label(workaround)}
           </button>
@@ -263,7 +267,7 @@ view WorkaroundFields(report: Report, edit entry: TimeEntry) {
         <input
           aria-label="What customers should do"
           value={report.advice}
-          on.input={desk.write(report.id, :advice, value)}
+          on.input={desk.write(report.handle(), :advice, value)}
         />
         <small>"This goes into the public message word for word."</small>
       </label>
@@ -283,7 +287,7 @@ view WorkaroundFields(report: Report, edit entry: TimeEntry) {
 view RegionFix(region: Region, report: Report, edit entry: TimeEntry) {
   fn take_back() {
     @entry = TimeEntry(:fix(region), report)
-    desk.record_remedy(report.id, :fix(region, none))
+    desk.record_remedy(report.handle(), :fix(region, none))
   }
 
   <div id={id_of(:fix(region))} class="fix">

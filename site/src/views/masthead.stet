@@ -1,9 +1,7 @@
 // The top of the page: what it's for, and the commands that apply to the whole incident.
 import icons { Icon }
 import widgets/dialog
-import ../clock
 import ../desk
-import ../drill
 import ../incident { Incident }
 
 pub view Masthead() {
@@ -40,10 +38,7 @@ pub view Masthead() {
       >
         <Icon name={icons.redo_2}/>
       </button>
-      <button
-        class="ghost"
-        on.click={if await may_replace() { desk.start_over(drill.starting_at(clock.now)) }}
-      >
+      <button class="ghost" on.click={if await may_replace() { desk.run_drill() }}>
         if desk.is_drill { "Restart the drill" } else { "Run the drill" }
       </button>
       <button on.click={if await may_replace() { desk.start_over(Incident()) }}>

@@ -51,7 +51,7 @@ view Asking(question: Question, report: Report) {
       <Answer choice={choice} report={report} shows_blocked={@shows_blocked}/>
     }
     if @topic == :start {
-      <ExactStart key={(report.id, report.reported_at)} report={report}/>
+      <ExactStart key={report.handle()} report={report}/>
     }
     <button
       class="choice unsure"
@@ -72,7 +72,7 @@ view Answer(choice: Choice, report: Report, shows_blocked: Bool) {
   <button
     class="choice"
     aria-label={choice.label}
-    on.click={if event.click_count < 2 { desk.record(report.id, choice.finding) }}
+    on.click={if event.click_count < 2 { desk.record(report.handle(), choice.finding) }}
   >
     <shortcuts.KeyCaps keys={choice.keys}/>
     <b>{choice.label}</b>

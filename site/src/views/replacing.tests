@@ -1,6 +1,6 @@
 // What happens to a typed time when another report takes the place of its own.
-import test_tabs { BrowserTab, css, open_tab }
-import ../pages { at, customers_of, open_with, payments_outage, read, severity_of, skip_to }
+import test_tabs { BrowserTab, css, open_tab, wait }
+import ../pages { at, customers_of, open_with, payments_outage, read, save, severity_of, skip_to }
 import ../report { Report }
 
 with test_tabs
@@ -118,4 +118,20 @@ test "a typed time changes a report just if it's the one that it was typed for" 
   }
 
   expect tab.stored(:local, "incident") == theirs and tab.is_disabled("Undo")
+}
+
+test "a drill that nobody has touched is the same one in a tab that was opened later" {
+  first = open_tab("/")
+  first.click("Edit Payments")
+  first.type("When it was fixed in Europe", "2027-03-01T08:58")
+  wait(2m)
+  open_tab("/").click("Yes, it's failing")
+  first.click("Done")
+  expect read(first, "#report-1 .chip.fixed") == "Europe at 8:58 AM"
+}
+
+test "reports that an older build saved are told apart by when they came in" {
+  (first, _) = type_a_fix()
+  save(first, [payments_outage])
+  expect not is_editing(first)
 }

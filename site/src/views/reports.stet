@@ -54,7 +54,7 @@ view ReportCard(report: Report) {
       <button
         class="small ghost"
         aria-label="Edit {report.title()}"
-        on.click={editor.open(report.id)}
+        on.click={editor.open(report.handle())}
       >
         <Icon name={icons.pencil}/>
         "Edit"

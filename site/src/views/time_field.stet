@@ -2,7 +2,7 @@
 import ../clock
 import ../customers { Region }
 import ../desk
-import ../report { Minute, Report }
+import ../report { Handle, Minute, Report }
 
 pub type Occasion = start | workaround | fix(Region) | fix_everywhere
 
@@ -34,12 +34,12 @@ pub fn Occasion.applies_to(self, report: Report) -> Bool {
   }
 }
 
-pub fn Occasion.record(self, report_id: Int, at: Minute) {
+pub fn Occasion.record(self, handle: Handle, at: Minute) {
   match self {
-    :start => desk.record(report_id, :start(at))
-    :workaround => desk.record_remedy(report_id, :workaround_found(at))
-    :fix(region) => desk.record_remedy(report_id, :fix(region, at))
-    :fix_everywhere => desk.record_remedy(report_id, :fix_everywhere(at))
+    :start => desk.record(handle, :start(at))
+    :workaround => desk.record_remedy(handle, :workaround_found(at))
+    :fix(region) => desk.record_remedy(handle, :fix(region, at))
+    :fix_everywhere => desk.record_remedy(handle, :fix_everywhere(at))
   }
 }
 
@@ -153,7 +153,7 @@ pub view TimeField(report: Report, edit entry: TimeEntry) {
 
   fn submit() {
     if @can_submit and @entry.take_time(report, clock.now) is some(at) {
-      @occasion.record(report.id, at)
+      @occasion.record(report.handle(), at)
     }
   }
 

@@ -19,7 +19,7 @@ pub view Warnings(editing: Int? = none) {
             <button
               class="small"
               aria-label="Check answers for {report.title()}"
-              on.click={editor.open(report.id)}
+              on.click={editor.open(report.handle())}
             >
               "Check answers"
             </button>
