@@ -2,8 +2,8 @@
 import test_tabs { BrowserTab, css, open_tab, role }
 import ../customers { Version }
 import ../pages {
-  at, customers_of, mark_fixed, message_of, open_with, payments_outage, peak_of, read, reported,
-  severity_of, total_of,
+  at, customers_of, mark_fixed, message_of, open_with, payments_outage, peak_of, question_of, read,
+  reported, severity_of, total_of,
 }
 import ../report { Report }
 import ../samples { fixed }
@@ -182,6 +182,24 @@ test "an early fix stands while the start is unknown, whichever came first" {
     == "SEV-1 Not ruled out. SEV-2 is confirmed, and was first reached at 8:40 AM."
   expect timeline_of(tab) == ["8:40 AM Payments: Fixed in Europe", "9:00 AM Payments: Reported"]
   expect message_of(tab)[1].ends_with("This was fixed at about 08:40 UTC on 1 March 2027.")
+}
+
+test "with an unknown start, a later fix in a second region leaves the confirmed peak" {
+  both = reported("Payments", [:checkout], [:europe, :asia_pacific], Version.all)
+  report = fixed(Report { ..both, started_at: none }, :asia_pacific, at(8, 39))
+  tab = open_with([fixed(report, :europe, at(8, each(39, 40)))])
+  expect peak_of(tab) == "SEV-1 Confirmed, and first reached at 8:39 AM."
+  expect question_of(tab) == "Payments: When did it begin?"
+  expect not timeline_of(tab).any(it => it.contains("began"))
+  expect not message_of(tab).any(it => it.contains("began"))
+}
+
+test "with an unknown start, an early workaround is in the confirmed peak but not in the wait now" {
+  eased = Report { ..payments, started_at: none, workaround: :available, workaround_at: at(8, 20) }
+  tab = open_with([eased])
+  expect peak_of(tab)
+    == "SEV-1 Not ruled out. SEV-2 is confirmed, and was first reached at 8:20 AM."
+  expect tab.texts(css("[data-bound=confirmed] span")) == ["SEV-3", "SEV-2 at 11:00 AM"]
 }
 
 test "the interview offers starts that count back from an early fix" {
