@@ -130,9 +130,8 @@ fn stretch_of(report: Report, group: Group, is_worst: Bool) -> Stretch? {
     :available => report.workaround_at else 0
   }
 
-  // With no start, it's only sure to have begun by its report, or by its fix if that came first.
   Stretch {
-    first: report.started_at else if is_worst { dawn } else { min(report.reported_at, fix) },
+    first: report.started_at else if is_worst { dawn } else { report.reported_at },
     last_affected: fix,
     last_blocked: if lost.has(:sign_in) or lost.has(:checkout) { min(fix, eased) } else { 0 },
   }
@@ -199,11 +198,19 @@ test "reports with fixes and workaround times give what a replay does" (
     == labels.find_where(label => label != labels[0]).map(it => Int(it))
 }
 
+// With no start, it's sure to have begun by the first time that the report gives for anything.
+fn surely_begun(report: Report) -> Report {
+  var first = min(report.reported_at, report.workaround_at else noon)
+  for _, at in report.fixes { first = min(first, at) }
+  Report { ..report, started_at: report.started_at else first }
+}
+
 test "the peak is the worst minute of a replay" (stories: [Story; 4], bound: Bound) {
   set_time_limit(120s)
   reports = reports_of(stories[..each(1, 2, 4)])
+  replayed = if bound == :confirmed { reports.map(it => surely_begun(it)) } else { reports }
   replays = groups.map(
-    group => replay(group, reports.filter_map(it => stretch_of(it, group, bound == :possible)))
+    group => replay(group, replayed.filter_map(it => stretch_of(it, group, bound == :possible)))
   )
   labels = List.filled_by(noon - dawn + 1, at => label_after(replays.map(it => it[at]), 0))
   worst = labels.filter(label => label != "None").min()

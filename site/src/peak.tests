@@ -72,6 +72,22 @@ test "with an unknown start, a workaround before the report leaves nobody confir
   expect confirmed([eased.updated(:start(noon - 40))]) == (:sev2, 40)
 }
 
+// This finds the start by trying each minute, back from noon.
+fn begun_at_the_latest(take report: Report) -> Report {
+  var start = noon
+  while report.started_at is none {
+    report = report.updated(:start(start))
+    start -= 1
+  }
+
+  report
+}
+
+test "the confirmed peak is that of the latest starts that are accepted" (stories: [Story; 3]) {
+  reports = reports_of(stories[..each(1, 3)])
+  expect confirmed(reports) == confirmed(reports.map(it => begun_at_the_latest(it)))
+}
+
 test "whoever is in the total is in a peak" (stories: [Story; 2], bound: Bound) {
   reports = reports_of(stories[..each(1, 2)])
   expect (total(reports, bound) > 0) == (so_far(reports, bound, noon).severity != :clear)
