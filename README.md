@@ -12,13 +12,6 @@ server, and keeps the incident in your browser.
     stet test           # runs the tests
     stet prove          # proves the claims
 
-## Open questions
-
-- **With an unknown start, should an early fix or workaround confirm a longer wait?** Say that a
-  report came in at 9:00 for two regions, and one was fixed at 7:30. The other must then have been
-  failing since 7:30, but counting that would let a fix raise the severity. So for now its confirmed
-  wait runs from 9:00 until you give the start. The severity to act on assumes a long wait anyway.
-
 ## Using it
 
 The page opens on a drill. **New incident** starts an empty one.
@@ -52,9 +45,11 @@ The page opens on a drill. **New incident** starts an empty one.
   since it may count again. The reason names the time that's in the way.
 - **While the start is unknown,** a fix or a workaround may have any time from 1970 up to now, and
   **Mark as unknown** keeps those that were given. The interview then offers starts that count back
-  from the earliest of them, if that's before the report. Confirmed harm still counts from the
-  report, except that a region which was fixed before it counts toward the peak in the minute of its
-  fix. So a workaround that was found before then leaves nobody confirmed to have been blocked.
+  from the earliest of them, if that's before the report.
+- **The confirmed peak takes an unknown start to be the latest that the page accepts.** That's the
+  earliest of the report, its fixes and its workaround time, even one that's ignored. The confirmed
+  severity now and its escalation count an unknown start from the report, since a fix never raises
+  them. Neither time is given as a start in the timeline or the message.
 - **Counts, severities, escalation and stakes** cover only the harm that remains. But a customer's
   wait runs from the start of their unbroken harm of that kind, through fixed failures too. Harm
   that begins in the minute when another ends continues it.
@@ -192,8 +187,8 @@ functions that they're about.
     that's given, in the regions and on the versions named. Both go for a report that contradicts
     itself too. Nobody whom the map shows as recovered may still be hit.
 12. **A new fix never raises a severity or changes the total,** and no answer adds or removes a fix.
-    It can raise the confirmed peak, since with an unknown start, an early fix can show that two
-    failures overlapped.
+    It can raise the confirmed peak, since with an unknown start, an early fix shows that the
+    failure had begun by then.
 13. **A time is stored as you gave it, or changes nothing.** A fix or a workaround time is stored if
     it's neither before a known start nor after now, and the rest of that report stays as it was.
     Otherwise the report doesn't change. A start that's after the report, a fix or a workaround time

@@ -58,18 +58,26 @@ test "with an unknown start, a fix before the report confirms the harm in its ow
   expect confirmed([report, payments]) == (:sev1, 10)
 }
 
-test "with an unknown start, one region's early fix doesn't lengthen another's confirmed wait" {
+test "with an unknown start, one region's early fix dates another in the peak, but not in the severity" {
   report =
     fixed(told_late.updated(:part(:region(:latin_america), :failing)), :latin_america, noon - 90)
-  expect level([report], :confirmed, noon) == :sev2 and confirmed([report]) == (:sev2, 90)
+  expect level([report], :confirmed, noon) == :sev2 and confirmed([report]) == (:sev1, 90)
 }
 
-// Counting its minute would let "there's no workaround" lower the peak, by hiding that time.
-test "with an unknown start, a workaround before the report leaves nobody confirmed as blocked" {
+test "with an unknown start, a workaround before the report confirms blocking in its own minute" {
   eased = Report { ..told_late, workaround: :available, workaround_at: noon - 40 }
   expect so_far([eased], :possible, noon).severity == :sev1
-  expect confirmed([eased]) == (:sev3, 0)
+  expect confirmed([eased]) == (:sev2, 40)
   expect confirmed([eased.updated(:start(noon - 40))]) == (:sev2, 40)
+}
+
+test "a time that's ignored still limits the start, and so dates the confirmed peak" {
+  report = each(fixed(told_late, :latin_america, noon - 70), Report {
+    ..told_late,
+    workaround_at: noon - 70,
+  })
+
+  expect level([report], :confirmed, noon) == :sev2 and confirmed([report]) == (:sev1, 10)
 }
 
 // This finds the start by trying each minute, back from noon.
