@@ -155,7 +155,7 @@ functions that they're about.
 4. **Confirming more damage never lowers the severity,** whether it's the confirmed one or the one
    to act on. That covers marking something or "the rest" as failing, finding that there's no
    workaround, moving a known start earlier, adding a report, and time passing. Giving a start that
-   was unknown never lowers the confirmed one.
+   was unknown never lowers the confirmed one, or the confirmed peak.
 5. **The public message states only confirmed facts, word for word.** A paragraph on a failure gives
    one report's failing features, unfixed failing regions and failing versions, and its start and
    workaround if they're known. Every report that isn't ruled out and has a failing feature gets
@@ -197,10 +197,11 @@ functions that they're about.
 
 **Where the proofs stop.** These parts aren't proved, and rest on tests alone:
 
-- **The total and the peak.** Rules 1 to 4 are about the harm that remains. So the number in a
-  resolved message, "At least … customers were affected", isn't proved to be right.
+- **The total and the peak.** Rules 1 to 4 are about the harm that remains, but for rule 4's last
+  words. So neither the peak nor the number in a resolved message, "At least … customers were
+  affected", is proved to be right.
 - **That the all-clear comes when it's due.** The proofs would allow "Resolved" or "working again"
-  to be held back for no reason.
+  to be held back for no reason, or a fix time to come from a report that isn't about that failure.
 - **That a time comes with the id and token of the report that it was typed for,** and that a report
   which takes that one's place has another token.
 - **The page around the rules.** That includes reading a typed time in your zone, the order in which
@@ -223,7 +224,8 @@ before its report.
   (site/src/model.tests).
 - The peak and its time, which are compared with a replay of generated incidents, a minute at a time.
   Generated incidents also test that it's never below the severity now, that a fix at the present
-  minute leaves it, that answers keep it within its range, and that more damage never lowers it.
+  minute leaves it, that answers keep it within its range, that more damage never lowers it, and
+  that the confirmed one is that of the latest starts that the page accepts.
 - The total's size, which answers only narrow and damage never lowers, the timeline,
   and the record's words.
 - The exact size of each stake. For a feature, a region or a version, it's compared with the plain

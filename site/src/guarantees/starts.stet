@@ -1,0 +1,108 @@
+// Giving a start that was unknown never lowers the confirmed peak.
+import ../customers { Group, groups }
+import ../incident { with_finding }
+import ../peak { ordeals, so_far, spell_of, waiting, was_met }
+import ../report { Harm, Minute, Report }
+import ../severity { Rule, rules }
+import ../spell { Spell, are_apart, goes_on_after, has_minute, joined, spans }
+
+pub proof fn a_start_never_lowers_the_peak(reports: [Report], id: Int, start: Minute, now: Minute) {
+  require every report in reports { report.id != id or report.started_at is none }
+
+  spec after = with_finding(reports, id, :start(start))
+  claim not so_far(reports, :confirmed, now).severity
+    .is_above(so_far(after, :confirmed, now).severity)
+
+  prove began_no_later(after, reports)
+  prove every rule in rules {
+    if was_met(rule, reports, :confirmed, now) { was_met(rule, after, :confirmed, now) }
+  } by {
+    prove every at: Minute {
+      waiting(ordeals(reports, rule.harm, :confirmed, now), rule.minutes, at)
+        <= waiting(ordeals(after, rule.harm, :confirmed, now), rule.minutes, at)
+    } by {
+      reach_grows(rule, reports, after, at, now)
+    }
+  }
+}
+
+// Each report is as it was, or has been given a start that the page accepts.
+spec fn began_no_later(reports: [Report], were: [Report]) -> Bool {
+  reports.size == were.size and every i, was in were { is_dated(reports[i], was) }
+}
+
+spec fn is_dated(report: Report, was: Report) -> Bool {
+  identical(report, was)
+    or was.started_at is none
+      and (report.started_at is some(start) and start <= was.latest_start())
+      and identical(report, Report { ..was, started_at: report.started_at })
+}
+
+proof fn reach_grows(rule: Rule, were: [Report], reports: [Report], at: Minute, now: Minute) {
+  require began_no_later(reports, were)
+
+  spec less = ordeals(were, rule.harm, :confirmed, now)
+  spec more = ordeals(reports, rule.harm, :confirmed, now)
+  claim waiting(less, rule.minutes, at) <= waiting(more, rule.minutes, at)
+
+  prove every i in 0..groups.size {
+    if spans(less[i].spells, at - rule.minutes, at) { spans(more[i].spells, at - rule.minutes, at) }
+  } by {
+    spells_grow(groups[i], rule.harm, were, reports, now)
+    runs_grow(
+      spells_of(were, groups[i], rule.harm, now),
+      spells_of(reports, groups[i], rule.harm, now),
+      at - rule.minutes,
+      at,
+    )
+  }
+}
+
+spec fn spells_of(reports: [Report], group: Group, harm: Harm, now: Minute) -> [Spell] {
+  reports.filter_map(report => spell_of(report, group, harm, :confirmed, now))
+}
+
+spec fn lie_within(less: [Spell], more: [Spell]) -> Bool {
+  every spell in less { spans(more, spell.from, spell.until) }
+}
+
+proof fn spells_grow(group: Group, harm: Harm, were: [Report], reports: [Report], now: Minute) {
+  require began_no_later(reports, were)
+
+  claim lie_within(spells_of(were, group, harm, now), spells_of(reports, group, harm, now))
+
+  prove every i, was in were {
+    if spell_of(was, group, harm, :confirmed, now) is some(less) {
+      spell_of(reports[i], group, harm, :confirmed, now) is some(more)
+        and more.from <= less.from
+        and more.until == less.until
+    }
+  }
+}
+
+proof fn runs_grow(less: [Spell], more: [Spell], from: Int, until: Int) {
+  require lie_within(less, more) and from <= until
+
+  claim if spans(joined(less), from, until) { spans(joined(more), from, until) }
+
+  if spans(joined(less), from, until) {
+    prove has_minute(joined(less), from)
+    prove has_minute(joined(more), from)
+    prove every minute in from..until { goes_on_after(joined(less), minute) }
+    prove every minute in from..until { goes_on_after(joined(more), minute) }
+    one_run_spans(joined(more), from, until)
+  }
+}
+
+proof fn one_run_spans(runs: [Spell], from: Int, until: Int) {
+  require are_apart(runs) and has_minute(runs, from)
+  require every minute in from..until { goes_on_after(runs, minute) }
+
+  claim spans(runs, from, until)
+
+  prove every run in runs {
+    if run.from <= from <= run.until { until <= run.until }
+  } by {
+    prove not goes_on_after(runs, run.until) or run.from > run.until
+  }
+}
