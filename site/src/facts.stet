@@ -3,7 +3,7 @@
 import ./customers { Feature, Region, Version }
 import ./impact
 import ./report { Minute, Report, Workaround }
-import ./resolution { is_resolved, last_fix, may_still_fail }
+import ./resolution { is_resolved, last_fix, may_have_broken, may_still_fail }
 
 pub data Failure {
   features: List<Feature>,
@@ -166,7 +166,9 @@ fn recovery_in(report: Report, reports: [Report]) -> Recovery? {
   if report.is_ruled_out() or features.is_empty() or regions.is_empty() { return none }
   if may_still_fail(reports, features, regions) { return none }
   versions = Version.all.filter(it => report.covers(:version(it), :confirmed))
-  prove report.fixed_at(regions[0]) is not none
+
+  // The report's own fix is among those that count, so there's always a time.
+  prove report.fixed_at(regions[0]) is not none and may_have_broken(report, features, versions)
   fixed_at = try last_fix(reports, features, regions, versions)
   Recovery { features, regions, versions, fixed_at }
 }

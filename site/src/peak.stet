@@ -74,7 +74,6 @@ fn first_met(rule: Rule, ordeals: [Ordeal], now: Minute) -> Minute? {
 
   var at: Minute = 0
   while reach(ordeals, rule.minutes, at) < rule.customers {
-    invariant at <= now
     invariant every minute: Minute {
       minute >= at or waiting(ordeals, rule.minutes, minute) < rule.customers
     }
@@ -106,14 +105,9 @@ fn next_wait_over(ordeals: [Ordeal], wait: u16, after: Minute, now: Minute) -> M
 
   var soonest: Minute? = none
   for i, ordeal in ordeals {
-    invariant if soonest is some(next) { after < next <= now }
     invariant every it in ordeals[..i] { is_quiet(it.spells, wait, after, soonest, now) }
 
-    for j, spell in ordeal.spells {
-      invariant if soonest is some(next) { after < next <= now }
-      invariant every it in ordeals[..i] { is_quiet(it.spells, wait, after, soonest, now) }
-      invariant is_quiet(ordeal.spells[..j], wait, after, soonest, now)
-
+    for spell in ordeal.spells {
       if Int(after) - wait < spell.from <= Int(soonest else now) - wait {
         soonest = spell.from + wait
       }

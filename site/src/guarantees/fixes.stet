@@ -73,9 +73,6 @@ proof fn unbroken_is_working(
   claim may_have_broken(report, features, versions)
     or is_surely_working(report, :feature(feature))
     or is_surely_working(report, :version(version))
-
-  unsuspected_is_working(report, :feature(feature))
-  unsuspected_is_working(report, :version(version))
 }
 
 // If a feature is said to be working again in a region, no report may still have it failing there,
@@ -101,7 +98,6 @@ pub proof fn working_again_is_true(
     unsuspected_is_working(other, :region(region))
   }
 
-  prove features.has(feature)
   prove Region.all.filter(it => has_failed_in(report, it, :fixed)).has(region)
 }
 

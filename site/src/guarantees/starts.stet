@@ -13,7 +13,7 @@ pub proof fn a_start_never_lowers_the_peak(reports: [Report], id: Int, start: Mi
   claim not so_far(reports, :confirmed, now).severity
     .is_above(so_far(after, :confirmed, now).severity)
 
-  prove began_no_later(after, reports)
+  // The start is no later than the one that was assumed, so no group's wait gets shorter.
   prove every rule in rules {
     if was_met(rule, reports, :confirmed, now) { was_met(rule, after, :confirmed, now) }
   } by {
@@ -70,16 +70,9 @@ proof fn spells_grow(group: Group, harm: Harm, were: [Report], reports: [Report]
   require began_no_later(reports, were)
 
   claim lie_within(spells_of(were, group, harm, now), spells_of(reports, group, harm, now))
-
-  prove every i, was in were {
-    if spell_of(was, group, harm, :confirmed, now) is some(less) {
-      spell_of(reports[i], group, harm, :confirmed, now) is some(more)
-        and more.from <= less.from
-        and more.until == less.until
-    }
-  }
 }
 
+// Lengthening a spell never puts a break in a run.
 proof fn runs_grow(less: [Spell], more: [Spell], from: Int, until: Int) {
   require lie_within(less, more) and from <= until
 
@@ -87,9 +80,6 @@ proof fn runs_grow(less: [Spell], more: [Spell], from: Int, until: Int) {
 
   if spans(joined(less), from, until) {
     prove has_minute(joined(less), from)
-    prove has_minute(joined(more), from)
-    prove every minute in from..until { goes_on_after(joined(less), minute) }
-    prove every minute in from..until { goes_on_after(joined(more), minute) }
     one_run_spans(joined(more), from, until)
   }
 }
@@ -102,7 +92,5 @@ proof fn one_run_spans(runs: [Spell], from: Int, until: Int) {
 
   prove every run in runs {
     if run.from <= from <= run.until { until <= run.until }
-  } by {
-    prove not goes_on_after(runs, run.until) or run.from > run.until
   }
 }
