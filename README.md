@@ -232,6 +232,9 @@ before its report.
   model too.
 - The number of customers that reports share, the date in the message, and that two reports which
   say the same get one paragraph.
+- That each "working again" comes when it's due, with just the right time. That's compared with a
+  plain model, on generated reports that often contradict themselves.
+- That a typed time goes when its report is replaced, by each way that there is to replace one.
 - The words of the questions and their tense, and that each button gives the answer that it names.
 - That an incident which was saved before fixes could be early opens as it did.
 - Undo, saving, the clock, the fields for times, and that notes are kept whole.
