@@ -64,11 +64,11 @@ The page opens on a drill. **New incident** starts an empty one.
 - **The timeline** has the known starts, reports, workaround times and fixes of the reports that
   aren't ruled out, earliest first. A report keeps the time when it came in, so a fix can come
   before it. Within a minute it follows the order of the reports, and a report's fixes share a line.
-- **Unknowns are still asked after a fix,** in the past tense. A fixed region gets "Did it ever
-  fail…?", and so do the features and versions of a report with a fix that isn't ignored. The
-  answers are "Yes, it did" and "No, it never did", with the usual keys and effects. For a report
-  that's fixed everywhere, they show the total and the peak that they'd lead to, and the severity
-  now if they'd change it.
+- **Unknowns are still asked after a fix.** A fixed region gets "Did it ever…?", and so do the
+  features and versions of a report with a fix that isn't ignored. The answers are then "Yes, it
+  did" and "No, it never did", with the usual keys and effects. For a report that's fixed
+  everywhere, every answer shows the total and the peak that it would lead to, and the severity now
+  if it would change it.
 - **In the message,** a report with a fix names only its unfixed failing regions, and its paragraph
   goes if there are none. After those paragraphs, each report that isn't ruled out says that its
   failing features are working again in its fixed failing regions. That's left out while any report
