@@ -1,8 +1,10 @@
 import test_tabs { BrowserTab, css, open_tab, role, wait }
 import ./customers { Version }
 import ./pages {
-  customers_of, message_of, nine_o_clock, open_with, question_of, read, reported, severity_of,
+  at, customers_of, is_editing, message_of, nine_o_clock, open_with, question_of, read, reported,
+  severity_of,
 }
+import ./samples { investigating }
 
 with test_tabs
 
@@ -98,7 +100,7 @@ test "the editor closes for good when another tab withdraws its report" {
   second.click("Edit Identity")
   second.click("Withdraw this report")
   second.click("Undo")
-  expect first.count(css(".editor")) == 0 and first.count(css("#reports article")) == 3
+  expect not is_editing(first) and first.count(css("#reports article")) == 3
 }
 
 test "a saved incident that can't be read is owned up to" {
@@ -244,7 +246,7 @@ test "an incident from before fixes could be early has the figures, record and m
   expect tab.texts(css(".forecast span")) == ["SEV-2", "SEV-3", "SEV-2 at 10:58 AM"]
   expect question_of(tab) == "Identity: Is it failing on app version 8.0?"
   expect message_of(tab) == [
-    "We are investigating reports of a problem with Tiffin.",
+    investigating,
     "Sign-in is failing for customers in Europe and Latin America on app versions 8.2 and 8.1. This began at about 08:20 UTC on 1 March 2027. Workaround: Sign in with your password instead of a code.",
     "Search is failing for customers in Asia-Pacific on app version 8.2.",
     "Checkout is working again for customers in Europe on app version 8.2. This was fixed at about 08:55 UTC on 1 March 2027.",

@@ -3,7 +3,8 @@ import ./facts { confirmed }
 import ./impact
 import ./report { Part, Report, feature_parts, last_minute, region_parts, version_parts }
 import ./samples {
-  Sketch, Story, blank, failing_since, fixed, noon, outage, report_of, reports_of, unsure_of,
+  Sketch, Story, blank, failing_since, fixed, investigating, long_outage, noon, outage, report_of,
+  reports_of, resolved, unsure_of, working_again, working_out,
 }
 
 const checkout: Report = outage([:checkout], [:europe], [:v8_2])
@@ -37,11 +38,9 @@ test "with no region confirmed, it speaks of some customers and gives no number"
     workaround: :unknown,
   }
 
-  expect body([report]) == [
-    "Checkout is failing for some customers on app version 8.2.",
-    "We are still working out who is affected.",
-  ]
-  expect body([blank()]) == ["We are still working out who is affected."]
+  expect body([report])
+    == ["Checkout is failing for some customers on app version 8.2.", working_out]
+  expect body([blank()]) == [working_out]
 }
 
 test "lists read as English" {
@@ -146,22 +145,19 @@ test "a start reads back from the message as the very minute that was given" (st
   expect time.parse("{date}T{clock}:00Z") == Moment.from_seconds(Int(start) * 60)
 }
 
-const payments: Report = failing_since(noon - 70, [:checkout], [:europe])
-const mended: Report = fixed(payments, :europe, noon)
-const working_again = "Checkout is working again for customers in Europe on all app versions. This was fixed at about 12:00 UTC on 8 January 2027."
-const investigating = "We are investigating reports of a problem with Tiffin."
-const resolved = "The problem with Tiffin is resolved."
-const working_out = "We are still working out who is affected."
+const fixed_at_noon: Report = fixed(long_outage, :europe, noon)
+const all_clear_at_noon: Text = working_again("12:00", date: "8 January 2027")
 
 fn whole(reports: [Report]) -> List<Text> { paragraphs(confirmed(reports) else return []) }
 
 test "a resolved incident gives the all-clear once, and its total" {
-  expect whole([mended]) == [resolved, working_again, "At least 41,800 customers were affected."]
-  expect whole([mended, mended]) == whole([mended])
+  expect whole([fixed_at_noon])
+    == [resolved, all_clear_at_noon, "At least 41,800 customers were affected."]
+  expect whole([fixed_at_noon, fixed_at_noon]) == whole([fixed_at_noon])
 }
 
 test "a resolved incident in which nobody is confirmed has no ending" {
-  expect whole([unsure_of(mended, :region(:europe))]) == [resolved]
+  expect whole([unsure_of(fixed_at_noon, :region(:europe))]) == [resolved]
   vague = unsure_of(outage([:sign_in, :chat], [:europe], []), :version(:v8_0))
   expect whole([fixed(vague, :europe, noon)]) == [
     resolved,
@@ -182,8 +178,8 @@ test "the all-clear has the latest fix among the regions that it names" {
 
 test "every failure comes before any all-clear" {
   elsewhere = failing_since(noon, [:checkout], [:latin_america])
-  expect body([mended, elsewhere])
-    == [body([elsewhere])[0], working_again, "At least 13,600 customers are affected."]
+  expect body([fixed_at_noon, elsewhere])
+    == [body([elsewhere])[0], all_clear_at_noon, "At least 13,600 customers are affected."]
 }
 
 test "the all-clear waits for any report that may have that feature failing there" {
@@ -202,13 +198,13 @@ test "the all-clear waits for any report that may have that feature failing ther
 
 test "a false alarm holds nothing back, and a report that's ruled out gets no all-clear" {
   alarm = unsure_of(unsure_of(outage([], [], []), :feature(:checkout)), :region(:europe))
-  expect whole([mended, alarm]) == whole([mended])
-  expect whole([mended, fixed(outage([:chat], [:europe], []), :europe, noon)])
-    == [investigating, working_again, working_out]
+  expect whole([fixed_at_noon, alarm]) == whole([fixed_at_noon])
+  expect whole([fixed_at_noon, fixed(outage([:chat], [:europe], []), :europe, noon)])
+    == [investigating, all_clear_at_noon, working_out]
 }
 
 test "a fix on a working region changes no word" {
-  vague = unsure_of(payments, :region(:europe))
+  vague = unsure_of(long_outage, :region(:europe))
   expect whole([fixed(vague, :latin_america, noon)]) == whole([vague])
 }
 

@@ -2,8 +2,8 @@
 import json
 import test_tabs { BrowserTab, css, open_blank_tab }
 import ./customers { Feature, Region, Version }
-import ./report { Minute, Report }
-import ./samples { failing_since, outage }
+import ./report { Bound, Minute, Report }
+import ./samples { fixed, outage }
 
 pub const nine_o_clock: Minute = 30_064_860
 
@@ -19,8 +19,14 @@ pub fn reported(team: Str, features: [Feature], regions: [Region], versions: [Ve
 
 pub fn at(hour: Int, minute: Int) -> Minute { nine_o_clock + (hour - 9) * 60 + minute }
 
-// It has blocked 41,800 customers since 7:50, and so is SEV-1.
-pub const payments_outage: Report = failing_since(at(7, 50), [:checkout], [:europe])
+// It has blocked 41,800 customers in Europe since 7:50, and so is SEV-1. It came in at 9:00.
+pub const payments: Report = Report {
+  ..reported("Payments", [:checkout], [:europe], Version.all),
+  started_at: at(7, 50),
+}
+
+pub const mended: Report = fixed(payments, :europe, at(8, 40))
+pub const reported_as_it_began: Report = Report { ..payments, reported_at: at(7, 50) }
 
 // Saves these reports, numbered from 1. An open page hears of it as another tab's change.
 pub fn save(tab: BrowserTab, reports: [Report]) {
@@ -57,6 +63,15 @@ pub fn mark_fixed(tab: BrowserTab, team: Str, place: Str, time: Str? = none) {
 pub fn total_of(tab: BrowserTab) -> Text { read(tab, "#record .total") }
 
 pub fn peak_of(tab: BrowserTab) -> Text { read(tab, "#record .peak") }
+
+pub fn timeline_of(tab: BrowserTab) -> List<Text> { tab.texts(css("#record li")) }
+
+// The severity at this bound, and then its next rise if one is due.
+pub fn forecast_of(tab: BrowserTab, bound: Bound) -> List<Text> {
+  tab.texts(css("[data-bound={bound.name}] span"))
+}
+
+pub fn is_editing(tab: BrowserTab) -> Bool { tab.count(css(".editor")) == 1 }
 
 pub fn message_of(tab: BrowserTab) -> List<Text> { tab.texts(css("#status blockquote p")) }
 

@@ -1,10 +1,8 @@
 import ./impact { total }
 import ./remedy { Remedy, with_remedy }
 import ./report { Answer, Finding, Workaround, feature_parts, region_parts, version_parts }
-import ./samples { Story, blank, failing_since, fixed, noon, reports_of }
+import ./samples { Story, blank, failing_since, fixed, long_outage, noon, reports_of }
 import ./severity { level }
-
-const payments: Report = failing_since(noon - 70, [:checkout], [:europe])
 
 // The confirmed peak, and how many minutes before noon it was reached.
 fn confirmed(reports: [Report]) -> (Severity, Int?) {
@@ -13,18 +11,18 @@ fn confirmed(reports: [Report]) -> (Severity, Int?) {
 }
 
 test "harm still counts in the minute when it's fixed" {
-  expect confirmed([fixed(payments, :europe, noon)]) == (:sev1, 10)
-  expect confirmed([fixed(payments, :europe, noon - 10)]) == (:sev1, 10)
-  expect confirmed([fixed(payments, :europe, noon - 11)]) == (:sev2, 70)
-  expect confirmed([fixed(payments, :europe, noon - 70)]) == (:sev2, 70)
+  expect confirmed([fixed(long_outage, :europe, noon)]) == (:sev1, 10)
+  expect confirmed([fixed(long_outage, :europe, noon - 10)]) == (:sev1, 10)
+  expect confirmed([fixed(long_outage, :europe, noon - 11)]) == (:sev2, 70)
+  expect confirmed([fixed(long_outage, :europe, noon - 70)]) == (:sev2, 70)
 }
 
 test "customers were blocked until the workaround was found" {
-  eased = Report { ..payments, workaround: :available }
+  eased = Report { ..long_outage, workaround: :available }
   expect confirmed([Report { ..eased, workaround_at: noon - 10 }]) == (:sev1, 10)
   expect confirmed([Report { ..eased, workaround_at: noon - 11 }]) == (:sev2, 70)
   expect confirmed([eased]) == (:sev3, 70)
-  expect confirmed([Report { ..payments, workaround: :unknown, workaround_at: noon }])
+  expect confirmed([Report { ..long_outage, workaround: :unknown, workaround_at: noon }])
     == (:sev3, 70)
 }
 
@@ -37,16 +35,16 @@ test "two failures add up only in a minute that they share" {
 
 test "the time is the earliest at which any rule of that severity was met" {
   america = failing_since(noon - 5, [:checkout], [:north_america])
-  expect confirmed([america, payments]) == (:sev1, 10)
+  expect confirmed([america, long_outage]) == (:sev1, 10)
 }
 
 test "an unknown start may have been long ago, but is only confirmed from the report" {
-  report = fixed(Report { ..payments, started_at: none }, :europe, noon - 65)
+  report = fixed(Report { ..long_outage, started_at: none }, :europe, noon - 65)
   expect so_far([report], :possible, noon).severity == :sev1
   expect confirmed([report]) == (:sev2, 70)
 }
 
-const told_late: Report = Report { ..payments, reported_at: noon, started_at: none }
+const told_late: Report = Report { ..long_outage, reported_at: noon, started_at: none }
 
 test "with an unknown start, a fix before the report confirms the harm in its own minute" {
   report = fixed(told_late, :europe, noon - 20)
@@ -55,7 +53,7 @@ test "with an unknown start, a fix before the report confirms the harm in its ow
 
   // It neither lengthens another failure's wait, nor breaks it.
   expect confirmed([report, failing_since(noon - 19, [:checkout], [:europe])]) == (:sev2, 20)
-  expect confirmed([report, payments]) == (:sev1, 10)
+  expect confirmed([report, long_outage]) == (:sev1, 10)
 }
 
 test "with an unknown start, one region's early fix dates another in the peak, but not in the severity" {
@@ -102,7 +100,7 @@ test "whoever is in the total is in a peak" (stories: [Story; 2], bound: Bound) 
 }
 
 test "a rise that's still to come isn't the peak" {
-  expect so_far([payments], :confirmed, noon - 11) == Peak { severity: :sev2, at: noon - 70 }
+  expect so_far([long_outage], :confirmed, noon - 11) == Peak { severity: :sev2, at: noon - 70 }
 }
 
 test "with nothing confirmed there's no time" {
@@ -110,8 +108,8 @@ test "with nothing confirmed there's no time" {
 }
 
 test "a clock that is set back doesn't put the peak below the severity" {
-  expect level([payments], :confirmed, noon - 600) == :sev2
-  expect so_far([payments], :confirmed, noon - 600).severity == :sev2
+  expect level([long_outage], :confirmed, noon - 600) == :sev2
+  expect so_far([long_outage], :confirmed, noon - 600).severity == :sev2
 }
 
 test "a fix at the present minute leaves the record, and raises no severity" (

@@ -1,6 +1,6 @@
 import ./samples { blank, failing_since, fixed, noon }
 
-const payments: Report =
+const three_regions: Report =
   failing_since(noon - 60, [:checkout], [:north_america, :europe, :asia_pacific])
 
 fn lines(reports: [Report]) -> List<Text> {
@@ -8,7 +8,7 @@ fn lines(reports: [Report]) -> List<Text> {
 }
 
 test "the timeline mixes the reports' times, earliest first" {
-  eased = Report { ..payments, workaround: :available, workaround_at: noon - 20 }
+  eased = Report { ..three_regions, workaround: :available, workaround_at: noon - 20 }
   first = fixed(fixed(fixed(eased, :asia_pacific, noon), :north_america, noon), :europe, noon - 40)
   second = Report { ..blank(), id: 2, team: " ", reported_at: noon - 30, started_at: noon - 90 }
   expect lines([first, second]) == [
@@ -24,7 +24,7 @@ test "the timeline mixes the reports' times, earliest first" {
 
 test "the timeline leaves out an unknown start, ignored times and ruled-out reports" {
   ignored = Report {
-    ..fixed(payments, :latin_america, noon),
+    ..fixed(three_regions, :latin_america, noon),
     started_at: none,
     workaround_at: noon,
   }
@@ -37,7 +37,7 @@ test "a peak that isn't confirmed is never called so" {
   (report, about) = each(
     (blank(), "Not ruled out. No impact is confirmed."),
     (
-      Report { ..payments, workaround: :unknown },
+      Report { ..three_regions, workaround: :unknown },
       "Not ruled out. SEV-2 is confirmed, and was first reached at 11:00 UTC on 8 January 2027.",
     ),
   )

@@ -1,4 +1,4 @@
-// Reports for the tests to share.
+// Reports and sentences for the tests to share.
 import ./customers { Feature, Region, Version }
 import ./report {
   Answer, Minute, Part, Report, Workaround, feature_parts, region_parts, version_parts,
@@ -28,6 +28,9 @@ pub fn failing_since(start: Minute, features: [Feature], regions: [Region]) -> R
   Report { ..outage(features, regions, Version.all), reported_at: start, started_at: start }
 }
 
+// By noon it has blocked 41,800 customers for 70 minutes, and so is SEV-1.
+pub const long_outage: Report = failing_since(noon - 70, [:checkout], [:europe])
+
 pub fn fixed(take report: Report, region: Region, at: Minute) -> Report {
   report.fixes[region] = at
   report
@@ -35,6 +38,15 @@ pub fn fixed(take report: Report, region: Region, at: Minute) -> Report {
 
 fn answer_for(is_failing: Bool) -> Answer {
   if is_failing { :failing } else { :working }
+}
+
+pub const investigating = "We are investigating reports of a problem with Tiffin."
+pub const resolved = "The problem with Tiffin is resolved."
+pub const working_out = "We are still working out who is affected."
+
+// The all-clear for Checkout in Europe, at a time such as "08:40".
+pub fn working_again(time: Str, on: Str = "all app versions", date: Str = "1 March 2027") -> Text {
+  "Checkout is working again for customers in Europe on {on}. This was fixed at about {time} UTC on {date}."
 }
 
 pub type Age = Int where 0 <= it <= 130

@@ -1,5 +1,5 @@
 import ./customers { Region, Version }
-import ./samples { blank, failing_since, fixed, noon, outage, unsure_of }
+import ./samples { blank, failing_since, fixed, long_outage, noon, outage, unsure_of }
 
 // The severity when the failures begin, and then just before and at one hour and two hours.
 fn levels(reports: [Report]) -> List<Severity> {
@@ -71,16 +71,14 @@ test "each rule asks for exactly the customers that its words say" {
   ]
 }
 
-const payments: Report = failing_since(noon - 70, [:checkout], [:europe])
-
 test "a wait runs through a fixed failure, unless there's a minute's break" {
   orders = failing_since(noon - 20, [:checkout], [:europe])
-  expect level([fixed(payments, :europe, noon - 20), orders], each(Bound.all), noon) == :sev1
-  expect level([fixed(payments, :europe, noon - 21), orders], each(Bound.all), noon) == :sev2
+  expect level([fixed(long_outage, :europe, noon - 20), orders], each(Bound.all), noon) == :sev1
+  expect level([fixed(long_outage, :europe, noon - 21), orders], each(Bound.all), noon) == :sev2
 }
 
 test "a wait runs through several failures, in whatever order they were reported" {
-  first = fixed(payments, :europe, noon - 50)
+  first = fixed(long_outage, :europe, noon - 50)
   second = fixed(failing_since(noon - 50, [:checkout], [:europe]), :europe, noon - 10)
   third = failing_since(noon - 10, [:checkout], [:europe])
   reports = each([first, second, third], [third, second, first], [second, third, first])
@@ -89,7 +87,7 @@ test "a wait runs through several failures, in whatever order they were reported
 
 test "a blocked wait runs through a failure until its workaround was found" {
   orders = failing_since(noon - 20, [:checkout], [:europe])
-  eased = Report { ..payments, workaround: :available }
+  eased = Report { ..long_outage, workaround: :available }
   expect level([Report { ..eased, workaround_at: noon - 20 }, orders], :confirmed, noon) == :sev1
   expect level([Report { ..eased, workaround_at: noon - 21 }, orders], :confirmed, noon) == :sev2
   expect level([eased, orders], :confirmed, noon) == :sev2

@@ -1,13 +1,13 @@
 // What the interview asks about a failure that has ended.
 import test_tabs { BrowserTab, css }
-import ../pages { at, mark_fixed, open_with, payments_outage, peak_of, question_of, read, total_of }
+import ../pages {
+  at, mark_fixed, mended, open_with, payments, peak_of, question_of, read, reported_as_it_began,
+  total_of,
+}
 import ../report { Report }
 import ../samples { fixed, unsure_of }
 
 with test_tabs
-
-const payments: Report = Report { ..payments_outage, reported_at: at(9, 0) }
-const mended: Report = fixed(payments, :europe, at(8, 40))
 
 fn answers_of(tab: BrowserTab) -> List<Text> { tab.texts(css(".choice b"))[..2] }
 

@@ -1,49 +1,36 @@
 // What the message says is working again, when several reports bear on it.
 import test_tabs { css, role }
 import ../customers { Version }
-import ../pages { at, message_of, open_with, reported, severity_of }
+import ../pages { at, mended, message_of, open_with, reported, severity_of, timeline_of }
 import ../report { Report }
-import ../samples { fixed, unsure_of }
+import ../samples { fixed, investigating, resolved, unsure_of, working_again, working_out }
 
 with test_tabs
 
-const investigating = "We are investigating reports of a problem with Tiffin."
-const working_out = "We are still working out who is affected."
-const resolved = "The problem with Tiffin is resolved."
-
 // Checkout failed in Europe between these times.
-fn mended(team: Str, versions: [Version], from: Int, until: Int) -> Report {
+fn ended(team: Str, versions: [Version], from: Int, until: Int) -> Report {
   report = Report { ..reported(team, [:checkout], [:europe], versions), started_at: from }
   fixed(report, :europe, until)
 }
 
-fn working_again(versions: Str, time: Str) -> Text {
-  "Checkout is working again for customers in Europe on {versions}. This was fixed at about {time} UTC on 1 March 2027."
-}
-
-const payments: Report = mended("Payments", Version.all, at(7, 50), at(8, 40))
-
 test "the message gives only the later of two fixes to one failure, and the timeline has both" {
-  orders = mended("Orders", Version.all, at(8, 30), at(8, 55))
-  tab = open_with([payments, each(orders, unsure_of(orders, :feature(:checkout)))])
-  expect message_of(tab) == [
-    resolved,
-    working_again("all app versions", "08:55"),
-    "At least 41,800 customers were affected.",
-  ]
-  expect tab.texts(css("#record li")).filter(it => it.contains("Fixed"))
+  orders = ended("Orders", Version.all, at(8, 30), at(8, 55))
+  tab = open_with([mended, each(orders, unsure_of(orders, :feature(:checkout)))])
+  expect message_of(tab)
+    == [resolved, working_again("08:55"), "At least 41,800 customers were affected."]
+  expect timeline_of(tab).filter(it => it.contains("Fixed"))
     == ["8:40 AM Payments: Fixed in Europe", "8:55 AM Orders: Fixed in Europe"]
 }
 
 test "failures on different versions keep their own fix times" {
   tab = open_with([
-    mended("Payments", [:v8_2], at(7, 50), at(8, 40)),
-    mended("Orders", [:v7_9], at(8, 30), at(8, 55)),
+    ended("Payments", [:v8_2], at(7, 50), at(8, 40)),
+    ended("Orders", [:v7_9], at(8, 30), at(8, 55)),
   ])
   expect message_of(tab) == [
     resolved,
-    working_again("app version 8.2", "08:40"),
-    working_again("app version 7.9", "08:55"),
+    working_again("08:40", on: "app version 8.2"),
+    working_again("08:55", on: "app version 7.9"),
     "At least 19,000 customers were affected.",
   ]
 }
@@ -55,13 +42,13 @@ test "a report that contradicts itself holds back the all-clear wherever it may 
     (reported("Orders", [:search], [], Version.all), false),
     (reported("Orders", [], [:north_america], Version.all), false),
   )
-  tab = open_with([payments, orders])
+  tab = open_with([mended, orders])
   expect severity_of(tab) == "None" and tab.has_text(role(:alert), "Orders contradicts itself.")
   expect message_of(tab)
     == if is_held_back {
       [investigating, working_out]
     } else {
-      [investigating, working_again("all app versions", "08:40"), working_out]
+      [investigating, working_again("08:40"), working_out]
     }
 }
 
@@ -71,6 +58,6 @@ test "once such a report is fixed there, its fix counts toward the time" {
     reported("Orders", [], [:europe], Version.all),
     reported("Orders", [:checkout], [:europe], []),
   )
-  tab = open_with([payments, fixed(orders, :europe, at(8, 55))])
-  expect message_of(tab) == [investigating, working_again("all app versions", "08:55"), working_out]
+  tab = open_with([mended, fixed(orders, :europe, at(8, 55))])
+  expect message_of(tab) == [investigating, working_again("08:55"), working_out]
 }

@@ -2,21 +2,13 @@
 import test_tabs { BrowserTab, css, open_tab, role }
 import ../customers { Version }
 import ../pages {
-  at, customers_of, mark_fixed, message_of, open_with, payments_outage, peak_of, question_of, read,
-  reported, severity_of, total_of,
+  at, customers_of, forecast_of, is_editing, mark_fixed, mended, message_of, open_with, payments,
+  peak_of, question_of, read, reported, reported_as_it_began, severity_of, timeline_of, total_of,
 }
 import ../report { Report }
-import ../samples { fixed }
+import ../samples { fixed, investigating, working_out }
 
 with test_tabs
-
-// It began at 7:50, and came in at 9:00.
-const payments: Report = Report { ..payments_outage, reported_at: at(9, 0) }
-const mended: Report = fixed(payments, :europe, at(8, 40))
-
-fn timeline_of(tab: BrowserTab) -> List<Text> { tab.texts(css("#record li")) }
-
-fn forecast_of(tab: BrowserTab) -> Text { tab.texts(css("[data-bound=possible] span")).join(", ") }
 
 fn times_of(tab: BrowserTab) -> Text {
   tab.texts(css(".circumstances .chip:first-child, .chip.fixed")).join(", ")
@@ -78,7 +70,8 @@ test "a workaround can have been found before the report, and not before the sta
   tab.type(field, "2027-03-01T08:20")
   tab.click("Found then")
   tab.reload()
-  expect read(tab, "#customers b") == "0" and forecast_of(tab) == "SEV-3, SEV-2 at 9:50 AM"
+  expect read(tab, "#customers b") == "0"
+    and forecast_of(tab, :possible) == ["SEV-3", "SEV-2 at 9:50 AM"]
   expect peak_of(tab) == "SEV-2 Confirmed, and first reached at 7:50 AM."
   tab.click("Edit Payments")
   expect_refusal(
@@ -96,7 +89,8 @@ test "Done uses one region's early fix" {
   tab.click("Edit Payments")
   tab.type("When it was fixed in North America", "2027-03-01T08:55")
   tab.click("Done")
-  expect customers_of(tab) == "41,800" and forecast_of(tab) == "SEV-2, SEV-1 at 9:30 AM"
+  expect customers_of(tab) == "41,800"
+    and forecast_of(tab, :possible) == ["SEV-2", "SEV-1 at 9:30 AM"]
   expect total_of(tab) == "93,400"
   expect peak_of(tab) == "SEV-1 Confirmed, and first reached at 8:30 AM."
   expect message_of(tab)[1..3] == [
@@ -112,7 +106,7 @@ test "a wait runs through an early fix only if another failure has begun by then
   )
   tab = open_with([payments, Report { ..payments, team: "Orders", started_at: at(8, 40) }])
   mark_fixed(tab, "Payments", "everywhere", time: time)
-  expect forecast_of(tab) == forecast and peak_of(tab) == peak
+  expect forecast_of(tab, :possible).join(", ") == forecast and peak_of(tab) == peak
 }
 
 test "the drill's Payments can be fixed between its start and its report" {
@@ -129,10 +123,7 @@ test "the drill's Payments can be fixed between its start and its report" {
 test "a report that contradicts itself holds back “working again”" {
   tab = open_with([mended, reported("Orders", [:checkout], [:europe], [])])
   expect severity_of(tab) == "None" and tab.has_text(role(:alert), "Orders contradicts itself.")
-  expect message_of(tab) == [
-    "We are investigating reports of a problem with Tiffin.",
-    "We are still working out who is affected.",
-  ]
+  expect message_of(tab) == [investigating, working_out]
 }
 
 test "a start that's after a fix or a workaround time is refused, naming the one in the way" {
@@ -199,7 +190,7 @@ test "with an unknown start, an early workaround is in the confirmed peak but no
   tab = open_with([eased])
   expect peak_of(tab)
     == "SEV-1 Not ruled out. SEV-2 is confirmed, and was first reached at 8:20 AM."
-  expect tab.texts(css("[data-bound=confirmed] span")) == ["SEV-3", "SEV-2 at 11:00 AM"]
+  expect forecast_of(tab, :confirmed) == ["SEV-3", "SEV-2 at 11:00 AM"]
 }
 
 test "the interview offers starts that count back from an early fix" {
@@ -233,7 +224,7 @@ test "Done moves a start and a fix together, either way, and each is a step of U
   tab.type("When it began", "2027-03-01T0{start}")
   tab.type("When it was fixed in Europe", "2027-03-01T0{fix}")
   tab.click("Done")
-  expect tab.count(css(".editor")) == 0
+  expect not is_editing(tab)
   expect times_of(tab) == "Since {start} AM, Europe at {fix} AM"
   tab.click("Undo")
   expect times_of(tab) == halfway

@@ -1,17 +1,17 @@
 // Marking a report fixed in its editor.
 import test_tabs { BrowserTab, css, open_blank_tab, open_tab, role, wait }
-import ../pages { at, customers_of, mark_fixed, open_with, payments_outage, read, save }
+import ../pages { at, customers_of, mark_fixed, open_with, read, reported_as_it_began, save }
 import ../report { Report }
 import ../samples { fixed, unsure_of }
 
 with test_tabs
 
-const payments: Report = unsure_of(payments_outage, :region(:asia_pacific))
+const maybe_in_asia: Report = unsure_of(reported_as_it_began, :region(:asia_pacific))
 
 fn fixes_of(tab: BrowserTab) -> List<Text> { tab.texts(css("#report-1 .fixed")) }
 
 test "marking, changing and taking back a fix are each one step of Undo" {
-  tab = open_with([payments])
+  tab = open_with([maybe_in_asia])
   tab.click("Edit Payments")
   expect not tab.is_visible("Mark fixed in Latin America")
     and tab.is_visible("Mark fixed in Europe")
@@ -33,7 +33,7 @@ test "marking, changing and taking back a fix are each one step of Undo" {
 }
 
 test "an untyped time is the minute of the press, and not the one when the editor opened" {
-  tab = open_with([payments])
+  tab = open_with([maybe_in_asia])
   tab.click("Edit Payments")
   tab.type("When it was fixed in Europe", "2027-03-01T08:30")
   wait(5m + 2s)
@@ -43,7 +43,7 @@ test "an untyped time is the minute of the press, and not the one when the edito
 }
 
 test "Done marks a fix just where a time was typed" {
-  tab = open_with([payments])
+  tab = open_with([maybe_in_asia])
   tab.click("Edit Payments")
   tab.click("Done")
   expect fixes_of(tab).is_empty() and tab.is_disabled("Undo")
@@ -57,7 +57,7 @@ test "Done marks a fix just where a time was typed" {
 
 test "a fix before the start or after now is refused, and an empty time isn't taken for now" {
   set_time_limit(120s)
-  tab = open_with([payments])
+  tab = open_with([maybe_in_asia])
   tab.click("Edit Payments")
   (place, button) = each(("everywhere", "Done"), ("in Europe", "Mark fixed in Europe"))
   for (typed, why) in [
@@ -72,7 +72,7 @@ test "a fix before the start or after now is refused, and an empty time isn't ta
 }
 
 test "taking a fix back drops a time that was typed for it, or Done would bring it back" {
-  tab = open_with([fixed(payments, :europe, at(8, 30))])
+  tab = open_with([fixed(maybe_in_asia, :europe, at(8, 30))])
   tab.click("Edit Payments")
   tab.type("When it was fixed in Europe", "2027-03-01T08:40")
   tab.click("Take back the fix in Europe")
@@ -82,7 +82,7 @@ test "taking a fix back drops a time that was typed for it, or Done would bring 
 }
 
 test "a fix is ignored while its region is working, and counts again afterward" {
-  tab = open_with([fixed(payments, :europe, at(8, 30))])
+  tab = open_with([fixed(maybe_in_asia, :europe, at(8, 30))])
   tab.click("Edit Payments")
   tab.click("Europe is working")
   expect fixes_of(tab).is_empty()
@@ -93,7 +93,7 @@ test "a fix is ignored while its region is working, and counts again afterward" 
 }
 
 test "two tabs fix one report, and everywhere leaves the other tab's fix as it is" {
-  first = open_with([payments])
+  first = open_with([maybe_in_asia])
   first.click("Edit Payments")
   mark_fixed(open_tab("/"), "Payments", "in Europe", time: "08:30")
   expect first.value("When it was fixed in Europe") == "2027-03-01T08:30"
@@ -107,7 +107,7 @@ test "a fix is marked at the present minute in the hour that comes twice" {
   // This is 1:30 on 31 October in London, after the clocks have gone back.
   wait(24h * 243 + 16h + 30m)
   tab.set_time_zone("Europe/London")
-  save(tab, [payments_outage])
+  save(tab, [reported_as_it_began])
   tab.visit("/")
   mark_fixed(tab, "Payments", "everywhere")
   expect read(tab, "#status blockquote").contains("fixed at about 01:30 UTC on 31 October 2027.")

@@ -1,6 +1,7 @@
 import test_tabs { css, open_blank_tab, wait }
 import ../pages {
-  at, customers_of, open_with, payments_outage, peak_of, save, severity_of, total_of,
+  at, customers_of, forecast_of, open_with, peak_of, reported_as_it_began, save, severity_of,
+  timeline_of, total_of,
 }
 import ../report { Minute, Report }
 import ../samples { failing_since, fixed }
@@ -18,7 +19,7 @@ test "customers who were never blocked at once are in the total, and don't add u
   tab = open_with(two_teams(at(8, 20)))
   expect customers_of(tab) == "21,200" and total_of(tab) == "52,400"
   expect peak_of(tab) == "SEV-2 Confirmed, and first reached at 8:00 AM."
-  expect tab.texts(css("#record li")) == [
+  expect timeline_of(tab) == [
     "8:00 AM Payments: Failure began",
     "8:00 AM Payments: Reported",
     "8:20 AM Payments: Fixed in Europe",
@@ -59,9 +60,9 @@ test "a workaround's time changes the peak, and nothing about now" {
     (some(at(8, 55)), "SEV-1 Confirmed, and first reached at 8:50 AM."),
     (none, "SEV-3 Confirmed, and first reached at 7:50 AM."),
   )
-  tab = open_with([Report { ..payments_outage, workaround: :available, workaround_at: found }])
+  tab = open_with([Report { ..reported_as_it_began, workaround: :available, workaround_at: found }])
   expect tab.texts(css("#customers b")) == ["0"] and severity_of(tab) == "SEV-3"
-  expect tab.texts(css("[data-bound=possible] span")) == ["SEV-3", "SEV-2 at 9:50 AM"]
+  expect forecast_of(tab, :possible) == ["SEV-3", "SEV-2 at 9:50 AM"]
   expect total_of(tab) == "41,800" and peak_of(tab) == peak
 }
 
@@ -73,10 +74,10 @@ test "the peak rises with the clock" {
 }
 
 test "a withdrawn report leaves nothing in the record" {
-  tab = open_with([fixed(payments_outage, :europe, at(9, 0))])
+  tab = open_with([fixed(reported_as_it_began, :europe, at(9, 0))])
   tab.click("Edit Payments")
   tab.click("Withdraw this report")
   expect total_of(tab) == "0" and peak_of(tab) == "None No report has reached any customer."
-  expect tab.count(css("#record li")) == 0 and tab.is_disabled("Copy record")
+  expect timeline_of(tab).is_empty() and tab.is_disabled("Copy record")
   expect severity_of(tab) == "None"
 }

@@ -1,6 +1,8 @@
 import test_tabs { css, open_tab, role }
 import ../customers { Version }
-import ../pages { customers_of, open_with, question_of, read, reported, severity_of, skip_to }
+import ../pages {
+  customers_of, forecast_of, open_with, question_of, read, reported, severity_of, skip_to,
+}
 import ../report { Workaround }
 import ../samples { unsure_of }
 
@@ -63,7 +65,7 @@ test "a start is picked from the times before the report" {
   tab.click("1 h before the report")
 
   // Its 23,000 customers have then waited for two hours at 9:58.
-  expect tab.texts(css("[data-bound=confirmed] span")) == ["SEV-3", "SEV-2 at 9:58 AM"]
+  expect forecast_of(tab, :confirmed) == ["SEV-3", "SEV-2 at 9:58 AM"]
 }
 
 test "a start that's typed can't be blank, or later than the report" {
@@ -77,7 +79,7 @@ test "a start that's typed can't be blank, or later than the report" {
   expect tab.texts(role(:alert)) == ["Give both a date and a time."]
   tab.type("When it began", "2027-03-01T07:10")
   tab.click("Use this time")
-  expect tab.texts(css("[data-bound=confirmed] span")) == ["SEV-3", "SEV-2 at 9:10 AM"]
+  expect forecast_of(tab, :confirmed) == ["SEV-3", "SEV-2 at 9:10 AM"]
 }
 
 test "the interview ends with a single number" {
@@ -99,8 +101,7 @@ test "there's something left to ask until the last unknown is answered, even if 
   expect read(tab, "#interview h2") == "There's nothing left to ask"
   expect customers_of(tab) == "39,400" and read(tab, "#customers b") == "14,600"
   expect read(tab, "#severity h2") == "Severity"
-  expect tab.texts(css("[data-bound=possible] span"))
-    == tab.texts(css("[data-bound=confirmed] span"))
+  expect forecast_of(tab, :possible) == forecast_of(tab, :confirmed)
   expect read(tab, "#status blockquote p:last-child") == "At least 39,400 customers are affected."
 }
 
@@ -126,12 +127,14 @@ test "the workaround and the start say whom they concern" {
   expect read(tab, "#interview .reason") == "Until we know, we assume that there's none."
 }
 
+const maybe_in_america: Report =
+  unsure_of(reported("Payments", [:checkout], [], Version.all), :region(:north_america))
+
 // All who check out in North America are already affected, by Discovery's failure.
 fn three_reports(payments_workaround: Workaround) -> List<Report> {
-  payments = unsure_of(reported("Payments", [:checkout], [], Version.all), :region(:north_america))
   [
     reported("Discovery", [:search, :tracking], [:north_america], Version.all),
-    Report { ..payments, workaround: payments_workaround },
+    Report { ..maybe_in_america, workaround: payments_workaround },
     unsure_of(reported("Support", [:chat], [:latin_america], [:v8_2]), :version(:v7_9)),
   ]
 }
@@ -154,13 +157,12 @@ test "the answers leave out the blocked range when it's the same for both" {
 }
 
 test "the answers show the blocked range when only its lower end differs" {
-  payments = unsure_of(reported("Payments", [:checkout], [], Version.all), :region(:north_america))
   cards = Report {
     ..reported("Cards", [:checkout], [:north_america], Version.all),
     workaround: :unknown,
   }
 
-  tab = open_with([payments, cards])
+  tab = open_with([maybe_in_america, cards])
   expect tab.texts(css(".outcome span")) == ["51,600 blocked", "0 to 51,600 blocked"]
 }
 

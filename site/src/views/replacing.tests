@@ -1,15 +1,16 @@
 // What happens to a typed time when another report takes the place of its own.
 import test_tabs { BrowserTab, css, open_tab, wait }
-import ../pages { at, customers_of, open_with, payments_outage, read, save, severity_of, skip_to }
+import ../pages {
+  at, customers_of, is_editing, open_with, payments, read, reported_as_it_began, save, severity_of,
+  skip_to, timeline_of,
+}
 import ../report { Report }
 
 with test_tabs
 
-fn is_editing(tab: BrowserTab) -> Bool { tab.count(css(".editor")) == 1 }
-
 // The first tab has a fix typed for Orders, and not yet used.
 fn type_a_fix() -> (BrowserTab, BrowserTab) {
-  first = open_with([Report { ..payments_outage, team: "Orders", reported_at: at(9, 0) }])
+  first = open_with([Report { ..payments, team: "Orders" }])
   first.click("Edit Orders")
   first.type("When it was fixed everywhere", "2027-03-01T08:40")
   (first, open_tab("/"))
@@ -113,7 +114,7 @@ test "a typed time changes a report just if it's the one that it was typed for" 
 
   expect not is_editing(tab)
   if is_kept {
-    expect tab.count(css("#record li")) == if is_in_editor { 5 } else { 2 }
+    expect timeline_of(tab).size == if is_in_editor { 5 } else { 2 }
     while tab.is_enabled("Undo") { tab.click("Undo") }
   }
 
@@ -132,6 +133,6 @@ test "a drill that nobody has touched is the same one in a tab that was opened l
 
 test "reports that an older build saved are told apart by when they came in" {
   (first, _) = type_a_fix()
-  save(first, [payments_outage])
+  save(first, [reported_as_it_began])
   expect not is_editing(first)
 }

@@ -1,32 +1,28 @@
 // What the whole page says as an incident is fixed.
 import test_tabs { css, open_tab, role }
 import ../pages {
-  at, customers_of, mark_fixed, message_of, open_with, payments_outage, peak_of, question_of, read,
-  reported, severity_of, total_of,
+  at, customers_of, forecast_of, mark_fixed, message_of, open_with, peak_of, question_of, read,
+  reported, reported_as_it_began, severity_of, total_of,
 }
 import ../report { Report }
-import ../samples { failing_since, fixed, unsure_of }
+import ../samples {
+  failing_since, fixed, investigating, resolved, unsure_of, working_again, working_out,
+}
 
 with test_tabs
 
-const investigating = "We are investigating reports of a problem with Tiffin."
-const working_again = "Checkout is working again for customers in Europe on all app versions. This was fixed at about 09:00 UTC on 1 March 2027."
-const working_out = "We are still working out who is affected."
-const mended: Report = fixed(payments_outage, :europe, at(9, 0))
+const just_fixed: Report = fixed(reported_as_it_began, :europe, at(9, 0))
 
 test "fixing the only failure resolves the incident, until the fix is taken back" {
-  tab = open_with([payments_outage])
+  tab = open_with([reported_as_it_began])
   mark_fixed(tab, "Payments", "everywhere")
   if each(false, true) { tab.reload() }
   expect read(tab, "#severity .figure") == "Resolved Peak SEV-1"
   expect tab.title() == "Resolved · How serious is this incident?"
   expect customers_of(tab) == "0" and total_of(tab) == "41,800"
   expect peak_of(tab) == "SEV-1 Confirmed, and first reached at 8:50 AM."
-  expect message_of(tab) == [
-    "The problem with Tiffin is resolved.",
-    working_again,
-    "At least 41,800 customers were affected.",
-  ]
+  expect message_of(tab)
+    == [resolved, working_again("09:00"), "At least 41,800 customers were affected."]
 
   tab.click("Edit Payments")
   expect read(tab, ".editor .severity-tag") == "Resolved"
@@ -37,7 +33,7 @@ test "fixing the only failure resolves the incident, until the fix is taken back
 
 test "the peak depends on the very minute of the fix" {
   (time, label, reached) = each(("08:50", "SEV-1", "8:50"), ("08:49", "SEV-2", "7:50"))
-  tab = open_with([payments_outage])
+  tab = open_with([reported_as_it_began])
   mark_fixed(tab, "Payments", "everywhere", time: time)
   expect read(tab, "#severity .figure") == "Resolved Peak {label}"
   expect read(tab, "#severity .reason") == "The peak: Confirmed, and first reached at {reached} AM."
@@ -46,9 +42,9 @@ test "the peak depends on the very minute of the fix" {
 test "a failure that takes over from a fixed one keeps the wait, and holds back the all-clear" {
   (time, forecast) = each(("08:40", "SEV-1"), ("08:39", "SEV-2, SEV-1 at 9:40 AM"))
   orders = Report { ..failing_since(at(8, 40), [:checkout], [:europe]), team: "Orders" }
-  tab = open_with([payments_outage, orders])
+  tab = open_with([reported_as_it_began, orders])
   mark_fixed(tab, "Payments", "everywhere", time: time)
-  expect tab.texts(css("[data-bound=possible] span")).join(", ") == forecast
+  expect forecast_of(tab, :possible).join(", ") == forecast
   expect severity_of(tab) == forecast[..5]
   expect message_of(tab) == [
     investigating,
@@ -61,7 +57,7 @@ test "a fix in one region leaves the other failing" {
   tab = open_with([failing_since(at(8, 30), [:checkout], [:north_america, :europe])])
   mark_fixed(tab, "Payments", "in North America", time: "08:55")
   expect customers_of(tab) == "41,800" and severity_of(tab) == "SEV-2"
-  expect tab.texts(css("[data-bound=possible] span")) == ["SEV-2", "SEV-1 at 9:30 AM"]
+  expect forecast_of(tab, :possible) == ["SEV-2", "SEV-1 at 9:30 AM"]
   expect total_of(tab) == "93,400"
   expect peak_of(tab) == "SEV-1 Confirmed, and first reached at 8:30 AM."
   expect message_of(tab) == [
@@ -73,11 +69,11 @@ test "a fix in one region leaves the other failing" {
 }
 
 test "an unknown region keeps the incident open until it's answered" {
-  tab = open_with([unsure_of(payments_outage, :region(:asia_pacific))])
+  tab = open_with([unsure_of(reported_as_it_began, :region(:asia_pacific))])
   mark_fixed(tab, "Payments", "in Europe")
   expect customers_of(tab) == "0 to 26,800" and total_of(tab) == "41,800 to 68,600"
   expect severity_of(tab) == "SEV-1" and read(tab, "#severity b") == "No impact is confirmed yet."
-  expect message_of(tab) == [investigating, working_again, working_out]
+  expect message_of(tab) == [investigating, working_again("09:00"), working_out]
 
   tab.click("No, it's working")
   expect severity_of(tab) == "Resolved"
@@ -88,7 +84,7 @@ test "an unknown region keeps the incident open until it's answered" {
 }
 
 test "a blank report reopens a resolved incident" {
-  tab = open_with([mended])
+  tab = open_with([just_fixed])
   tab.click("Add a report")
   tab.type("Team", "Support")
   tab.click("Add report")
@@ -96,7 +92,7 @@ test "a blank report reopens a resolved incident" {
 }
 
 test "a region that's found failing after a fix everywhere isn't fixed" {
-  tab = open_with([payments_outage])
+  tab = open_with([reported_as_it_began])
   tab.click("Edit Payments")
   tab.click("Mark fixed everywhere")
   tab.click("Latin America is failing")
@@ -105,7 +101,7 @@ test "a region that's found failing after a fix everywhere isn't fixed" {
 }
 
 test "a report that contradicts itself keeps the incident from being resolved" {
-  tab = open_with([mended, reported("Support", [:chat], [:europe], [])])
+  tab = open_with([just_fixed, reported("Support", [:chat], [:europe], [])])
   expect severity_of(tab) == "None" and message_of(tab)[0] == investigating
   expect tab.has_text(role(:alert), "Support contradicts itself.")
 }

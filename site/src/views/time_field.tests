@@ -1,20 +1,20 @@
 import test_tabs { BrowserTab, css, open_tab, role }
 import ../customers { Version }
-import ../pages { nine_o_clock, open_with, payments_outage, read, reported, save, severity_of }
+import ../pages {
+  is_editing, nine_o_clock, open_with, read, reported, reported_as_it_began, save, severity_of,
+}
 
 with test_tabs
 
-const payments: Report = reported("Payments", [:checkout], [:europe], Version.all)
+const since_8_50: Report = reported("Payments", [:checkout], [:europe], Version.all)
 
 fn edit_unknown_start() -> BrowserTab {
-  tab = open_with([Report { ..payments, started_at: none }])
+  tab = open_with([Report { ..since_8_50, started_at: none }])
   tab.click("Edit Payments")
   tab
 }
 
 fn start_of(tab: BrowserTab) -> Text { read(tab, ".circumstances .chip:first-child") }
-
-fn is_editing(tab: BrowserTab) -> Bool { tab.count(css(".editor")) == 1 }
 
 test "Done uses a start that was typed and not yet set, as one step of Undo" {
   tab = edit_unknown_start()
@@ -70,7 +70,7 @@ test "a field that nobody has typed in sets nothing, and follows another tab" {
 }
 
 test "a typed start is a step of its own, and none if it was already the start" {
-  tab = open_with([payments])
+  tab = open_with([since_8_50])
   tab.click("Edit Payments")
   tab.type("When it began", "2027-03-01T08:50")
   tab.click("Done")
@@ -90,7 +90,7 @@ type Step = types_early | types_late | uses_it | marks_unknown | other_tab_moves
 
 test "whatever came before, Done keeps the last start that was given or says why it can't" {
   set_time_limit(120s)
-  tab = open_with([payments])
+  tab = open_with([since_8_50])
   tab.click("Edit Payments")
   var start: Text? = "8:50"
   var typed: Text? = none
@@ -110,7 +110,7 @@ test "whatever came before, Done keeps the last start that was given or says why
         (start, typed) = (none, none)
       }
       :other_tab_moves_it => {
-        save(tab, [Report { ..payments, started_at: nine_o_clock - 40 }])
+        save(tab, [Report { ..since_8_50, started_at: nine_o_clock - 40 }])
         start = "8:20"
       }
     }
@@ -132,7 +132,7 @@ test "whatever came before, Done keeps the last start that was given or says why
 }
 
 fn edit_workaround() -> BrowserTab {
-  tab = open_with([Report { ..payments_outage, workaround: :available }])
+  tab = open_with([Report { ..reported_as_it_began, workaround: :available }])
   tab.click("Edit Payments")
   tab
 }

@@ -1,5 +1,5 @@
 import test_tabs { css, open_blank_tab, open_tab, role, wait }
-import ../pages { customers_of, open_with, read, reported, severity_of }
+import ../pages { customers_of, forecast_of, open_with, read, reported, severity_of }
 import ../report { Answer }
 import ../samples { unsure_of }
 
@@ -23,8 +23,8 @@ test "the bars draw the same figures" {
     bar => tab.attribute(css("[data-kind={bar}"), "style") else ""
   )
   expect widths == ["width: 19.7%;", "width: 55.2%;", "width: 0%;", "width: 24%;"]
-  expect tab.texts(css("[data-bound=possible] span")) == ["SEV-2", "SEV-1 at 9:35 AM"]
-  expect tab.texts(css("[data-bound=confirmed] span")) == ["SEV-3", "SEV-2 at 10:35 AM"]
+  expect forecast_of(tab, :possible) == ["SEV-2", "SEV-1 at 9:35 AM"]
+  expect forecast_of(tab, :confirmed) == ["SEV-3", "SEV-2 at 10:35 AM"]
 }
 
 test "the severity rises by itself at the time that was given" {

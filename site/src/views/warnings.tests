@@ -1,6 +1,6 @@
 import test_tabs { BrowserTab, css, open_tab }
 import ../pages { customers_of, open_with, read, reported, severity_of }
-import ../samples { unsure_of }
+import ../samples { investigating, unsure_of }
 
 with test_tabs
 
@@ -58,7 +58,7 @@ test "each such report has its own warning, which stays out of the message" {
   tab.click("Copy message")
   expect tab.copied()
     == [
-      "We are investigating reports of a problem with Tiffin.",
+      investigating,
       "Search is failing for customers in Europe on app version 8.2. This began at about 08:50 UTC on 1 March 2027. There is no workaround yet.",
       "At least 13,000 customers are affected.",
     ].join("\n\n")
