@@ -1,6 +1,6 @@
 import test_tabs { open_tab }
 import time
-import ./pages { read }
+import ./pages { read, severity_of }
 
 with test_tabs
 
@@ -28,4 +28,14 @@ test "a time on the page reads back as the day that it's on" {
   expect day_meant_by(read(tab, ".editor .start")) == time.Date.parse(day)
   expect read(tab, "#report-1 .circumstances .chip:first-child")
     == "Since {read(tab, ".editor .start")}"
+}
+
+test "a start that's a year out doesn't pass for this year's, on the page or in the message" {
+  tab = open_tab("/")
+  tab.click("Edit Payments")
+  tab.type("When it began", "2026-03-01T08:35")
+  tab.click("Use this time")
+  expect severity_of(tab) == "SEV-1"
+  expect read(tab, ".editor .start") == "Mar 1, 2026, 8:35 AM"
+  expect read(tab, "#status blockquote").contains("began at about 08:35 UTC on 1 March 2026.")
 }

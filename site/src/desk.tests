@@ -1,7 +1,7 @@
 import test_tabs { BrowserTab, css, open_tab, role, wait }
 import ./customers { Version }
 import ./pages {
-  at, customers_of, is_editing, message_of, nine_o_clock, open_with, question_of, read, reported,
+  customers_of, is_editing, message_of, nine_o_clock, open_with, question_of, read, reported,
   severity_of,
 }
 import ./samples { investigating }

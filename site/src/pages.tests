@@ -1,9 +1,9 @@
 // Helpers for the page tests, whose clock starts at 9:00 on 1 March.
 import json
-import test_tabs { BrowserTab, css, open_blank_tab }
+import test_tabs { BrowserTab, css, open_blank_tab, role }
 import ./customers { Feature, Region, Version }
 import ./report { Bound, Minute, Report }
-import ./samples { fixed, outage }
+import ./samples { fixed, outage, unsure_of }
 
 pub const nine_o_clock: Minute = 30_064_860
 
@@ -27,6 +27,7 @@ pub const payments: Report = Report {
 
 pub const mended: Report = fixed(payments, :europe, at(8, 40))
 pub const reported_as_it_began: Report = Report { ..payments, reported_at: at(7, 50) }
+pub const maybe_in_asia: Report = unsure_of(reported_as_it_began, :region(:asia_pacific))
 
 // Saves these reports, numbered from 1. An open page hears of it as another tab's change.
 pub fn save(tab: BrowserTab, reports: [Report]) {
@@ -71,6 +72,8 @@ pub fn forecast_of(tab: BrowserTab, bound: Bound) -> List<Text> {
   tab.texts(css("[data-bound={bound.name}] span"))
 }
 
+pub fn fixes_of(tab: BrowserTab) -> List<Text> { tab.texts(css("#report-1 .fixed")) }
+
 pub fn is_editing(tab: BrowserTab) -> Bool { tab.count(css(".editor")) == 1 }
 
 pub fn message_of(tab: BrowserTab) -> List<Text> { tab.texts(css("#status blockquote p")) }
@@ -82,4 +85,12 @@ pub fn question_of(tab: BrowserTab) -> Text {
 // Puts off questions until this one is asked.
 pub fn skip_to(tab: BrowserTab, question: Str) {
   while question_of(tab) != question { tab.click("Don't know yet") }
+}
+
+// Types the time, presses the button, and expects this reason with nothing saved.
+pub fn expect_refusal(tab: BrowserTab, field: Str, time: Str, button: Str, why: Str) {
+  before = tab.stored(:local, "incident")
+  tab.type(field, "2027-03-01T{time}")
+  tab.click(button)
+  expect tab.texts(role(:alert)) == [why] and tab.stored(:local, "incident") == before
 }

@@ -1,9 +1,6 @@
 // What the interview asks about a failure that has ended.
 import test_tabs { BrowserTab, css }
-import ../pages {
-  at, mark_fixed, mended, open_with, payments, peak_of, question_of, read, reported_as_it_began,
-  total_of,
-}
+import ../pages { at, mark_fixed, mended, open_with, payments, peak_of, question_of, total_of }
 import ../report { Report }
 import ../samples { fixed, unsure_of }
 
@@ -62,11 +59,4 @@ test "Yes keeps the focus when the next question is in the other tense" {
   tab = open_with([unsure_of(unsure_of(mended, :region(:north_america)), :version(:v7_9))])
   tab.press_in("Yes, it's failing", "enter")
   expect tab.is_focused("Yes, it did")
-}
-
-test "the editor says that a recovery isn't “Working”, with or without a fix" {
-  tab = open_with([each(payments, mended)])
-  tab.click("Edit Payments")
-  expect read(tab, ".editor .scope")
-    .contains("“Working” means that it never failed in this report. A recovery is a fix")
 }

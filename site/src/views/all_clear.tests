@@ -1,5 +1,5 @@
 // What the message says is working again, when several reports bear on it.
-import test_tabs { css, role }
+import test_tabs { role }
 import ../customers { Version }
 import ../pages { at, mended, message_of, open_with, reported, severity_of, timeline_of }
 import ../report { Report }

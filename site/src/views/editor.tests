@@ -1,5 +1,10 @@
-import test_tabs { css, open_tab, role }
-import ../pages { customers_of, question_of, read, severity_of }
+// Adding a report, and changing its answers, notes and fixes. Typed times are in time_field.tests.
+import test_tabs { css, open_tab }
+import ../pages {
+  at, customers_of, fixes_of, mark_fixed, maybe_in_asia, mended, open_with, payments, question_of,
+  read, reported_as_it_began, severity_of,
+}
+import ../samples { fixed }
 
 with test_tabs
 
@@ -116,24 +121,6 @@ test "“the rest” answers just the unknowns of its own list and report, and i
   expect tab.texts(css("#reports .part .sr-only")) == before
 }
 
-test "a start that's too early to keep is refused, and isn't published as some other time" {
-  tab = open_tab("/")
-  tab.click("Edit Payments")
-  tab.type("When it began", "1969-12-31T23:59")
-  tab.click("Use this time")
-  expect tab.texts(role(:alert)) == ["That's too long ago. Check the year."]
-  expect read(tab, "#status blockquote")
-    .contains("8.2. This began at about 08:35 UTC on 1 March 2027.")
-}
-
-test "a failure may have begun in the very minute that it was reported" {
-  tab = open_tab("/")
-  tab.click("Edit Payments")
-  tab.type("When it began", "2027-03-01T08:51")
-  tab.click("Use this time")
-  expect read(tab, ".editor .start") == "8:51 AM"
-}
-
 test "long advice that's pasted is published whole, down to its phone number" {
   tab = open_tab("/")
   tab.click("Edit Identity")
@@ -167,12 +154,62 @@ test "every note is kept whole, however long it is" {
   expect (tab.copied() else "").contains("Workaround: {text}\n")
 }
 
-test "a start that's a year out doesn't pass for this year's, on the page or in the message" {
-  tab = open_tab("/")
+// Marking a report fixed.
+
+test "marking, changing and taking back a fix are each one step of Undo" {
+  tab = open_with([maybe_in_asia])
   tab.click("Edit Payments")
-  tab.type("When it began", "2026-03-01T08:35")
-  tab.click("Use this time")
-  expect severity_of(tab) == "SEV-1"
-  expect read(tab, ".editor .start") == "Mar 1, 2026, 8:35 AM"
-  expect read(tab, "#status blockquote").contains("began at about 08:35 UTC on 1 March 2026.")
+  expect not tab.is_visible("Mark fixed in Latin America")
+    and tab.is_visible("Mark fixed in Europe")
+  tab.click("Mark fixed everywhere")
+  expect read(tab, ".reach") == "Fixed. 41,800 to 68,600 were affected"
+  expect tab.is_disabled("Change the fix in Europe")
+  tab.type("When it was fixed in Europe", "2027-03-01T07:50")
+  tab.click("Change the fix in Europe")
+  tab.click("Take back the fix in Asia-Pacific")
+  tab.click("Done")
+  expect fixes_of(tab) == ["Europe at 7:50 AM"] and customers_of(tab) == "0 to 26,800"
+
+  tab.click("Undo")
+  expect fixes_of(tab) == ["Europe at 7:50 AM", "Asia-Pacific at 9:00 AM"]
+  tab.click("Undo")
+  expect fixes_of(tab) == ["Europe at 9:00 AM", "Asia-Pacific at 9:00 AM"]
+  tab.click("Undo")
+  expect fixes_of(tab).is_empty() and tab.is_disabled("Undo")
+}
+
+test "a fix is ignored while its region is working, and counts again afterward" {
+  tab = open_with([fixed(maybe_in_asia, :europe, at(8, 30))])
+  tab.click("Edit Payments")
+  tab.click("Europe is working")
+  expect fixes_of(tab).is_empty()
+  expect read(tab, "#fix-europe .state")
+    == "Europe: its fix is ignored while it's marked as working"
+  tab.click("Europe is failing")
+  expect fixes_of(tab) == ["Europe at 8:30 AM"] and customers_of(tab) == "0 to 26,800"
+}
+
+test "two tabs fix one report, and everywhere leaves the other tab's fix as it is" {
+  first = open_with([maybe_in_asia])
+  first.click("Edit Payments")
+  mark_fixed(open_tab("/"), "Payments", "in Europe", time: "08:30")
+  expect first.value("When it was fixed in Europe") == "2027-03-01T08:30"
+  first.click("Mark fixed everywhere")
+  expect fixes_of(first) == ["Europe at 8:30 AM", "Asia-Pacific at 9:00 AM"]
+}
+
+test "a region that's found failing after a fix everywhere isn't fixed" {
+  tab = open_with([reported_as_it_began])
+  tab.click("Edit Payments")
+  tab.click("Mark fixed everywhere")
+  tab.click("Latin America is failing")
+  expect customers_of(tab) == "13,600" and severity_of(tab) == "SEV-2"
+  expect tab.texts(css(".chip.fixed")) == ["Europe at 9:00 AM"]
+}
+
+test "the editor says that a recovery isn't “Working”, with or without a fix" {
+  tab = open_with([each(payments, mended)])
+  tab.click("Edit Payments")
+  expect read(tab, ".editor .scope")
+    .contains("“Working” means that it never failed in this report. A recovery is a fix")
 }

@@ -1,4 +1,4 @@
-import test_tabs { css, open_tab, role }
+import test_tabs { css, open_tab }
 import ../customers { Version }
 import ../pages {
   customers_of, forecast_of, open_with, question_of, read, reported, severity_of, skip_to,
@@ -66,20 +66,6 @@ test "a start is picked from the times before the report" {
 
   // Its 23,000 customers have then waited for two hours at 9:58.
   expect forecast_of(tab, :confirmed) == ["SEV-3", "SEV-2 at 9:58 AM"]
-}
-
-test "a start that's typed can't be blank, or later than the report" {
-  tab = open_tab("/")
-  skip_to(tab, "Discovery: When did it begin?")
-  tab.type("When it began", "2027-03-01T08:59")
-  tab.click("Use this time")
-  expect tab.texts(role(:alert)) == ["It was reported at 8:58 AM, so it can't have begun later."]
-  tab.type("When it began", "")
-  tab.click("Use this time")
-  expect tab.texts(role(:alert)) == ["Give both a date and a time."]
-  tab.type("When it began", "2027-03-01T07:10")
-  tab.click("Use this time")
-  expect forecast_of(tab, :confirmed) == ["SEV-3", "SEV-2 at 9:10 AM"]
 }
 
 test "the interview ends with a single number" {

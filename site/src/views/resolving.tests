@@ -91,15 +91,6 @@ test "a blank report reopens a resolved incident" {
   expect severity_of(tab) == "SEV-1" and message_of(tab) == [investigating, working_out]
 }
 
-test "a region that's found failing after a fix everywhere isn't fixed" {
-  tab = open_with([reported_as_it_began])
-  tab.click("Edit Payments")
-  tab.click("Mark fixed everywhere")
-  tab.click("Latin America is failing")
-  expect customers_of(tab) == "13,600" and severity_of(tab) == "SEV-2"
-  expect tab.texts(css(".chip.fixed")) == ["Europe at 9:00 AM"]
-}
-
 test "a report that contradicts itself keeps the incident from being resolved" {
   tab = open_with([just_fixed, reported("Support", [:chat], [:europe], [])])
   expect severity_of(tab) == "None" and message_of(tab)[0] == investigating
