@@ -1,4 +1,5 @@
-// Helpers for the page tests, whose clock starts at 9:00 on 1 March.
+// Helpers for the page tests, whose clock starts at 9:00 on 1 March. A page test goes beside the
+// view that it's about, or in desk.tests if it's about saving or Undo.
 import json
 import test_tabs { BrowserTab, css, open_blank_tab, role }
 import ./customers { Feature, Region, Version }

@@ -1,10 +1,12 @@
-import test_tabs { css, open_tab }
+// The interview's questions and answers. A start that's typed there is in time_field.tests.
+import test_tabs { BrowserTab, css, open_tab }
 import ../customers { Version }
 import ../pages {
-  customers_of, forecast_of, open_with, question_of, read, reported, severity_of, skip_to,
+  at, customers_of, expect_refusal, forecast_of, mark_fixed, mended, open_with, payments, peak_of,
+  question_of, read, reported, severity_of, skip_to, total_of,
 }
 import ../report { Workaround }
-import ../samples { unsure_of }
+import ../samples { failing_since, fixed, unsure_of }
 
 with test_tabs
 
@@ -157,4 +159,114 @@ test "a failure with a workaround puts nobody in doubt of being blocked" {
   expect question_of(tab) == "Support: Is it failing on app version 7.9?"
   expect read(tab, "#interview .reason") == "It bears on 1,400 customers who are still in doubt."
   expect read(tab, ".coming-up b") == "Payments" and read(tab, ".coming-up .number") == "0"
+}
+
+// What the interview asks about a failure that has ended.
+
+fn answers_of(tab: BrowserTab) -> List<Text> { tab.texts(css(".choice b"))[..2] }
+
+test "a region that's fixed is asked about in the past" {
+  tab = open_with([unsure_of(payments, :region(:north_america))])
+  mark_fixed(tab, "Payments", "everywhere", time: "08:40")
+  expect question_of(tab) == "Payments: Did it ever fail in North America?"
+  tab.click("Yes, it did")
+  expect total_of(tab) == "93,400"
+  expect peak_of(tab) == "SEV-1 Confirmed, and first reached at 7:50 AM."
+  tab.click("Undo")
+  tab.click("No, it never did")
+  expect total_of(tab) == "41,800" and peak_of(tab).starts_with("SEV-2 Confirmed")
+}
+
+test "a region that isn't fixed is asked about in the present, though another one is" {
+  tab = open_with([unsure_of(mended, :region(:north_america))])
+  expect question_of(tab) == "Payments: Is it failing in North America?"
+  expect answers_of(tab) == ["Yes, it's failing", "No, it's working"]
+}
+
+test "a version is asked about in the past, with the same keys, until the fix is taken back" {
+  tab = open_with([unsure_of(mended, :version(:v7_9))])
+  expect question_of(tab) == "Payments: Did it ever fail on app version 7.9?"
+  for (key, total) in [("y", "41,800"), ("n", "37,400")] {
+    tab.press(key)
+    expect total_of(tab) == total
+    tab.press("ctrl+z")
+  }
+
+  tab.click("Edit Payments")
+  tab.click("Take back the fix in Europe")
+  tab.click("Done")
+  expect question_of(tab) == "Payments: Is it failing on app version 7.9?"
+}
+
+test "each of the other unknowns has the words that its own report calls for" {
+  orders = Report { ..fixed(payments, :latin_america, at(8, 40)), team: "Orders" }
+  tab = open_with([
+    unsure_of(unsure_of(mended, :feature(:checkout)), :version(:v7_9)),
+    unsure_of(unsure_of(orders, :feature(:sign_in)), :feature(:search)),
+  ])
+  expect question_of(tab) == "Orders: Is it breaking Sign-in?"
+  expect tab.texts(css(".coming-up li span:first-child")) == [
+    "Orders Is it breaking Search?",
+    "Payments Did it ever break Checkout?",
+    "Payments Did it ever fail on app version 7.9?",
+  ]
+}
+
+test "Yes keeps the focus when the next question is in the other tense" {
+  tab = open_with([unsure_of(unsure_of(mended, :region(:north_america)), :version(:v7_9))])
+  tab.press_in("Yes, it's failing", "enter")
+  expect tab.is_focused("Yes, it did")
+}
+
+test "the interview offers starts that count back from an early fix" {
+  tab = open_with([Report { ..mended, started_at: none }])
+  expect tab.texts(css(".choice b"))[..3]
+    == ["As it was fixed", "15 min before the fix", "1 h before the fix"]
+  expect tab.texts(css(".outcome span:first-child")) == ["8:40 AM", "8:25 AM", "7:40 AM"]
+  expect tab.value("When it began") == "2027-03-01T08:40"
+  why = "It was fixed in Europe at 8:40 AM, so it can't have begun later."
+  expect_refusal(tab, "When it began", "08:41", "Use this time", why)
+  tab.click("15 min before the fix")
+  expect peak_of(tab) == "SEV-2 Confirmed, and first reached at 8:25 AM."
+}
+
+test "the interview offers starts that count back from a workaround that came first" {
+  eased = Report { ..mended, started_at: none, workaround: :available, workaround_at: at(8, 20) }
+  tab = open_with([eased])
+  expect tab.texts(css(".choice b"))[..2]
+    == ["As the workaround was found", "15 min before the workaround"]
+  tab.press("3")
+  expect peak_of(tab) == "SEV-1 Confirmed, and first reached at 8:20 AM."
+}
+
+test "the answers for a report that's fixed everywhere show the total and the peak" {
+  report = unsure_of(failing_since(at(8, 30), [:checkout], [:europe]), :region(:asia_pacific))
+  tab = open_with([fixed(report, :asia_pacific, at(9, 0))])
+  expect tab.texts(css(".outcome"))[..2] == ["41,800 affected", "41,800 affected"]
+  expect read(tab, "#interview .reason").starts_with("It won't narrow the count now, but")
+
+  mark_fixed(tab, "Payments", "in Europe")
+  expect read(tab, "#interview .reason") == "This is fixed, but the answer may change the record."
+  expect tab.texts(css(".outcome"))[..2] == ["68,600 in total", "41,800 in total"]
+  expect tab.texts(css(".choice .severity-tag")) == ["Peak SEV-1", "Peak SEV-2"]
+}
+
+test "such an answer also shows a lower confirmed peak, and a change to the severity now" {
+  vague = Report { ..failing_since(at(8, 30), [:checkout], [:europe]), started_at: none }
+  tab = open_with([
+    fixed(Report { ..vague, workaround: :unknown }, :europe, at(8, 40)),
+    failing_since(at(8, 40), [:checkout], [:europe]),
+  ])
+  expect severity_of(tab) == "SEV-1"
+
+  // Nobody is at stake in either question, so the workaround comes before the start.
+  expect tab.texts(css(".outcome"))[..2]
+    == ["41,800 in total SEV-2 now", "41,800 in total SEV-2 confirmed"]
+  tab.click("Don't know yet")
+  expect tab.texts(css(".outcome"))[..3] == [
+    "8:30 AM 41,800 in total SEV-2 now",
+    "8:15 AM 41,800 in total SEV-2 now",
+    "7:30 AM 41,800 in total SEV-2 confirmed",
+  ]
+  expect tab.texts(css(".choice .severity-tag")) == ["Peak SEV-2", "Peak SEV-2", "Peak SEV-1"]
 }

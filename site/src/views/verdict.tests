@@ -1,7 +1,11 @@
+// The severity, the counts and the escalation time, and when the headline reads "Resolved".
 import test_tabs { css, open_blank_tab, open_tab, role, wait }
-import ../pages { customers_of, forecast_of, open_with, read, reported, severity_of }
-import ../report { Answer }
-import ../samples { unsure_of }
+import ../pages {
+  at, customers_of, forecast_of, mark_fixed, message_of, open_with, payments, peak_of, question_of,
+  read, reported, reported_as_it_began, severity_of, total_of,
+}
+import ../report { Report }
+import ../samples { fixed, investigating, resolved, unsure_of, working_again, working_out }
 
 with test_tabs
 
@@ -84,34 +88,93 @@ test "a severity that time won't raise isn't called the top, and is in the tab's
   expect severity_of(tab) == "SEV-3" and read(tab, "#escalation .figure") == "None is due"
 }
 
-test "a confirmed failure doesn't vanish without a word when its last version is said to work" {
-  tab = open_with([unsure_of(reported("Payments", [:checkout], [:europe], []), :version(:v7_9))])
-  expect tab.count(role(:alert)) == 0
-  tab.click("No, it's working")
-  expect severity_of(tab) == "None"
-  expect tab.texts(role(:alert)) == [
-    "Payments contradicts itself. Something is marked as failing, but all its versions are marked as working, so it counts nobody.",
-  ]
+// The verdict as an incident is fixed.
+
+test "a wait runs through an early fix only if another failure has begun by then" {
+  (time, forecast, peak) = each(
+    ("08:40", "SEV-1", "SEV-1 Confirmed, and first reached at 8:50 AM."),
+    ("08:39", "SEV-2, SEV-1 at 9:40 AM", "SEV-2 Confirmed, and first reached at 7:50 AM."),
+  )
+  tab = open_with([payments, Report { ..payments, team: "Orders", started_at: at(8, 40) }])
+  mark_fixed(tab, "Payments", "everywhere", time: time)
+  expect forecast_of(tab, :possible).join(", ") == forecast and peak_of(tab) == peak
 }
 
-test "there's a warning just when a report with something failing counts nobody" {
-  set_time_limit(120s)
+const just_fixed: Report = fixed(reported_as_it_began, :europe, at(9, 0))
 
-  // The rest of each list is working, so these are all the ways in which a list can stand.
-  (feature, region, version) = (each(Answer.all), each(Answer.all), each(Answer.all))
-  report = reported("Payments", [], [], [])
-    .updated(:part(:feature(:chat), feature))
-    .updated(:part(:region(:asia_pacific), region))
-    .updated(:part(:version(:v8_0), version))
-  tab = open_with([reported("Discovery", [:search], [:europe], [:v8_2]), report])
+test "fixing the only failure resolves the incident, until the fix is taken back" {
+  tab = open_with([reported_as_it_began])
+  mark_fixed(tab, "Payments", "everywhere")
+  if each(false, true) { tab.reload() }
+  expect read(tab, "#severity .figure") == "Resolved Peak SEV-1"
+  expect tab.title() == "Resolved · How serious is this incident?"
+  expect customers_of(tab) == "0" and total_of(tab) == "41,800"
+  expect peak_of(tab) == "SEV-1 Confirmed, and first reached at 8:50 AM."
+  expect message_of(tab)
+    == [resolved, working_again("09:00"), "At least 41,800 customers were affected."]
 
-  is_lost =
-    [feature, region, version].has(:failing) and read(tab, "#report-2 .reach") == "Ruled out"
-  warnings = tab.texts(role(:alert))
-  expect warnings.size == if is_lost { 1 } else { 0 }
-  for warning in warnings {
-    expect warning.starts_with("Payments ") and warning.contains("counts nobody")
-    expect ["features", "regions", "versions"].map(noun => warning.contains(noun))
-      == [feature, region, version].map(answer => answer == :working)
+  tab.click("Edit Payments")
+  expect read(tab, ".editor .severity-tag") == "Resolved"
+  expect read(tab, ".editor .total") == "0 affected now"
+  tab.click("Take back the fix in Europe")
+  expect severity_of(tab) == "SEV-1" and read(tab, ".editor .severity-tag") == "SEV-1"
+}
+
+test "the peak depends on the very minute of the fix" {
+  (time, label, reached) = each(("08:50", "SEV-1", "8:50"), ("08:49", "SEV-2", "7:50"))
+  tab = open_with([reported_as_it_began])
+  mark_fixed(tab, "Payments", "everywhere", time: time)
+  expect read(tab, "#severity .figure") == "Resolved Peak {label}"
+  expect read(tab, "#severity .reason") == "The peak: Confirmed, and first reached at {reached} AM."
+}
+
+test "an unknown region keeps the incident open until it's answered" {
+  tab = open_with([unsure_of(reported_as_it_began, :region(:asia_pacific))])
+  mark_fixed(tab, "Payments", "in Europe")
+  expect customers_of(tab) == "0 to 26,800" and total_of(tab) == "41,800 to 68,600"
+  expect severity_of(tab) == "SEV-1" and read(tab, "#severity b") == "No impact is confirmed yet."
+  expect message_of(tab) == [investigating, working_again("09:00"), working_out]
+
+  tab.click("No, it's working")
+  expect severity_of(tab) == "Resolved"
+  tab.click("Undo")
+  tab.click("Yes, it's failing")
+  expect customers_of(tab) == "26,800"
+  expect peak_of(tab) == "SEV-1 Confirmed, and first reached at 7:50 AM."
+}
+
+test "a blank report reopens a resolved incident" {
+  tab = open_with([just_fixed])
+  tab.click("Add a report")
+  tab.type("Team", "Support")
+  tab.click("Add report")
+  expect severity_of(tab) == "SEV-1" and message_of(tab) == [investigating, working_out]
+}
+
+test "a report that contradicts itself keeps the incident from being resolved" {
+  tab = open_with([just_fixed, reported("Support", [:chat], [:europe], [])])
+  expect severity_of(tab) == "None" and message_of(tab)[0] == investigating
+  expect tab.has_text(role(:alert), "Support contradicts itself.")
+}
+
+test "the drill is fixed a report at a time, and its unknowns are still asked" {
+  tab = open_tab("/")
+  expect total_of(tab) == "39,400 to 110,400"
+  mark_fixed(tab, "Payments", "everywhere")
+  expect customers_of(tab) == "34,200 to 72,800" and read(tab, "#customers b") == "0"
+  expect question_of(tab) == "Identity: Is it failing in North America?"
+  expect read(tab, "#interview .reason") == "It bears on 23,600 customers who are still in doubt."
+  for team in ["Identity", "Discovery"] {
+    expect total_of(tab) == "39,400 to 110,400"
+    mark_fixed(tab, team, "everywhere")
   }
+
+  expect read(tab, "#severity .figure") == "Resolved Peak SEV-2"
+  expect total_of(tab) == "39,400 to 110,400"
+  expect peak_of(tab)
+    == "SEV-2 Not ruled out. SEV-3 is confirmed, and was first reached at 8:20 AM."
+  expect read(tab, "#interview header span") == "10 unknowns"
+  expect tab.texts(css(".coming-up .number")) == ["0", "0", "0"]
+  expect tab.count(css(".map .asked")) == 0
+  expect message_of(tab).last() == "At least 39,400 customers were affected."
 }

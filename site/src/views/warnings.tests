@@ -1,5 +1,6 @@
-import test_tabs { BrowserTab, css, open_tab }
+import test_tabs { BrowserTab, css, open_tab, role }
 import ../pages { customers_of, open_with, read, reported, severity_of }
+import ../report { Answer }
 import ../samples { investigating, unsure_of }
 
 with test_tabs
@@ -85,4 +86,36 @@ test "a warning is in sight on a phone, however far down the page or the editor 
 fn is_in_window(tab: BrowserTab, target: Str) -> Bool {
   box = tab.bounding_box(target)
   box.y >= 0 and box.y + box.height <= 640
+}
+
+test "a confirmed failure doesn't vanish without a word when its last version is said to work" {
+  tab = open_with([unsure_of(reported("Payments", [:checkout], [:europe], []), :version(:v7_9))])
+  expect tab.count(role(:alert)) == 0
+  tab.click("No, it's working")
+  expect severity_of(tab) == "None"
+  expect tab.texts(role(:alert)) == [
+    "Payments contradicts itself. Something is marked as failing, but all its versions are marked as working, so it counts nobody.",
+  ]
+}
+
+test "there's a warning just when a report with something failing counts nobody" {
+  set_time_limit(120s)
+
+  // The rest of each list is working, so these are all the ways in which a list can stand.
+  (feature, region, version) = (each(Answer.all), each(Answer.all), each(Answer.all))
+  report = reported("Payments", [], [], [])
+    .updated(:part(:feature(:chat), feature))
+    .updated(:part(:region(:asia_pacific), region))
+    .updated(:part(:version(:v8_0), version))
+  tab = open_with([reported("Discovery", [:search], [:europe], [:v8_2]), report])
+
+  is_lost =
+    [feature, region, version].has(:failing) and read(tab, "#report-2 .reach") == "Ruled out"
+  warnings = tab.texts(role(:alert))
+  expect warnings.size == if is_lost { 1 } else { 0 }
+  for warning in warnings {
+    expect warning.starts_with("Payments ") and warning.contains("counts nobody")
+    expect ["features", "regions", "versions"].map(noun => warning.contains(noun))
+      == [feature, region, version].map(answer => answer == :working)
+  }
 }
