@@ -70,6 +70,15 @@ test "a drill that nobody has touched starts again on a reload" {
   expect read(tab, "#escalation .figure") == "9:40 AM in 35 min"
 }
 
+test "a drill that has been restarted is saved, and ages" {
+  tab = open_tab("/")
+  tab.click("Restart the drill")
+  wait(1h)
+  tab.reload()
+  expect severity_of(tab) == "SEV-1" and customers_of(tab) == "39,400 to 110,400"
+  expect read(tab, "#escalation .figure") == "At the top"
+}
+
 test "a report that's withdrawn never counted toward its customers' wait" {
   checkout = reported("Payments", [:checkout], [:europe], Version.all)
   tab = open_with([

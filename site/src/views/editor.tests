@@ -1,10 +1,10 @@
 // Adding a report, and changing its answers, notes and fixes. Typed times are in time_field.tests.
 import test_tabs { css, open_tab }
 import ../pages {
-  at, customers_of, fixes_of, mark_fixed, maybe_in_asia, mended, open_with, payments, question_of,
-  read, reported_as_it_began, severity_of,
+  at, customers_of, fixes_of, mark_fixed, maybe_in_asia, mended, message_of, open_with, payments,
+  question_of, read, reported_as_it_began, severity_of,
 }
-import ../samples { fixed }
+import ../samples { fixed, resolved }
 
 with test_tabs
 
@@ -176,6 +176,21 @@ test "marking, changing and taking back a fix are each one step of Undo" {
   expect fixes_of(tab) == ["Europe at 9:00 AM", "Asia-Pacific at 9:00 AM"]
   tab.click("Undo")
   expect fixes_of(tab).is_empty() and tab.is_disabled("Undo")
+}
+
+test "“Everywhere else” fixes the regions that are left, and then goes" {
+  tab = open_with([mended.updated(:part(:region(:north_america), :failing))])
+  tab.click("Edit Payments")
+  expect read(tab, ".editor .total") == "51,600 affected now"
+  expect read(tab, "#fix-everywhere .heading") == "Everywhere else"
+  tab.click("Mark fixed everywhere")
+  expect tab.count(css("#fix-everywhere")) == 0
+  expect fixes_of(tab) == ["North America at 9:00 AM", "Europe at 8:40 AM"]
+  expect message_of(tab) == [
+    resolved,
+    "Checkout is working again for customers in North America and Europe on all app versions. This was fixed at about 09:00 UTC on 1 March 2027.",
+    "At least 93,400 customers were affected.",
+  ]
 }
 
 test "a fix is ignored while its region is working, and counts again afterward" {

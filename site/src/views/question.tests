@@ -52,6 +52,18 @@ test "not knowing changes no figure, and the question can be asked again" {
   expect question_of(tab) == "Payments: Is it failing on app version 8.1?"
 }
 
+test "a question stays put off through a reload, until its answer is given and taken back" {
+  tab = open_tab("/")
+  tab.press("d")
+  tab.reload()
+  expect question_of(tab) == "Identity: Is it failing in North America?"
+  expect read(tab, "#interview header span") == "10 unknowns"
+  expect customers_of(tab) == "39,400 to 110,400"
+
+  for it in ["Edit Payments", "8.1 is failing", "8.1 is unknown", "Done"] { tab.click(it) }
+  expect question_of(tab) == "Payments: Is it failing on app version 8.1?"
+}
+
 test "a double click answers only one question" {
   tab = open_tab("/")
   tab.double_click("Don't know yet")
@@ -216,6 +228,15 @@ test "Yes keeps the focus when the next question is in the other tense" {
   tab = open_with([unsure_of(unsure_of(mended, :region(:north_america)), :version(:v7_9))])
   tab.press_in("Yes, it's failing", "enter")
   expect tab.is_focused("Yes, it did")
+}
+
+test "the workaround is still asked about after a fix, and decides the peak" {
+  (answer, peak) = each(("Yes, there is one", "SEV-3"), ("No, there's none", "SEV-2"))
+  tab = open_with([Report { ..mended, workaround: :unknown }])
+  expect question_of(tab) == "Payments: Is there a workaround?"
+  tab.click(answer)
+  expect peak_of(tab) == "{peak} Confirmed, and first reached at 7:50 AM."
+  expect total_of(tab) == "41,800"
 }
 
 test "the interview offers starts that count back from an early fix" {

@@ -1,5 +1,5 @@
 import test_tabs { css, open_tab }
-import ../pages { read }
+import ../pages { mark_fixed, read }
 
 with test_tabs
 
@@ -10,6 +10,13 @@ test "each report shows its own range, and the overlap explains the total" {
     == ["14,600 to 58,000 affected", "19,400 to 49,000 affected", "23,000 to 33,800 affected"]
   expect read(tab, ".overlap")
     == "Adding up what each team has confirmed gives 57,000. But 13,000 customers are hit by more than one failure, and counting each of them once gives 39,400."
+}
+
+test "the overlap leaves out a report that's fixed" {
+  tab = open_tab("/")
+  mark_fixed(tab, "Payments", "everywhere")
+  expect read(tab, ".overlap")
+    == "Adding up what each team has confirmed gives 42,400. But 8,200 customers are hit by more than one failure, and counting each of them once gives 34,200."
 }
 
 test "a report shows what is failing and what is unknown, and follows the interview" {

@@ -54,6 +54,15 @@ test "a report that's added joins the draft once it has a confirmed failure" {
     ]
 }
 
+test "a false alarm alone leaves nothing to announce or to record" {
+  tab = open_with([reported("Payments", [], [], [])])
+  expect severity_of(tab) == "None" and tab.count(role(:alert)) == 0
+  expect tab.is_visible("There's nothing to announce, since no report reaches any customer.")
+  expect tab.is_visible("The timeline is empty, since no report stands.")
+  expect message_of(tab).is_empty()
+  expect tab.is_disabled("Copy message") and tab.is_disabled("Copy record")
+}
+
 // What the message says is working again.
 
 test "a fix in one region leaves the other failing" {
@@ -111,6 +120,18 @@ test "failures on different versions keep their own fix times" {
     working_again("08:55", on: "app version 7.9"),
     "At least 19,000 customers were affected.",
   ]
+}
+
+test "an all-clear that names no version has the latest fix on any" {
+  var vague = copy mended
+  for version in Version.all { vague = unsure_of(vague, :version(version)) }
+  tab = open_with([vague, ended("Orders", [:v7_9], at(8, 30), at(8, 55))])
+  expect message_of(tab)[1..] == [
+    "Checkout is working again for some customers in Europe. This was fixed at about 08:55 UTC on 1 March 2027.",
+    working_again("08:55", on: "app version 7.9"),
+    "At least 4,400 customers were affected.",
+  ]
+  expect total_of(tab) == "4,400 to 41,800"
 }
 
 test "a report that contradicts itself holds back the all-clear wherever it may be about" {
