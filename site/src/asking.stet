@@ -2,7 +2,7 @@
 import ./impact
 import ./incident { with_finding }
 import ./interview { Topic, is_open, topic_of }
-import ./report { Finding, Part, Report, Sign }
+import ./report { Finding, Handle, Part, Report, Sign }
 import ./words
 
 pub data Choice { label: Text, finding: Finding, keys: Text }
@@ -85,9 +85,9 @@ fn part_choices(part: Part, report: Report) -> List<Choice> {
 }
 
 // Whether Yes and No would lead to different blocked ranges.
-pub fn decides_blocked(part: Part, report_id: Int, reports: [Report]) -> Bool {
-  yes = with_finding(reports, report_id, :part(part, :failing))
-  no = with_finding(reports, report_id, :part(part, :working))
+pub fn decides_blocked(part: Part, handle: Handle, reports: [Report]) -> Bool {
+  yes = with_finding(reports, handle, :part(part, :failing))
+  no = with_finding(reports, handle, :part(part, :working))
   impact.range(yes, :blocked) != impact.range(no, :blocked)
 }
 

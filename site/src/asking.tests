@@ -17,8 +17,8 @@ test "any interview comes to an end, on one figure within the first range" (
   // Each report has 15 unknowns at most, and one that had to be asked twice would be left over.
   for pick in picks {
     question = agenda(open_questions(incident.reports), incident.put_off).first() else break
-    report = incident.report(question.about.report_id) else panic("asked about no report")
-    offered = choices(question.about.topic, report)
+    report = incident.current(question.handle) else panic("asked about no report")
+    offered = choices(question.topic, report)
     incident.record(report.handle(), offered[Int(pick) % offered.size].finding)
   }
 
@@ -53,7 +53,7 @@ test "a question is in the past just when “no” would erase harm that has end
   report = reports_of([story])[0]
   ended = groups.filter(it => report.fixes.has(it.region) and was_hit([report], it, :possible))
   for question in open_questions([report]) {
-    topic = question.about.topic
+    topic = question.topic
     :part(part) = topic else continue
 
     // Another feature may have hit the same customers, and hide what this one did to them.

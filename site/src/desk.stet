@@ -35,8 +35,6 @@ pub live is_resolved = resolution.is_resolved(@reports)
 pub live so_far = Record(@reports, clock.now)
 pub live about_peak = @so_far.about_peak(at => clock.show(at, clock.now))
 
-pub fn find_report(id: Int) -> Report? { @saved.value.report(id) }
-
 pub fn current(handle: Handle) -> Report? { @saved.value.current(handle) }
 
 pub fn record(handle: Handle, finding: Finding) { change(it => it.record(handle, finding)) }

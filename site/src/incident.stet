@@ -3,18 +3,20 @@ import json { Json }
 import ./guarantees/growth { level_grows }
 import ./guarantees/notes { have_same_figures, notes_change_no_figure }
 import ./interview { Unknown, topic_of }
-import ./remedy { Remedy, with_remedy }
+import ./remedy { Remedy, remedied }
 import ./report { Answer, Bound, Finding, Handle, Minute, Part, Report }
 import ./severity { level }
 
-// Other files can't write these fields, so every change is one of the functions below.
+// Other files can't write these fields, so every change is one of the functions below. Each change
+// to a report takes its handle, and does nothing if that report has gone.
 pub type Incident {
   pub readonly reports: List<Report> = [],
-  // The questions that nobody could answer when they were asked.
+  // The questions that nobody could answer when they were asked. They're saved with a bare id, so
+  // `withdraw` drops a report's own before another report can get that id.
   pub readonly put_off: List<Unknown> = [],
   pub readonly is_drill: Bool = false,
 }
-  // Each change finds its report by id, and would otherwise land on another team's too.
+  // So a handle names one report at most, and so does the id in a put-off question.
   claim have_own_ids(@reports)
 
 pub Incident is Json
@@ -33,14 +35,11 @@ pub fn Incident.drill(take reports: List<Report>) -> Incident {
   Incident { reports, is_drill: true }
 }
 
-pub fn Incident.report(self, id: Int) -> Report? { @reports.first_where(report => report.id == id) }
-
 // The report as it now stands, or none if it has gone.
 pub fn Incident.current(self, handle: Handle) -> Report? {
   @reports.first_where(report => report.handle() == handle)
 }
 
-// Each change to a report takes its handle, and does nothing if that report has gone.
 fn Incident.has(self, handle: Handle) -> Bool { @reports.any(report => report.handle() == handle) }
 
 // No other report has changed, and this one can still be found.
@@ -158,25 +157,22 @@ spec fn is_filled_in(report: Report, was: Report, parts: [Part], answer: Answer)
 
 pub fn Incident.record(edit self, handle: Handle, finding: Finding) {
   claim changes_only(handle, @reports, old @reports)
-  claim if old @has(handle) {
-    identical(@reports, with_finding(old @reports, handle.id, finding))
-  }
+  claim identical(@reports, with_finding(old @reports, handle, finding))
 
-  if not @has(handle) { return }
-  id = handle.id
-  @reports = with_finding(@reports, id, finding)
+  @reports = with_finding(@reports, handle, finding)
 
   // If this answer is taken back later, the question is worth asking again.
-  @put_off.retain(unknown => unknown != Unknown { report_id: id, topic: topic_of(finding) })
+  answered = Unknown { report_id: handle.id, topic: topic_of(finding) }
+  if @has(handle) { @put_off.retain(unknown => unknown != answered) }
 }
 
 pub fn Incident.record_remedy(edit self, handle: Handle, remedy: Remedy, now: Minute) {
   claim changes_only(handle, @reports, old @reports) and @put_off == old @put_off
-  claim if old @has(handle) {
-    identical(@reports, with_remedy(old @reports, handle.id, remedy, now))
+  claim every i, was in old @reports {
+    if was.handle() == handle { identical(@reports[i], remedied(was, remedy, now)) }
   }
 
-  if @has(handle) { @reports = with_remedy(@reports, handle.id, remedy, now) }
+  @reports = with_change(@reports, handle, report => remedied(report, remedy, now))
 }
 
 // "Don't know yet" changes no report, so the unknown stays in the range.
@@ -192,11 +188,20 @@ pub fn Incident.ask_again(edit self) {
   @put_off.clear()
 }
 
-pub fn with_finding(reports: [Report], id: Int, finding: Finding) -> List<Report> {
+// The reports as they would be after this finding.
+pub fn with_finding(reports: [Report], handle: Handle, finding: Finding) -> List<Report> {
   claim result.size == reports.size
   claim every i, was in reports {
-    identical(result[i], if was.id == id { was.updated(finding) } else { was })
+    identical(result[i], if was.handle() == handle { was.updated(finding) } else { was })
   }
 
-  reports.map(report => if report.id == id { report.updated(finding) } else { report })
+  with_change(reports, handle, report => report.updated(finding))
+}
+
+fn with_change(
+  reports: [Report],
+  handle: Handle,
+  change: pure fn(Report) -> Report,
+) -> List<Report> {
+  reports.map(report => if report.handle() == handle { change(report) } else { report })
 }

@@ -1,14 +1,17 @@
 // Which question to ask next.
 import ./customers { Feature, Group, groups }
 import ./impact { is_hit }
-import ./report { Finding, Harm, Part, Report, feature_parts, region_parts, version_parts }
+import ./report { Finding, Handle, Harm, Part, Report, feature_parts, region_parts, version_parts }
 
 pub type Topic = part(Part) | workaround | start
 
+// A question as it's saved once it has been put off.
 pub data Unknown { report_id: Int, topic: Topic }
 
 // The stake is the number of customers whom the answer could tell us more about.
-pub data Question { about: Unknown, stake: Int }
+pub data Question { handle: Handle, topic: Topic, stake: Int }
+
+pub fn Question.unknown(self) -> Unknown { Unknown { report_id: @handle.id, topic: @topic } }
 
 // This is also the order in which questions with equal stakes are asked.
 const topics: List<Topic> = (feature_parts + region_parts + version_parts).map(
@@ -42,14 +45,14 @@ pub spec fn is_open(report: Report, topic: Topic) -> Bool {
   }
 }
 
-pub spec fn asks_about(questions: [Question], report_id: Int, topic: Topic) -> Bool {
-  any question in questions { question.about == Unknown { report_id, topic } }
+pub spec fn asks_about(questions: [Question], handle: Handle, topic: Topic) -> Bool {
+  any question in questions { question.handle == handle and question.topic == topic }
 }
 
 pub spec fn is_question_on(question: Question, report: Report, reports: [Report]) -> Bool {
-  question.about.report_id == report.id
-    and is_open(report, question.about.topic)
-    and question.stake == stake(report, question.about.topic, reports)
+  question.handle == report.handle()
+    and is_open(report, question.topic)
+    and question.stake == stake(report, question.topic, reports)
 }
 
 // The unknowns of all the reports that could still reach someone, with the largest first.
@@ -57,7 +60,7 @@ pub fn open_questions(reports: [Report]) -> List<Question> {
   // Every unknown of a report that stands gets a question, and nothing else does.
   claim every report in reports {
     every topic: Topic {
-      if is_open(report, topic) { asks_about(result, report.id, topic) }
+      if is_open(report, topic) { asks_about(result, report.handle(), topic) }
     }
   }
 
@@ -75,24 +78,24 @@ pub fn open_questions(reports: [Report]) -> List<Question> {
 // The questions to ask now. One that has been put off is still unknown, and still widens the range.
 pub fn agenda(open: [Question], put_off: [Unknown]) -> List<Question> {
   claim every question: Question {
-    result.has(question) == (open.has(question) and not put_off.has(question.about))
+    result.has(question) == (open.has(question) and not put_off.has(question.unknown()))
   }
 
-  open.filter(question => not put_off.has(question.about))
+  open.filter(question => not put_off.has(question.unknown()))
 }
 
 // No question that's waiting to be asked has more at stake than the one that's asked next.
 pub proof fn largest_is_asked_first(reports: [Report], put_off: [Unknown]) {
   spec open = open_questions(reports)
   claim every question in open {
-    put_off.has(question.about)
+    put_off.has(question.unknown())
       or agenda(open, put_off).first() is some(next) and next.stake >= question.stake
   }
 }
 
 fn questions_on(report: Report, reports: [Report]) -> List<Question> {
   claim every topic: Topic {
-    if is_open(report, topic) { asks_about(result, report.id, topic) }
+    if is_open(report, topic) { asks_about(result, report.handle(), topic) }
   }
 
   claim every question in result { is_question_on(question, report, reports) }
@@ -100,10 +103,7 @@ fn questions_on(report: Report, reports: [Report]) -> List<Question> {
   prove every topic: Topic { topics.has(topic) } by { every_topic_is_listed(topic) }
   if report.is_ruled_out() { return [] }
   topics.filter(topic => is_unknown(report, topic)).map(topic => {
-    Question {
-      about: Unknown { report_id: report.id, topic },
-      stake: stake(report, topic, reports),
-    }
+    Question { handle: report.handle(), topic, stake: stake(report, topic, reports) }
   })
 }
 

@@ -7,7 +7,7 @@ import ./severity { level }
 const checkout: Report = outage([:checkout], [:europe], [:v8_2])
 
 fn stakes(reports: [Report]) -> List<(Int, Topic, Int)> {
-  open_questions(reports).map(it => (it.about.report_id, it.about.topic, it.stake))
+  open_questions(reports).map(it => (it.handle.id, it.topic, it.stake))
 }
 
 test "the largest unknown comes first, whichever report it's in" {
@@ -82,9 +82,9 @@ test "no answer moves either end of either range by more than its stake" (
 ) {
   reports = [Report { ..first, id: 1 }, Report { ..second, id: 2 }]
   before = impact.range(reports, harm)
-  question = open_questions(reports).last_where(it => it.about.topic is :part(_)) else return
-  :part(part) = question.about.topic else return
-  answered = with_finding(reports, question.about.report_id, :part(part, each(Answer.all)))
+  question = open_questions(reports).last_where(it => it.topic is :part(_)) else return
+  :part(part) = question.topic else return
+  answered = with_finding(reports, question.handle, :part(part, each(Answer.all)))
   after = impact.range(answered, harm)
   expect after.lower - before.lower <= question.stake
     and before.upper - after.upper <= question.stake
@@ -94,7 +94,7 @@ test "an answer that only lengthens a wait can move the severity with nothing at
   recent = outage([:checkout], [:europe], Version.all)
   older = Report { ..unsure_of(recent, :region(:europe)), id: 2, started_at: noon - 70 }
   expect stakes([recent, older]) == [(2, :part(:region(:europe)), 0)]
-  answered = with_finding([recent, older], 2, :part(:region(:europe), :working))
+  answered = with_finding([recent, older], older.handle(), :part(:region(:europe), :working))
   expect level([recent, older], :possible, noon) == :sev1
   expect level(answered, :possible, noon) == :sev2
 }

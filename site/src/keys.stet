@@ -28,10 +28,15 @@ fn commands() -> List<Command<Move>> {
     Command { id: :undo, label: "Undo", keys: "mod+z" },
     Command { id: :redo, label: "Redo", keys: "mod+shift+z" },
   ]
-  about = desk.agenda.first()?.about else return all
-  report = desk.find_report(about.report_id) else return all
-  all.push(Command { id: :put_off(about), label: "Don't know yet", keys: put_off_keys })
-  for choice in asking.choices(about.topic, report) {
+  question = desk.agenda.first() else return all
+  report = desk.current(question.handle) else return all
+  all.push(Command {
+    id: :put_off(question.unknown()),
+    label: "Don't know yet",
+    keys: put_off_keys,
+  })
+
+  for choice in asking.choices(question.topic, report) {
     all.push(Command {
       id: :answer(report.handle(), choice.finding),
       label: choice.label,

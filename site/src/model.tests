@@ -234,7 +234,6 @@ test "a fixed region has no more at stake than a working one" (stories: [Story; 
   }
 
   for question in interview.open_questions(reports) {
-    expect question.stake
-      == stake(working[question.about.report_id - 1], question.about.topic, working)
+    expect question.stake == stake(working[question.handle.id - 1], question.topic, working)
   }
 }

@@ -1,5 +1,5 @@
 import ./impact { total }
-import ./remedy { Remedy, with_remedy }
+import ./remedy { Remedy, remedied }
 import ./report { Answer, Finding, Workaround, feature_parts, region_parts, version_parts }
 import ./samples { Story, blank, failing_since, fixed, long_outage, noon, reports_of }
 import ./severity { level }
@@ -123,7 +123,7 @@ test "a fix at the present minute leaves the record, and raises no severity" (
     Remedy.fix_everywhere(noon)
   }
 
-  after = with_remedy(before, 1, each(remedy, Remedy.fix_everywhere(noon)), noon)
+  after = [remedied(before[0], each(remedy, Remedy.fix_everywhere(noon)), noon), before[1]]
   expect so_far(after, bound, noon) == so_far(before, bound, noon)
   expect total(after, bound) == total(before, bound)
   expect not level(after, bound, noon).is_above(level(before, bound, noon))

@@ -66,7 +66,3 @@ spec fn stores_just(remedy: Remedy, report: Report, was: Report) -> Bool {
       }
     }
 }
-
-pub fn with_remedy(reports: [Report], id: Int, remedy: Remedy, now: Minute) -> List<Report> {
-  reports.map(report => if report.id == id { remedied(report, remedy, now) } else { report })
-}

@@ -57,7 +57,8 @@ pub data Report {
 
 pub Report is Json
 
-// Names one report for good, through any edit, and never one that has taken its place.
+// Names one report for good, through any edit, and never one that has taken its place. An id can't
+// do that, since ids are reused, so a report is always found and changed by its handle.
 // Without a token, the time of the report stands in, since no edit changes that either.
 pub data Handle { id: Int, token: Int }
 

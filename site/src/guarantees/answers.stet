@@ -3,7 +3,7 @@ import ../customers { Group, groups }
 import ../impact { count, count_among, is_hit }
 import ../incident { have_own_ids, with_finding }
 import ../interview { is_at_stake, is_open, stake, topic_of }
-import ../report { Answer, Bound, Finding, Harm, Part, Report }
+import ../report { Answer, Bound, Finding, Handle, Harm, Part, Report }
 import ../severity { level }
 import ./unknowns { answers_only_narrow }
 
@@ -11,16 +11,16 @@ import ./unknowns { answers_only_narrow }
 // the confirmed severity.
 pub proof fn an_answer_never_widens(
   reports: [Report],
-  id: Int,
+  handle: Handle,
   finding: Finding,
   harm: Harm,
   now: Int,
 ) {
   require every report in reports {
-    if report.id == id { is_open(report, topic_of(finding)) }
+    if report.handle() == handle { is_open(report, topic_of(finding)) }
   }
 
-  spec after = with_finding(reports, id, finding)
+  spec after = with_finding(reports, handle, finding)
   claim count(reports, harm, :confirmed) <= count(after, harm, :confirmed)
   claim count(after, harm, :possible) <= count(reports, harm, :possible)
   claim not level(reports, :confirmed, now).is_above(level(after, :confirmed, now))
@@ -42,7 +42,7 @@ pub proof fn stake_limits_the_move(
   require 0 <= at < reports.size and have_own_ids(reports)
   require is_open(reports[at], :part(part))
 
-  spec after = with_finding(reports, reports[at].id, :part(part, answer))
+  spec after = with_finding(reports, reports[at].handle(), :part(part, answer))
   spec most = stake(reports[at], :part(part), reports)
   claim count(after, harm, :confirmed) - count(reports, harm, :confirmed) <= most
   claim count(reports, harm, :possible) - count(after, harm, :possible) <= most

@@ -1,6 +1,6 @@
 // Confirming more damage never lowers the severity.
 import ../incident { with_finding }
-import ../report { Bound, Finding, Report }
+import ../report { Bound, Finding, Handle, Report }
 import ../severity { level }
 import ./growth { hits_as_many, level_grows }
 
@@ -16,19 +16,19 @@ spec fn is_damage(finding: Finding, report: Report) -> Bool {
 
 pub proof fn damage_never_lowers(
   reports: [Report],
-  id: Int,
+  handle: Handle,
   finding: Finding,
   bound: Bound,
   now: Int,
 ) {
   require every report in reports {
-    if report.id == id { is_damage(finding, report) }
+    if report.handle() == handle { is_damage(finding, report) }
   }
 
   claim not level(reports, bound, now)
-    .is_above(level(with_finding(reports, id, finding), bound, now))
+    .is_above(level(with_finding(reports, handle, finding), bound, now))
 
-  level_grows(reports, bound, now, with_finding(reports, id, finding), bound, now)
+  level_grows(reports, bound, now, with_finding(reports, handle, finding), bound, now)
 }
 
 pub proof fn another_report_never_lowers(reports: [Report], bound: Bound, now: Int) {

@@ -2,14 +2,19 @@
 import ../customers { Group, groups }
 import ../incident { with_finding }
 import ../peak { ordeals, so_far, spell_of, waiting, was_met }
-import ../report { Harm, Minute, Report }
+import ../report { Handle, Harm, Minute, Report }
 import ../severity { Rule, rules }
 import ../spell { Spell, are_apart, goes_on_after, has_minute, joined, spans }
 
-pub proof fn a_start_never_lowers_the_peak(reports: [Report], id: Int, start: Minute, now: Minute) {
-  require every report in reports { report.id != id or report.started_at is none }
+pub proof fn a_start_never_lowers_the_peak(
+  reports: [Report],
+  handle: Handle,
+  start: Minute,
+  now: Minute,
+) {
+  require every report in reports { report.handle() != handle or report.started_at is none }
 
-  spec after = with_finding(reports, id, :start(start))
+  spec after = with_finding(reports, handle, :start(start))
   claim not so_far(reports, :confirmed, now).severity
     .is_above(so_far(after, :confirmed, now).severity)
 

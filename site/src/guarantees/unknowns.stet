@@ -2,7 +2,7 @@
 import ../customers { groups }
 import ../impact { count }
 import ../incident { with_finding }
-import ../report { Bound, Harm, Part, Report }
+import ../report { Bound, Handle, Harm, Part, Report }
 import ../severity { level }
 import ./counting { count_grows }
 import ./growth { hits_as_many, is_outweighed, level_grows, outweighed_counts_fewer }
@@ -49,13 +49,13 @@ pub proof fn settling_narrows(earlier: [Report], later: [Report]) {
 // The upper count and the severity to act on are the same for "unknown" as for "failing".
 pub proof fn unknown_is_taken_as_failing(
   reports: [Report],
-  id: Int,
+  handle: Handle,
   part: Part,
   harm: Harm,
   now: Int,
 ) {
-  spec unknown = with_finding(reports, id, :part(part, :unknown))
-  spec failing = with_finding(reports, id, :part(part, :failing))
+  spec unknown = with_finding(reports, handle, :part(part, :unknown))
+  spec failing = with_finding(reports, handle, :part(part, :failing))
   claim count(unknown, harm, :possible) == count(failing, harm, :possible)
   claim level(unknown, :possible, now) == level(failing, :possible, now)
 

@@ -61,8 +61,8 @@ view Dots(group: Group, first: Int) {
 
 fn is_asked_about(group: Group) -> Bool {
   question = desk.agenda.first() else return false
-  report = desk.find_report(question.about.report_id) else return false
-  interview.is_at_stake(group, report, question.about.topic, desk.reports)
+  report = desk.current(question.handle) else return false
+  interview.is_at_stake(group, report, question.topic, desk.reports)
 }
 
 view Legend() {

@@ -90,7 +90,7 @@ view Editor(report: Report) {
   }
 
   <dialog.Sheet side={:right} class="editor" aria-label="Edit report" on.close={close()}>
-    <Summary report_id={report.id} on.done={finish()}/>
+    <Summary handle={report.handle()} on.done={finish()}/>
     <div class="notes">
       <label>
         "Team"
@@ -150,7 +150,7 @@ fn withdraw(handle: Handle) {
 }
 
 // The sheet covers the verdict, so this repeats it.
-view Summary(report_id: Int, on.done) {
+view Summary(handle: Handle, on.done) {
   live severity = level(desk.reports, :possible, clock.now)
 
   // After a fix, "in all" would be taken for the record's total.
@@ -164,7 +164,7 @@ view Summary(report_id: Int, on.done) {
     }
     <span class="total">"{impact.range(desk.reports, :affected).text()} affected {@scope}"</span>
     <button class="primary small" on.click={on.done()}>"Done"</button>
-    <Warnings editing={report_id}/>
+    <Warnings editing={handle}/>
   </div>
 }
 

@@ -16,8 +16,7 @@ import ./time_field { TimeEntry, TimeField }
 
 pub view Interview() {
   <section id="interview" class="panel" aria-label="Interview" tabindex="-1">
-    if desk.agenda.first() is some(question)
-        and desk.find_report(question.about.report_id) is some(report) {
+    if desk.agenda.first() is some(question) and desk.current(question.handle) is some(report) {
       <Asking question={question} report={report}/>
       if desk.agenda.size > 1 {
         <ComingUp questions={desk.agenda[1..min(4, desk.agenda.size)]}/>
@@ -29,9 +28,9 @@ pub view Interview() {
 }
 
 view Asking(question: Question, report: Report) {
-  live topic = question.about.topic
+  live topic = question.topic
   live shows_blocked =
-    @topic is :part(part) and asking.decides_blocked(part, report.id, desk.reports)
+    @topic is :part(part) and asking.decides_blocked(part, report.handle(), desk.reports)
 
   <header>
     <h2>"Ask next"</h2>
@@ -56,7 +55,7 @@ view Asking(question: Question, report: Report) {
     <button
       class="choice unsure"
       aria-label="Don't know yet"
-      on.click={if event.click_count < 2 { desk.put_off(question.about) }}
+      on.click={if event.click_count < 2 { desk.put_off(question.unknown()) }}
     >
       <shortcuts.KeyCaps keys={keys.put_off_keys}/>
       <b>"Don't know yet"</b>
@@ -67,7 +66,7 @@ view Asking(question: Question, report: Report) {
 
 // The second click of a double click is ignored, or it would answer a question that's still unread.
 view Answer(choice: Choice, report: Report, shows_blocked: Bool) {
-  live after = with_finding(desk.reports, report.id, choice.finding)
+  live after = with_finding(desk.reports, report.handle(), choice.finding)
 
   <button
     class="choice"
@@ -130,12 +129,12 @@ view ComingUp(questions: [Question]) {
   <div class="coming-up">
     <p><span>"Other unknowns"</span><span>"Customers at stake"</span></p>
     <ol>
-      for question in questions key question.about {
-        report = desk.find_report(question.about.report_id) else continue
+      for question in questions key (question.handle, question.topic) {
+        report = desk.current(question.handle) else continue
         <li>
           <span>
             <b>{report.title()}</b>
-            " {asking.prompt(question.about.topic, report)}"
+            " {asking.prompt(question.topic, report)}"
           </span>
           <span class="number">{question.stake.with_commas()}</span>
         </li>

@@ -1,11 +1,13 @@
 // A warning for each report that contradicts itself.
 import ../contradiction
 import ../desk
+import ../report { Handle }
 import ./editor
 
 // The editor covers the page, so it shows them all too, with its own report's first.
-pub view Warnings(editing: Int? = none) {
-  live reports = contradiction.reports_to_warn_of(desk.reports).sorted_by(it => editing != it.id)
+pub view Warnings(editing: Handle? = none) {
+  live reports =
+    contradiction.reports_to_warn_of(desk.reports).sorted_by(it => editing != it.handle())
 
   if not @reports.is_empty() {
     <div class="warnings">
