@@ -1,6 +1,6 @@
 // The time, to the minute, and how to show it in the reader's own zone.
 import locale
-import ./report { Minute, last_minute }
+import ./report { Minute, minute_of, moment_of }
 
 pub var now = minute_of(Clock.now())
 
@@ -11,10 +11,6 @@ task keep_time {
     @now = minute_of(Clock.now())
   }
 }
-
-pub fn minute_of(moment: Moment) -> Minute { moment.seconds().floor_div(60).clamp(0, last_minute) }
-
-pub fn moment_of(minute: Int) -> Moment { Moment.from_seconds(minute * 60) }
 
 // The date is left out if it's today's, and the year if it's this one.
 pub fn show(minute: Int, now: Minute) -> Text {

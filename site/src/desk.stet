@@ -7,10 +7,11 @@ import ./incident { Incident, Note }
 import ./interview { Unknown }
 import ./record { Record }
 import ./remedy { Remedy }
-import ./report { Answer, Finding, Handle, Part, Report }
+import ./report { Answer, Finding, Handle, Minute, Part, Report, minute_of }
 import ./resolution
+import ./timing { Occasion }
 
-var opened_at = clock.minute_of(Clock.now())
+var opened_at = minute_of(Clock.now())
 var history = undo.History<Incident>.new()
 
 // The text that was last typed into, so that a run of keystrokes is undone as one step.
@@ -43,7 +44,17 @@ pub fn record_rest(handle: Handle, parts: [Part], answer: Answer) {
   change(it => it.record_rest(handle, parts, answer))
 }
 
-pub fn record_remedy(handle: Handle, remedy: Remedy) {
+// A time of none takes back the one that was given. "Everywhere" keeps none of its own to take back.
+pub fn record_time(handle: Handle, occasion: Occasion, at: Minute?) {
+  match occasion {
+    :start => record(handle, :start(at))
+    :workaround => record_remedy(handle, :workaround_found(at))
+    :fix(region) => record_remedy(handle, :fix(region, at))
+    :fix_everywhere => if at is some(minute) { record_remedy(handle, :fix_everywhere(minute)) }
+  }
+}
+
+fn record_remedy(handle: Handle, remedy: Remedy) {
   now = clock.now
   change(it => it.record_remedy(handle, remedy, now))
 }

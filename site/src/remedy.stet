@@ -12,7 +12,15 @@ pub fn Remedy.time(self) -> Minute? {
   }
 }
 
-// A time that's before a known start or after now is turned down.
+pub type Breach = before_start(Minute) | after_now
+
+// The limit that a fix or a workaround at this time would break, if any.
+pub fn breach(report: Report, at: Minute, now: Minute) -> Breach? {
+  if report.started_at is some(start) and at < start { return :before_start(start) }
+  if at > now { :after_now } else { none }
+}
+
+// A time that breaks a limit is turned down. timing.refusal tells the user why.
 pub fn remedied(take report: Report, remedy: Remedy, now: Minute) -> Report {
   claim if is_in_time(remedy, old report, now) {
     stores_just(remedy, result, old report)
@@ -23,7 +31,7 @@ pub fn remedied(take report: Report, remedy: Remedy, now: Minute) -> Report {
   // So no time can make a report that would be refused when it's read back.
   claim never panics
 
-  if remedy.time() is some(at) and (at < (report.started_at else 0) or at > now) { return report }
+  if remedy.time() is some(at) and breach(report, at, now) is not none { return report }
   match remedy {
     :fix(region, some(at)) => report.fixes[region] = at
     :fix(region, none) => _ = report.fixes.swap_remove(region)

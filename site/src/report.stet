@@ -8,6 +8,10 @@ pub const last_minute = 4_223_371_679
 // A time, in whole minutes since the start of 1970.
 pub type Minute = Int where 0 <= it <= last_minute
 
+pub fn minute_of(moment: Moment) -> Minute { moment.seconds().floor_div(60).clamp(0, last_minute) }
+
+pub fn moment_of(minute: Int) -> Moment { Moment.from_seconds(minute * 60) }
+
 // Something that a failure may or may not extend to.
 pub type Part = feature(Feature) | region(Region) | version(Version)
 
@@ -71,7 +75,7 @@ pub fn Report.title(self) -> Text {
 // One thing that a team has found out, or has taken back.
 pub type Finding = part(Part, Answer) | start(Minute?) | workaround(Workaround)
 
-// A start that's later than the report, one of its fixes or its workaround time is turned down.
+// A start that the report can't have is turned down. timing.refusal tells the user why.
 pub fn Report.updated(take self, finding: Finding) -> Report {
   // It sets the one answer that the finding is about, and leaves the rest of the report as it was.
   claim match finding {
@@ -93,7 +97,7 @@ pub fn Report.updated(take self, finding: Finding) -> Report {
 
   match finding {
     :part(part, answer) => if @answer(part) != answer { @answers[part] = answer }
-    :start(start) => if (start else 0) <= @latest_start() { @started_at = start }
+    :start(start) => if @can_start_at(start else 0) { @started_at = start }
     :workaround(workaround) => @workaround = workaround
   }
 
@@ -214,6 +218,9 @@ pub fn Report.first_sign(self) -> (Sign, Minute) {
 }
 
 pub fn Report.latest_start(self) -> Minute { @first_sign().1 }
+
+// A failure can't have begun after its report, one of its fixes or its workaround time.
+pub fn Report.can_start_at(self, at: Minute) -> Bool { at <= @latest_start() }
 
 // A report is ruled out once every feature, every region or every version is known to work.
 pub fn Report.is_ruled_out(self) -> Bool {

@@ -8,7 +8,8 @@ import ../report {
   Answer, Handle, Part, Report, Workaround, feature_parts, region_parts, version_parts,
 }
 import ../severity { level }
-import ./time_field { Occasion, TimeEntry, TimeField, occasions, order_of_use }
+import ../timing { Occasion, occasions }
+import ./time_field { TimeEntry, TimeField, use_typed_times }
 import ./warnings { Warnings }
 
 type Open = nothing | adding | editing(Handle)
@@ -74,19 +75,11 @@ view Editor(report: Report) {
   var entries = Map.of(occasions, it => (it, TimeEntry(it, report)))
 
   fn finish() {
-    for occasion in order_of_use(@entries[:start], report) {
-      // Each time that's used moves the limits of the next, and `report` is only what was drawn.
-      current = desk.current(report.handle()) else break
-      if not @entries[occasion].is_pending or not occasion.applies_to(current) { continue }
-      at = @entries[occasion].take_time(current, clock.now) else {
-        Window.scroll_into_view(id_of(occasion))
-        return
-      }
-
-      occasion.record(report.handle(), at)
-    }
-
-    close()
+    // The compiler won't lend a var to code that changes the desk, so this lends a copy.
+    var typed = copy @entries
+    refused = use_typed_times(edit typed, report)
+    @entries = typed
+    if refused is some(occasion) { Window.scroll_into_view(id_of(occasion)) } else { close() }
   }
 
   <dialog.Sheet side={:right} class="editor" aria-label="Edit report" on.close={close()}>
@@ -110,25 +103,7 @@ view Editor(report: Report) {
     <Parts noun="versions" parts={version_parts} report={report}/>
     <Start report={report} entry={edit @entries[:start]}/>
     <WorkaroundFields report={report} entry={edit @entries[:workaround]}/>
-    <section class="fixes">
-      <div class="heading">
-        <h3>"Is it fixed?"</h3>
-        <span class="muted">"A failure that returns is a new report."</span>
-      </div>
-      if Occasion.fix_everywhere.applies_to(report) {
-        <div id={id_of(:fix_everywhere)} class="fix">
-          <span class="heading">
-            if report.has_fix() { "Everywhere else" } else { "Everywhere" }
-          </span>
-          <TimeField report={report} entry={edit @entries[:fix_everywhere]}/>
-        </div>
-      }
-      for region in Region.all {
-        if report.needs_fix(region) or report.fixes.has(region) {
-          <RegionFix region={region} report={report} entry={edit @entries[:fix(region)]}/>
-        }
-      }
-    </section>
+    <Fixes report={report} entries={edit @entries}/>
     <button class="ghost danger withdraw" on.click={withdraw(report.handle())}>
       "Withdraw this report"
     </button>
@@ -213,18 +188,12 @@ view Parts(noun: Str, parts: [Part], report: Report) {
 }
 
 view Start(report: Report, edit entry: TimeEntry) {
-  // This also drops a time that was typed before it, or Done would bring that back.
-  fn mark_unknown() {
-    @entry = TimeEntry(:start, report)
-    desk.record(report.handle(), :start(none))
-  }
-
   <section id={id_of(:start)}>
     <div class="heading">
       <h3>"Since when?"</h3>
       if report.started_at is some(start) {
         <span class="start">{clock.show(start, clock.now)}</span>
-        <button class="link" on.click={mark_unknown()}>"Mark as unknown"</button>
+        <TakeBack report={report} entry={edit @entry}>"Mark as unknown"</TakeBack>
       } else {
         <span class="start muted">"Unknown"</span>
       }
@@ -240,11 +209,6 @@ table workaround_label(workaround: Workaround) -> Str {
 }
 
 view WorkaroundFields(report: Report, edit entry: TimeEntry) {
-  fn take_back_time() {
-    @entry = TimeEntry(:workaround, report)
-    desk.record_remedy(report.handle(), :workaround_found(none))
-  }
-
   <section id={id_of(:workaround)}>
     <div class="line">
       <h3>"Any workaround?"</h3>
@@ -274,7 +238,7 @@ view WorkaroundFields(report: Report, edit entry: TimeEntry) {
       <div class="heading">
         if report.workaround_at is some(found) {
           <span class="found">"There was none until {clock.show(found, clock.now)}."</span>
-          <button class="link" on.click={take_back_time()}>"It was always there"</button>
+          <TakeBack report={report} entry={edit @entry}>"It was always there"</TakeBack>
         } else {
           <span class="found muted">"It was always there, unless you say when it was found."</span>
         }
@@ -284,12 +248,29 @@ view WorkaroundFields(report: Report, edit entry: TimeEntry) {
   </section>
 }
 
-view RegionFix(region: Region, report: Report, edit entry: TimeEntry) {
-  fn take_back() {
-    @entry = TimeEntry(:fix(region), report)
-    desk.record_remedy(report.handle(), :fix(region, none))
-  }
+view Fixes(report: Report, edit entries: Map<Occasion, TimeEntry>) {
+  <section class="fixes">
+    <div class="heading">
+      <h3>"Is it fixed?"</h3>
+      <span class="muted">"A failure that returns is a new report."</span>
+    </div>
+    if Occasion.fix_everywhere.applies_to(report) {
+      <div id={id_of(:fix_everywhere)} class="fix">
+        <span class="heading">
+          if report.has_fix() { "Everywhere else" } else { "Everywhere" }
+        </span>
+        <TimeField report={report} entry={edit @entries[:fix_everywhere]}/>
+      </div>
+    }
+    for region in Region.all {
+      if report.needs_fix(region) or report.fixes.has(region) {
+        <RegionFix region={region} report={report} entry={edit @entries[:fix(region)]}/>
+      }
+    }
+  </section>
+}
 
+view RegionFix(region: Region, report: Report, edit entry: TimeEntry) {
   <div id={id_of(:fix(region))} class="fix">
     <div class="heading">
       <span class="state">
@@ -301,15 +282,26 @@ view RegionFix(region: Region, report: Report, edit entry: TimeEntry) {
         }
       </span>
       if report.fixes.has(region) {
-        <button
-          class="link"
+        <TakeBack
+          report={report}
+          entry={edit @entry}
           aria-label="Take back the fix in {region.label}"
-          on.click={take_back()}
         >
           "Take back"
-        </button>
+        </TakeBack>
       }
     </div>
     if Occasion.fix(region).applies_to(report) { <TimeField report={report} entry={edit @entry}/> }
   </div>
+}
+
+// Takes back the time that's in use. It also drops one that's typed, or Done would bring that back.
+view TakeBack(report: Report, edit entry: TimeEntry, children: view(), ...button) {
+  fn take_back() {
+    occasion = @entry.occasion
+    @entry = TimeEntry(occasion, report)
+    desk.record_time(report.handle(), occasion, none)
+  }
+
+  <button class="link" on.click={take_back()} ...>children()</button>
 }

@@ -1,95 +1,51 @@
-// A field for the exact time at which something happened to a report.
+// A field for the exact time at which something happened to a report. Its rules are in timing.stet.
 import ../clock
-import ../customers { Region }
 import ../desk
-import ../report { Handle, Minute, Report }
-
-pub type Occasion = start | workaround | fix(Region) | fix_everywhere
-
-// "Everywhere" is last, so that it takes just the regions that weren't given a time of their own.
-pub const occasions: List<Occasion> = [Occasion.start, Occasion.workaround]
-  + Region.all.map(it => Occasion.fix(it))
-  + [Occasion.fix_everywhere]
-
-fn recorded_time(occasion: Occasion, report: Report) -> Minute? {
-  match occasion {
-    :start => report.started_at
-    :workaround => report.workaround_at
-    :fix(region) => report.fixed_at(region)
-    :fix_everywhere => none
-  }
-}
-
-// What the field shows until it's typed in.
-fn offered_time(occasion: Occasion, report: Report, now: Minute) -> Minute {
-  recorded_time(occasion, report) else if occasion == :start { report.latest_start() } else { now }
-}
-
-pub fn Occasion.applies_to(self, report: Report) -> Bool {
-  match self {
-    :start => true
-    :workaround => report.workaround == :available
-    :fix(region) => report.answer(:region(region)) != :working
-    :fix_everywhere => Region.all.any(region => report.needs_fix(region))
-  }
-}
-
-pub fn Occasion.record(self, handle: Handle, at: Minute) {
-  match self {
-    :start => desk.record(handle, :start(at))
-    :workaround => desk.record_remedy(handle, :workaround_found(at))
-    :fix(region) => desk.record_remedy(handle, :fix(region, at))
-    :fix_everywhere => desk.record_remedy(handle, :fix_everywhere(at))
-  }
-}
+import ../report { Minute, Report, minute_of, moment_of }
+import ../timing { Occasion, Refusal, offered_time, order_of_use, recorded_time, refusal }
 
 // What's in the field. Its owner keeps it, so that a button elsewhere can use it too.
 pub type TimeEntry {
-  occasion: Occasion,
+  pub readonly occasion: Occasion,
   moment: Moment?,
-  pub readonly is_pending: Bool = false,
+  is_pending: Bool = false,
   was_refused: Bool = false,
 }
 
 pub fn TimeEntry.new(occasion: Occasion, report: Report) -> TimeEntry {
-  TimeEntry { occasion, moment: clock.moment_of(offered_time(occasion, report, clock.now)) }
-}
-
-// The start comes first, unless a fix or a workaround time is in its way, and may be about to move.
-pub fn order_of_use(start: TimeEntry, report: Report) -> List<Occasion> {
-  if start.moment is some(moment)
-      and report.latest_start() < clock.minute_of(moment) <= report.reported_at {
-    return occasions.filter(it => it != :start) + [Occasion.start]
-  }
-
-  occasions
+  TimeEntry { occasion, moment: moment_of(offered_time(occasion, report, clock.now)) }
 }
 
 // Hands over the time in the field. One that's refused stays there, with the reason.
-pub fn TimeEntry.take_time(edit self, report: Report, now: Minute) -> Minute? {
+fn TimeEntry.take_time(edit self, report: Report, now: Minute) -> Minute? {
   @was_refused = refusal(@occasion, @moment, report, now) is not none
   if @was_refused { return none }
   @is_pending = false
-  clock.minute_of(try @moment)
+  minute_of(try @moment)
 }
 
-fn refusal(occasion: Occasion, typed: Moment?, report: Report, now: Minute) -> Text? {
-  moment = typed else return "Give both a date and a time."
-  if moment < clock.moment_of(0) { return "That's too long ago. Check the year." }
-  at = clock.minute_of(moment)
-  if occasion == :start {
-    return if at > report.latest_start() { why_no_later_start(report, now) } else { none }
-  }
-
-  if report.started_at is some(start) and at < start {
-    return "It began at {clock.show(start, now)}, so this can't be earlier."
-  }
-
-  if at > now {
-    return "It's only {clock.show(now, now)}, so this can't be later."
+// Uses the times that have been typed. It stops at one that's refused, and gives its occasion.
+pub fn use_typed_times(edit entries: Map<Occasion, TimeEntry>, report: Report) -> Occasion? {
+  for occasion in order_of_use(entries[:start].moment, report) {
+    // Each time that's used moves the limits of the next, and `report` is only what was drawn.
+    current = desk.current(report.handle()) else break
+    if not entries[occasion].is_pending or not occasion.applies_to(current) { continue }
+    at = entries[occasion].take_time(current, clock.now) else return occasion
+    desk.record_time(report.handle(), occasion, at)
   }
 
   none
+}
+
+fn explain(reason: Refusal, report: Report, now: Minute) -> Text {
+  match reason {
+    :incomplete => "Give both a date and a time."
+    :too_long_ago => "That's too long ago. Check the year."
+    :after_first_sign => why_no_later_start(report, now)
+    :breaks(:before_start(start)) =>
+      "It began at {clock.show(start, now)}, so this can't be earlier."
+    :breaks(:after_now) => "It's only {clock.show(now, now)}, so this can't be later."
+  }
 }
 
 fn why_no_later_start(report: Report, now: Minute) -> Text {
@@ -153,7 +109,7 @@ pub view TimeField(report: Report, edit entry: TimeEntry) {
 
   fn submit() {
     if @can_submit and @entry.take_time(report, clock.now) is some(at) {
-      @occasion.record(report.handle(), at)
+      desk.record_time(report.handle(), @occasion, at)
     }
   }
 
@@ -174,7 +130,7 @@ pub view TimeField(report: Report, edit entry: TimeEntry) {
 
     // The reason is worked out afresh, since the time that was in the way may have been moved.
     if @entry.was_refused and refusal(@occasion, @entry.moment, report, clock.now) is some(reason) {
-      <p class="danger" role="alert">{reason}</p>
+      <p class="danger" role="alert">{explain(reason, report, clock.now)}</p>
     } else if @entry.is_pending {
       <p class="warning">"This time isn't in use yet."</p>
     }
