@@ -44,7 +44,8 @@ pub fn record_rest(handle: Handle, parts: [Part], answer: Answer) {
   change(it => it.record_rest(handle, parts, answer))
 }
 
-// A time of none takes back the one that was given. "Everywhere" keeps none of its own to take back.
+// A time of none takes back the one that was given. "Everywhere" keeps none of its own to take
+// back.
 pub fn record_time(handle: Handle, occasion: Occasion, at: Minute?) {
   match occasion {
     :start => record(handle, :start(at))

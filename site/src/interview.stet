@@ -1,7 +1,7 @@
 // Which question to ask next.
 import ./customers { Feature, Group, groups }
 import ./impact { is_hit }
-import ./report { Finding, Handle, Harm, Part, Report, feature_parts, region_parts, version_parts }
+import ./report { Finding, Handle, Harm, Part, Report, all_parts }
 
 pub type Topic = part(Part) | workaround | start
 
@@ -14,9 +14,8 @@ pub data Question { handle: Handle, topic: Topic, stake: Int }
 pub fn Question.unknown(self) -> Unknown { Unknown { report_id: @handle.id, topic: @topic } }
 
 // This is also the order in which questions with equal stakes are asked.
-const topics: List<Topic> = (feature_parts + region_parts + version_parts).map(
-  part => Topic.part(part)
-) + [Topic.workaround, Topic.start]
+const topics: List<Topic> =
+  all_parts.map(part => Topic.part(part)) + [Topic.workaround, Topic.start]
 
 proof fn every_topic_is_listed(topic: Topic) { claim topics.has(topic) }
 

@@ -1,7 +1,6 @@
-import ./contradiction { PartList }
 import ./facts { confirmed }
 import ./impact
-import ./report { Part, Report, feature_parts, last_minute, region_parts, version_parts }
+import ./report { Part, PartList, Report, all_parts, last_minute }
 import ./samples {
   Sketch, Story, blank, failing_since, fixed, investigating, long_outage, noon, outage, report_of,
   reports_of, resolved, unsure_of, working_again, working_out,
@@ -79,13 +78,13 @@ test "a feature is named just when a report that stands has confirmed it" (repor
 
 // The labels that a reader would take the paragraph to name.
 fn named_in(paragraph: Str) -> List<Text> {
-  features = feature_parts.filter(it => paragraph.contains(it.label()))
-  regions =
-    region_parts.filter(it => paragraph.contains(it.label()) or paragraph.contains("all regions"))
-  versions = version_parts.filter(
-    it => paragraph.contains(it.label()) or paragraph.contains("all app versions")
-  )
-  (features + regions + versions).map(it => it.label())
+  all_parts
+    .filter(
+      it => paragraph.contains(it.label())
+        or it is :region(_) and paragraph.contains("all regions")
+        or it is :version(_) and paragraph.contains("all app versions")
+    )
+    .map(it => it.label())
 }
 
 test "a paragraph reads back as just what its report has confirmed" (sketch: Sketch) {
@@ -95,9 +94,8 @@ test "a paragraph reads back as just what its report has confirmed" (sketch: Ske
     return
   }
 
-  parts = feature_parts + region_parts + version_parts
   expect named_in(paragraph)
-    == parts.filter(it => report.answer(it) == :failing).map(it => it.label())
+    == all_parts.filter(it => report.answer(it) == :failing).map(it => it.label())
   expect paragraph.contains("There is no workaround") == (sketch.workaround == :unavailable)
   expect paragraph.contains("Workaround: Pay in cash.") == (sketch.workaround == :available)
   expect not paragraph.contains("SECRET")
@@ -233,21 +231,19 @@ fn with_lists_working(stories: [Story], lists: [Set<PartList>]) -> List<Report> 
   var reports = reports_of(stories)
   for i, emptied in lists {
     for list in emptied {
-      for part in all_lists[Int(list)] { reports[i].answers[part] = :working }
+      for part in list.parts { reports[i].answers[part] = :working }
     }
   }
 
   reports
 }
 
-const all_lists: List<List<Part>> = [feature_parts, region_parts, version_parts]
-
 // The labels of what may have failed. If anything did, a list that's all working is unknown.
 fn suspects_in(report: Report) -> List<Text> {
   has_failed = report.answers.any((_, answer) => answer == :failing)
-  all_lists.flat_map(parts => {
-    down = parts.filter(it => report.answer(it) != :working)
-    (if down.is_empty() and has_failed { parts } else { down }).map(it => it.label())
+  PartList.all.flat_map(list => {
+    down = list.parts.filter(it => report.answer(it) != :working)
+    (if down.is_empty() and has_failed { list.parts } else { down }).map(it => it.label())
   })
 }
 
@@ -277,8 +273,8 @@ test "“working again” comes once every failure that it may be about has ende
   reports = with_lists_working(stories, lists)
   var due = List<(List<Text>, Text?)>()
   for report in reports.filter(it => not it.is_ruled_out()) {
-    [features, regions, versions] = all_lists.map(parts => {
-      parts
+    [features, regions, versions] = PartList.all.map(list => {
+      list.parts
         .filter(it => report.answer(it) == :failing)
         .filter(it => it is not :region(region) or report.fixes.has(region))
         .map(it => it.label())

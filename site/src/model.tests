@@ -4,7 +4,7 @@ import ./escalation
 import ./impact
 import ./interview { stake }
 import ./peak
-import ./report { Answer, Bound, Part, Report, feature_parts, region_parts, version_parts }
+import ./report { Answer, Bound, Part, Report, all_parts }
 import ./samples { Sketch, Story, noon, report_of, reports_of }
 import ./severity { level }
 
@@ -98,7 +98,7 @@ test "a part's stake is the customers whom the plain model says it could decide"
 ) {
   set_time_limit(120s)
   reports = sketches.map(sketch => report_of(sketch))
-  for i, part in feature_parts + region_parts + version_parts {
+  for i, part in all_parts {
     if sketches[0].answers[i] != :unknown { continue }
     expect stake(reports[0], :part(part), reports) == decided_by(i, sketches)
   }

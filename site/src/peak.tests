@@ -1,6 +1,6 @@
 import ./impact { total }
 import ./remedy { Remedy, remedied }
-import ./report { Answer, Finding, Workaround, feature_parts, region_parts, version_parts }
+import ./report { Answer, Finding, Workaround, all_parts }
 import ./samples { Story, blank, failing_since, fixed, long_outage, noon, reports_of }
 import ./severity { level }
 
@@ -157,7 +157,7 @@ test "an answer only narrows the record, and more damage never lowers it" (stori
     findings.push((:workaround(it), report.workaround == :unknown, it == :unavailable))
   }
 
-  for part in feature_parts + region_parts + version_parts {
+  for part in all_parts {
     for it in Answer.all {
       findings.push((:part(part, it), report.answer(part) == :unknown, it == :failing))
     }

@@ -15,9 +15,22 @@ pub fn moment_of(minute: Int) -> Moment { Moment.from_seconds(minute * 60) }
 // Something that a failure may or may not extend to.
 pub type Part = feature(Feature) | region(Region) | version(Version)
 
-pub const feature_parts: List<Part> = Feature.all.map(it => Part.feature(it))
-pub const region_parts: List<Part> = Region.all.map(it => Part.region(it))
-pub const version_parts: List<Part> = Version.all.map(it => Part.version(it))
+// A report has an answer for each part of these three lists.
+pub table PartList | label: Str | parts: List<Part> {
+  features         | "Features" | Feature.all.map(it => Part.feature(it))
+  regions          | "Regions"  | Region.all.map(it => Part.region(it))
+  versions         | "Versions" | Version.all.map(it => Part.version(it))
+}
+
+pub const all_parts: List<Part> = PartList.all.flat_map(list => list.parts)
+
+pub fn Part.list(self) -> PartList {
+  match self {
+    :feature(_) => :features
+    :region(_) => :regions
+    :version(_) => :versions
+  }
+}
 
 pub fn Part.label(self) -> Text {
   match self {
@@ -222,12 +235,12 @@ pub fn Report.latest_start(self) -> Minute { @first_sign().1 }
 // A failure can't have begun after its report, one of its fixes or its workaround time.
 pub fn Report.can_start_at(self, at: Minute) -> Bool { at <= @latest_start() }
 
-// A report is ruled out once every feature, every region or every version is known to work.
-pub fn Report.is_ruled_out(self) -> Bool {
-  feature_parts.all(part => @answer(part) == :working)
-    or region_parts.all(part => @answer(part) == :working)
-    or version_parts.all(part => @answer(part) == :working)
+pub fn Report.is_all_working(self, list: PartList) -> Bool {
+  list.parts.all(part => @answer(part) == :working)
 }
+
+// A report is ruled out once every feature, every region or every version is known to work.
+pub fn Report.is_ruled_out(self) -> Bool { PartList.all.any(list => @is_all_working(list)) }
 
 // When the failure began. If nobody knows, it had surely begun by the time it was reported, and it
 // may have begun at any time before that, for which this gives none.

@@ -1,8 +1,6 @@
 // Reports and sentences for the tests to share.
 import ./customers { Feature, Region, Version }
-import ./report {
-  Answer, Minute, Part, Report, Workaround, feature_parts, region_parts, version_parts,
-}
+import ./report { Answer, Minute, Part, Report, Workaround, all_parts }
 
 pub const noon: Minute = 29_990_160
 
@@ -56,9 +54,7 @@ pub data Sketch { answers: [Answer; 13], workaround: Workaround, reported_ago: A
 
 pub fn report_of(sketch: Sketch) -> Report {
   var report = Report { id: 1, team: "Any", reported_at: noon - sketch.reported_ago }
-  for i, part in feature_parts + region_parts + version_parts {
-    report.answers[part] = sketch.answers[i]
-  }
+  for i, part in all_parts { report.answers[part] = sketch.answers[i] }
 
   report.workaround = sketch.workaround
   if sketch.lead is some(lead) { report.started_at = report.reported_at - lead }

@@ -4,9 +4,7 @@ import ../clock
 import ../customers { Region }
 import ../desk
 import ../impact
-import ../report {
-  Answer, Handle, Part, Report, Workaround, feature_parts, region_parts, version_parts,
-}
+import ../report { Answer, Handle, PartList, Report, Workaround }
 import ../severity { level }
 import ../timing { Occasion, occasions }
 import ./time_field { TimeEntry, TimeField, use_typed_times }
@@ -98,9 +96,7 @@ view Editor(report: Report) {
       "“Working” means that it never failed in this report. A recovery is a fix, which you mark below. "
       "Answer for this failure alone. “Working” here doesn't overrule another team's report."
     </p>
-    <Parts noun="features" parts={feature_parts} report={report}/>
-    <Parts noun="regions" parts={region_parts} report={report}/>
-    <Parts noun="versions" parts={version_parts} report={report}/>
+    for list in PartList.all { <Parts list={list} report={report}/> }
     <Start report={report} entry={edit @entries[:start]}/>
     <WorkaroundFields report={report} entry={edit @entries[:workaround]}/>
     <Fixes report={report} entries={edit @entries}/>
@@ -149,25 +145,25 @@ table answer_label(answer: Answer) -> Str {
   :working => "Working"
 }
 
-view Parts(noun: Str, parts: [Part], report: Report) {
-  live has_unknowns = parts.any(part => report.answer(part) == :unknown)
+view Parts(list: PartList, report: Report) {
+  live has_unknowns = list.parts.any(part => report.answer(part) == :unknown)
 
   <section>
     <div class="heading">
-      <h3>"Which {noun}?"</h3>
+      <h3>"Which {list.name}?"</h3>
       <span class="muted">"The rest are"</span>
       for answer in [Answer.failing, Answer.working] {
         <button
           class="link"
-          aria-label="The rest of the {noun} are {answer.name}"
+          aria-label="The rest of the {list.name} are {answer.name}"
           disabled={not @has_unknowns}
-          on.click={desk.record_rest(report.handle(), parts, answer)}
+          on.click={desk.record_rest(report.handle(), list.parts, answer)}
         >
           {answer.name}
         </button>
       }
     </div>
-    for part in parts key part {
+    for part in list.parts key part {
       <div class="line">
         <span>{part.label()}</span>
         <div class="segmented" role="group" aria-label={part.label()}>

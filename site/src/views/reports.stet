@@ -4,7 +4,7 @@ import ../clock
 import ../customers { Region }
 import ../desk
 import ../impact
-import ../report { Part, Report, feature_parts, region_parts, version_parts }
+import ../report { PartList, Report }
 import ./editor
 
 pub view Reports() {
@@ -62,9 +62,7 @@ view ReportCard(report: Report) {
     </header>
     if not report.summary.is_blank() { <p class="summary">{report.summary}</p> }
     <dl>
-      <Chips label="Features" parts={feature_parts} report={report}/>
-      <Chips label="Regions" parts={region_parts} report={report}/>
-      <Chips label="Versions" parts={version_parts} report={report}/>
+      for list in PartList.all { <Chips list={list} report={report}/> }
       <dt>"Details"</dt>
       <dd class="circumstances">
         if report.started_at is some(start) {
@@ -94,10 +92,10 @@ view ReportCard(report: Report) {
   </article>
 }
 
-view Chips(label: Str, parts: [Part], report: Report) {
-  <dt>{label}</dt>
+view Chips(list: PartList, report: Report) {
+  <dt>{list.label}</dt>
   <dd>
-    for part in parts key part {
+    for part in list.parts key part {
       answer = report.answer(part)
       <span class="chip part" data-answer={answer.name} title="{part.label()}: {answer.name}">
         match answer {
