@@ -5,22 +5,13 @@ import ./impact
 import ./report { Minute, Report, Workaround }
 import ./resolution { is_resolved, last_fix, may_have_broken, may_still_fail }
 
-pub data Failure {
-  features: List<Feature>,
-  regions: List<Region>,
-  versions: List<Version>,
-  started_at: Minute?,
-  workaround: Workaround,
-  advice: Text,
-}
+// The parts that a paragraph names.
+pub data Scope { features: List<Feature>, regions: List<Region>, versions: List<Version> }
+
+pub data Failure { scope: Scope, started_at: Minute?, workaround: Workaround, advice: Text }
 
 // The time may be that of another report's fix, if its failure went on for longer.
-pub data Recovery {
-  features: List<Feature>,
-  regions: List<Region>,
-  versions: List<Version>,
-  fixed_at: Minute,
-}
+pub data Recovery { scope: Scope, fixed_at: Minute }
 
 pub data Facts {
   failures: List<Failure>,
@@ -107,25 +98,37 @@ pub spec fn has_failed_in(report: Report, region: Region, progress: Progress) ->
   report.answer(:region(region)) == :failing and report.fixes.has(region) == (progress == :fixed)
 }
 
+fn scope_of(report: Report, progress: Progress) -> Scope {
+  claim is_scope_of(result, report, progress)
+
+  Scope {
+    features: Feature.all.filter(it => report.covers(:feature(it), :confirmed)),
+    regions: Region.all.filter(it => is_named(report, it, progress)),
+    versions: Version.all.filter(it => report.covers(:version(it), :confirmed)),
+  }
+}
+
+// Each list has just the parts that are marked as failing, once each and in the page's order. The
+// regions are only the unfixed ones, or only the fixed ones.
+pub spec fn is_scope_of(scope: Scope, report: Report, progress: Progress) -> Bool {
+  scope.features == Feature.all.filter(it => report.answer(:feature(it)) == :failing)
+    and scope.regions == Region.all.filter(it => has_failed_in(report, it, progress))
+    and scope.versions == Version.all.filter(it => report.answer(:version(it)) == :failing)
+}
+
 fn failure_in(report: Report) -> Failure {
   claim states_what_is_confirmed(result, report)
 
   Failure {
-    features: Feature.all.filter(it => report.covers(:feature(it), :confirmed)),
-    regions: Region.all.filter(it => is_named(report, it, :unfixed)),
-    versions: Version.all.filter(it => report.covers(:version(it), :confirmed)),
+    scope: scope_of(report, :unfixed),
     started_at: report.started_at,
     workaround: report.workaround,
     advice: if report.workaround == :available { report.advice } else { "" },
   }
 }
 
-// Each list has just the parts that are marked as failing, once each and in the page's order.
-// Regions that are fixed are left out.
 pub spec fn states_what_is_confirmed(failure: Failure, report: Report) -> Bool {
-  failure.features == Feature.all.filter(it => report.answer(:feature(it)) == :failing)
-    and failure.regions == Region.all.filter(it => has_failed_in(report, it, :unfixed))
-    and failure.versions == Version.all.filter(it => report.answer(:version(it)) == :failing)
+  is_scope_of(failure.scope, report, :unfixed)
     and failure.started_at == report.started_at
     and failure.workaround == report.workaround
     and failure.advice == if report.workaround == :available { report.advice } else { "" }
@@ -161,16 +164,17 @@ fn recovery_in(report: Report, reports: [Report]) -> Recovery? {
   claim (result is not none) == has_recovered(report, reports)
   claim if result is some(recovery) { is_recovery_of(recovery, report, reports) }
 
-  regions = Region.all.filter(it => is_named(report, it, :fixed))
-  features = Feature.all.filter(it => report.covers(:feature(it), :confirmed))
+  scope = scope_of(report, :fixed)
+  (features, regions) = (scope.features, scope.regions)
   if report.is_ruled_out() or features.is_empty() or regions.is_empty() { return none }
   if may_still_fail(reports, features, regions) { return none }
-  versions = Version.all.filter(it => report.covers(:version(it), :confirmed))
+
+  // A paragraph that names no version will be read as being about them all.
+  versions: [Version] = if scope.versions.is_empty() { Version.all } else { scope.versions }
 
   // The report's own fix is among those that count, so there's always a time.
   prove report.fixed_at(regions[0]) is not none and may_have_broken(report, features, versions)
-  fixed_at = try last_fix(reports, features, regions, versions)
-  Recovery { features, regions, versions, fixed_at }
+  Recovery { scope, fixed_at: try last_fix(reports, features, regions, versions) }
 }
 
 // The report stands, with a failing feature and a fixed failing region, and none of those features
@@ -185,20 +189,15 @@ pub spec fn has_recovered(report: Report, reports: [Report]) -> Bool {
 }
 
 spec fn is_recovery_of(recovery: Recovery, report: Report, reports: [Report]) -> Bool {
-  states_what_is_fixed(recovery, report) and fix_time(report, reports) == some(recovery.fixed_at)
-}
-
-pub spec fn states_what_is_fixed(recovery: Recovery, report: Report) -> Bool {
-  recovery.features == Feature.all.filter(it => report.answer(:feature(it)) == :failing)
-    and recovery.regions == Region.all.filter(it => has_failed_in(report, it, :fixed))
-    and recovery.versions == Version.all.filter(it => report.answer(:version(it)) == :failing)
+  is_scope_of(recovery.scope, report, :fixed) and fix_time(report, reports) == some(recovery.fixed_at)
 }
 
 pub spec fn fix_time(report: Report, reports: [Report]) -> Minute? {
+  versions = Version.all.filter(it => report.answer(:version(it)) == :failing)
   last_fix(
     reports,
     Feature.all.filter(it => report.answer(:feature(it)) == :failing),
     Region.all.filter(it => has_failed_in(report, it, :fixed)),
-    Version.all.filter(it => report.answer(:version(it)) == :failing),
+    if versions.is_empty() { Version.all } else { versions },
   )
 }

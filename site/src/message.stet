@@ -26,14 +26,7 @@ pub fn on_failures(facts: Facts) -> List<Text> {
     any text in result { wording.tells_of(text, failure) }
   }
 
-  var written = List<Text>()
-  for failure in facts.failures {
-    // Two teams may well have reported the same thing.
-    paragraph = describe(failure)
-    if not written.has(paragraph) { written.push(paragraph) }
-  }
-
-  written
+  without_repeats(facts.failures.map(failure => describe(failure)))
 }
 
 pub fn on_recoveries(facts: Facts) -> List<Text> {
@@ -45,20 +38,27 @@ pub fn on_recoveries(facts: Facts) -> List<Text> {
     any text in result { wording.tells_of_recovery(text, recovery) }
   }
 
-  var written = List<Text>()
-  for recovery in facts.recoveries {
-    paragraph = describe_recovery(recovery)
-    if not written.has(paragraph) { written.push(paragraph) }
+  without_repeats(facts.recoveries.map(recovery => describe_recovery(recovery)))
+}
+
+// Two teams may well have reported the same thing.
+fn without_repeats(texts: [Text]) -> List<Text> {
+  claim every text in result { texts.has(text) }
+  claim every text in texts { result.has(text) }
+
+  var kept = List<Text>()
+  for text in texts {
+    if not kept.has(text) { kept.push(text) }
   }
 
-  written
+  kept
 }
 
 fn describe(failure: Failure) -> Text {
   claim wording.tells_of(result, failure)
 
-  whom = audience(failure.regions, failure.versions)
-  var text = "{subject(failure.features)} failing for {whom}."
+  whom = audience(failure.scope.regions, failure.scope.versions)
+  var text = "{subject(failure.scope.features)} failing for {whom}."
   if failure.started_at is some(start) { text += " This began at about {in_utc(start)}." }
   text + workaround(failure)
 }
@@ -66,9 +66,9 @@ fn describe(failure: Failure) -> Text {
 fn describe_recovery(recovery: Recovery) -> Text {
   claim wording.tells_of_recovery(result, recovery)
 
-  whom = audience(recovery.regions, recovery.versions)
+  whom = audience(recovery.scope.regions, recovery.scope.versions)
   when = in_utc(recovery.fixed_at)
-  "{subject(recovery.features)} working again for {whom}. This was fixed at about {when}."
+  "{subject(recovery.scope.features)} working again for {whom}. This was fixed at about {when}."
 }
 
 fn subject(features: [Feature]) -> Text {

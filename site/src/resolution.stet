@@ -19,7 +19,7 @@ pub fn may_still_fail(reports: [Report], features: [Feature], regions: [Region])
 }
 
 // The latest fix, in these regions, of any report that may have broken one of these features there
-// on one of these versions. If no version is given, any counts.
+// on one of these versions.
 pub fn last_fix(
   reports: [Report],
   features: [Feature],
@@ -46,9 +46,7 @@ pub fn last_fix(
 }
 
 pub fn may_have_broken(report: Report, features: [Feature], versions: [Version]) -> Bool {
-  features.any(it => suspects(report, :feature(it))) and Version.all.any(it => {
-    (versions.is_empty() or versions.has(it)) and suspects(report, :version(it))
-  })
+  features.any(it => suspects(report, :feature(it))) and versions.any(it => suspects(report, :version(it)))
 }
 
 // A fix counts wherever its report would hold back the all-clear without it.

@@ -68,7 +68,7 @@ proof fn unbroken_is_working(
   feature: Feature,
   version: Version,
 ) {
-  require features.has(feature) and (versions.has(version) or versions.is_empty())
+  require features.has(feature) and versions.has(version)
 
   claim may_have_broken(report, features, versions)
     or is_surely_working(report, :feature(feature))
@@ -112,21 +112,23 @@ pub proof fn nothing_failed_after_the_fix(
   version: Version,
 ) {
   require confirmed(reports) == some(facts) and facts.recoveries.has(recovery)
-  require recovery.features.has(feature) and recovery.regions.has(region)
-  require recovery.versions.has(version) or recovery.versions.is_empty()
+  require recovery.scope.features.has(feature) and recovery.scope.regions.has(region)
+  require recovery.scope.versions.has(version) or recovery.scope.versions.is_empty()
 
+  spec scope = recovery.scope
+  spec versions = if scope.versions.is_empty() { Version.all } else { scope.versions }
   claim every other in reports {
     (other.fixes.get(region) is some(at) and at <= recovery.fixed_at)
       or is_surely_working(other, :feature(feature))
       or is_surely_working(other, :region(region))
       or is_surely_working(other, :version(version))
   } by {
-    unbroken_is_working(other, recovery.features, recovery.versions, feature, version)
-    unbroken_is_working(other, recovery.features, Version.all, feature, version)
+    unbroken_is_working(other, scope.features, versions, feature, version)
+    unbroken_is_working(other, scope.features, Version.all, feature, version)
     unsuspected_is_working(other, :region(region))
   }
 
-  prove not may_still_fail(reports, recovery.features, recovery.regions)
-  prove last_fix(reports, recovery.features, recovery.regions, recovery.versions)
+  prove not may_still_fail(reports, scope.features, scope.regions)
+  prove last_fix(reports, scope.features, scope.regions, versions)
     == some(recovery.fixed_at)
 }

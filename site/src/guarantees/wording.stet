@@ -2,10 +2,7 @@
 // here from the reports' own answers, so that nothing can slip in between them and the text.
 import time
 import ../customers { Feature, Region, Version }
-import ../facts {
-  Facts, Failure, Progress, Recovery, confirmed, fix_time, has_failed_in, has_recovered, is_public,
-  states_what_is_confirmed, states_what_is_fixed,
-}
+import ../facts { Facts, Failure, Progress, Recovery, confirmed, fix_time, has_failed_in, has_recovered, is_public, is_scope_of, states_what_is_confirmed }
 import ../impact { count, total }
 import ../message { on_failures, on_recoveries, paragraphs }
 import ../report { Minute, Part, Report }
@@ -137,7 +134,7 @@ pub spec fn tells_of(text: [u8], failure: Failure) -> Bool {
 
 pub spec fn tells_of_recovery(text: [u8], recovery: Recovery) -> Bool {
   every report: Report {
-    if states_what_is_fixed(recovery, report) { text == all_clear(report, recovery.fixed_at) }
+    if is_scope_of(recovery.scope, report, :fixed) { text == all_clear(report, recovery.fixed_at) }
   }
 }
 
