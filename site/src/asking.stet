@@ -27,11 +27,15 @@ pub fn prompt(topic: Topic, report: Report) -> Text {
   }
 }
 
-// Says why the question matters.
-pub fn reason(topic: Topic, stake: Int) -> Text {
+// Says why the question matters. A stake leaves out the customers who have recovered, but the
+// record doesn't.
+pub fn reason(topic: Topic, report: Report, stake: Int) -> Text {
   customers = "{stake.with_commas()} customers"
   match topic {
+    _ if report.is_fixed_everywhere() => "This is fixed, but the answer may change the record."
     :part(_) if stake > 0 => "It bears on {customers} who are still in doubt."
+    :part(_) if report.has_fix() =>
+      "It won't narrow the count now, but it may change the record, the severity or the message."
     :part(_) => "It won't narrow the count, but it may change the severity or the message."
     :workaround if stake > 0 =>
       "{customers} are hit by this, and are taken to be blocked until we know."
@@ -39,19 +43,6 @@ pub fn reason(topic: Topic, stake: Int) -> Text {
     :start if stake > 0 => "{customers} are hit by this. Until we know, we assume it's been hours."
     :start => "Until we know, we assume it's been hours."
   }
-}
-
-// A stake leaves out the customers who have recovered, but the record doesn't.
-pub fn reason_on(report: Report, topic: Topic, stake: Int) -> Text {
-  if report.is_fixed_everywhere() {
-    return "This is fixed, but the answer may change the record."
-  }
-
-  if report.has_fix() and topic is :part(_) and stake == 0 {
-    return "It won't narrow the count now, but it may change the record, the severity or the message."
-  }
-
-  reason(topic, stake)
 }
 
 pub fn choices(topic: Topic, report: Report) -> List<Choice> {

@@ -4,7 +4,7 @@ import ./impact { was_hit }
 import ./incident { Incident }
 import ./interview { agenda, open_questions }
 import ./report { Harm }
-import ./samples { Sketch, Story, noon, report_of, reports_of }
+import ./samples { Sketch, Story, blank, fixed, long_outage, noon, report_of, reports_of }
 
 test "any interview comes to an end, on one figure within the first range" (
   sketches: [Sketch; 2],
@@ -34,10 +34,40 @@ test "any interview comes to an end, on one figure within the first range" (
     == escalation.next(incident.reports, :confirmed, noon)
 }
 
+const partly_fixed: Report = fixed(blank(), :latin_america, noon)
+
 test "only a question with nobody at stake is said not to narrow the count" {
   topic = Topic.part(:region(:europe))
-  expect reason(topic, 200) == "It bears on 200 customers who are still in doubt."
-  expect reason(topic, 0).starts_with("It won't narrow the count")
+  report = each(blank(), partly_fixed)
+  expect reason(topic, report, 200) == "It bears on 200 customers who are still in doubt."
+  expect reason(topic, report, 0).starts_with("It won't narrow the count")
+}
+
+test "a fix adds the record to a part's reason, when nobody is at stake" {
+  topic = Topic.part(:region(:europe))
+  expect reason(topic, blank(), 0)
+    == "It won't narrow the count, but it may change the severity or the message."
+  expect reason(topic, partly_fixed, 0)
+    == "It won't narrow the count now, but it may change the record, the severity or the message."
+}
+
+test "the workaround and the start say what's assumed, while any region is unfixed" {
+  (topic, stake, why) = each(
+    (
+      Topic.workaround,
+      200,
+      "200 customers are hit by this, and are taken to be blocked until we know.",
+    ),
+    (Topic.workaround, 0, "Until we know, we assume that there's none."),
+    (Topic.start, 200, "200 customers are hit by this. Until we know, we assume it's been hours."),
+    (Topic.start, 0, "Until we know, we assume it's been hours."),
+  )
+  expect reason(topic, each(blank(), partly_fixed), stake) == why
+}
+
+test "once a report is fixed everywhere, every question is for the record" (topic: Topic) {
+  expect reason(topic, fixed(long_outage, :europe, noon), 0)
+    == "This is fixed, but the answer may change the record."
 }
 
 test "each start that's offered is taken, wherever the fixes and the workaround are" (

@@ -49,11 +49,7 @@ pub fn ordeals(reports: [Report], harm: Harm, bound: Bound, now: Minute) -> List
 
 pub fn spell_of(report: Report, group: Group, harm: Harm, bound: Bound, now: Minute) -> Spell? {
   if not report.has_hit(group, harm, bound) { return none }
-
-  // With no start, it's sure to have begun by the latest one that could be given. The severity now
-  // counts from the report instead, since a fix must never raise that.
-  assumed: Int = if bound == :confirmed { report.latest_start() } else { long_ago }
-  from: Int = report.started_at else assumed
+  from: Int = report.start_for_peak(bound) else long_ago
   if report.end(group.region, harm) is some(until) { return Spell { from, until } }
 
   // Harm that remains counts now, even if the clock has been set back to before its start.

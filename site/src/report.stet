@@ -185,7 +185,7 @@ pub fn Report.end(self, region: Region, harm: Harm) -> Minute? {
 
 // Whether it harms the group from this minute into the next.
 pub fn Report.hits_during(self, minute: Int, group: Group, harm: Harm, bound: Bound) -> Bool {
-  if @start(bound) is some(start) and minute < start { return false }
+  if @start_for_severity(bound) is some(start) and minute < start { return false }
   if @end(group.region, harm) is some(end) and minute >= end { return false }
   @has_hit(group, harm, bound)
 }
@@ -242,11 +242,22 @@ pub fn Report.is_all_working(self, list: PartList) -> Bool {
 // A report is ruled out once every feature, every region or every version is known to work.
 pub fn Report.is_ruled_out(self) -> Bool { PartList.all.any(list => @is_all_working(list)) }
 
-// When the failure began. If nobody knows, it had surely begun by the time it was reported, and it
-// may have begun at any time before that, for which this gives none.
-pub fn Report.start(self, bound: Bound) -> Minute? {
+// An unknown start may have been at any time, however long ago, for which these two give none. They
+// differ in when it's confirmed to have begun.
+
+// The severity now and its escalation count from the report. An earlier fix shows that it had begun
+// sooner, but counting from that would let a fix raise the severity.
+pub fn Report.start_for_severity(self, bound: Bound) -> Minute? {
   match bound {
     :confirmed => @started_at else @reported_at
+    :possible => @started_at
+  }
+}
+
+// The peak counts from the latest start that could be given, so that giving one never lowers it.
+pub fn Report.start_for_peak(self, bound: Bound) -> Minute? {
+  match bound {
+    :confirmed => @started_at else @latest_start()
     :possible => @started_at
   }
 }

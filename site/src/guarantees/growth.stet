@@ -11,7 +11,7 @@ pub spec fn hits_as_many(more: Report, more_bound: Bound, less: Report, less_bou
     every harm: Harm {
       if less.has_hit(group, harm, less_bound) {
         more.has_hit(group, harm, more_bound)
-          and starts_no_later(more.start(more_bound), less.start(less_bound))
+          and starts_no_later(more.start_for_severity(more_bound), less.start_for_severity(less_bound))
           and ends_no_sooner(more.end(group.region, harm), less.end(group.region, harm))
       }
     }

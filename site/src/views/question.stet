@@ -42,7 +42,7 @@ view Asking(question: Question, report: Report) {
       if not report.summary.is_blank() { " reported: “{report.summary}”" }
     </p>
     <h3>{asking.prompt(@topic, report)}</h3>
-    <p class="reason">{asking.reason_on(report, @topic, question.stake)}</p>
+    <p class="reason">{asking.reason(@topic, report, question.stake)}</p>
   </div>
   <div class="choices">
     // Yes and No keep the focus from one part to the next, whatever their tense.
