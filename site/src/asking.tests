@@ -1,6 +1,6 @@
 import ./customers { groups, relies_on }
 import ./escalation
-import ./impact { was_hit }
+import ./impact { was_ever_hit }
 import ./incident { Incident }
 import ./interview { agenda, open_questions }
 import ./report { Harm }
@@ -19,7 +19,7 @@ test "any interview comes to an end, on one figure within the first range" (
     question = agenda(open_questions(incident.reports), incident.put_off).first() else break
     report = incident.current(question.handle) else panic("asked about no report")
     offered = choices(question.topic, report)
-    incident.record(report.handle(), offered[Int(pick) % offered.size].finding)
+    incident.store_finding(report.handle(), offered[Int(pick) % offered.size].finding)
   }
 
   expect open_questions(incident.reports).is_empty()
@@ -81,7 +81,7 @@ test "each start that's offered is taken, wherever the fixes and the workaround 
 
 test "a question is in the past just when “no” would erase harm that has ended" (story: Story) {
   report = reports_of([story])[0]
-  ended = groups.filter(it => report.fixes.has(it.region) and was_hit([report], it, :possible))
+  ended = groups.filter(it => report.fixes.has(it.region) and was_ever_hit([report], it, :possible))
   for question in open_questions([report]) {
     topic = question.topic
     :part(part) = topic else continue
@@ -89,7 +89,8 @@ test "a question is in the past just when “no” would erase harm that has end
     // Another feature may have hit the same customers, and hide what this one did to them.
     erases = match part {
       :feature(feature) => ended.any(it => relies_on(it.habit, feature))
-      else => ended.any(it => not was_hit([report.updated(:part(part, :working))], it, :possible))
+      else =>
+        ended.any(it => not was_ever_hit([report.updated(:part(part, :working))], it, :possible))
     }
 
     expect prompt(topic, report).starts_with(if erases { "Did it ever " } else { "Is it " })

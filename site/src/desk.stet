@@ -33,31 +33,32 @@ pub live open_questions = interview.open_questions(@reports)
 pub live agenda = interview.agenda(@open_questions, @saved.value.put_off)
 
 pub live is_resolved = resolution.is_resolved(@reports)
-pub live so_far = Record(@reports, clock.now)
-pub live about_peak = @so_far.about_peak(at => clock.show(at, clock.now))
+pub live record = Record(@reports, clock.now)
+pub live about_peak = @record.about_peak(at => clock.show(at, clock.now))
 
 pub fn current(handle: Handle) -> Report? { @saved.value.current(handle) }
 
-pub fn record(handle: Handle, finding: Finding) { change(it => it.record(handle, finding)) }
-
-pub fn record_rest(handle: Handle, parts: [Part], answer: Answer) {
-  change(it => it.record_rest(handle, parts, answer))
+pub fn store_finding(handle: Handle, finding: Finding) {
+  change(it => it.store_finding(handle, finding))
 }
 
-// A time of none takes back the one that was given. "Everywhere" keeps none of its own to take
-// back.
-pub fn record_time(handle: Handle, occasion: Occasion, at: Minute?) {
+pub fn fill_in_rest(handle: Handle, parts: [Part], answer: Answer) {
+  change(it => it.fill_in_rest(handle, parts, answer))
+}
+
+// A time of none takes back the one that was given. "Everywhere" has none of its own.
+pub fn store_time(handle: Handle, occasion: Occasion, at: Minute?) {
   match occasion {
-    :start => record(handle, :start(at))
-    :workaround => record_remedy(handle, :workaround_found(at))
-    :fix(region) => record_remedy(handle, :fix(region, at))
-    :fix_everywhere => if at is some(minute) { record_remedy(handle, :fix_everywhere(minute)) }
+    :start => store_finding(handle, :start(at))
+    :workaround => store_remedy(handle, :workaround_found(at))
+    :fix(region) => store_remedy(handle, :fix(region, at))
+    :fix_everywhere => if at is some(minute) { store_remedy(handle, :fix_everywhere(minute)) }
   }
 }
 
-fn record_remedy(handle: Handle, remedy: Remedy) {
+fn store_remedy(handle: Handle, remedy: Remedy) {
   now = clock.now
-  change(it => it.record_remedy(handle, remedy, now))
+  change(it => it.store_remedy(handle, remedy, now))
 }
 
 pub fn write(handle: Handle, note: Note, text: Str) {
@@ -85,7 +86,7 @@ fn new_token() -> Int { Random.below(1 << 53) }
 
 pub fn withdraw(handle: Handle) { change(it => it.withdraw(handle)) }
 
-pub fn put_off(unknown: Unknown) { change(it => it.postpone(unknown)) }
+pub fn put_off_question(unknown: Unknown) { change(it => it.put_off_question(unknown)) }
 
 pub fn ask_again() { change(it => it.ask_again()) }
 

@@ -189,7 +189,8 @@ pub spec fn has_recovered(report: Report, reports: [Report]) -> Bool {
 }
 
 spec fn is_recovery_of(recovery: Recovery, report: Report, reports: [Report]) -> Bool {
-  is_scope_of(recovery.scope, report, :fixed) and fix_time(report, reports) == some(recovery.fixed_at)
+  is_scope_of(recovery.scope, report, :fixed)
+    and fix_time(report, reports) == some(recovery.fixed_at)
 }
 
 pub spec fn fix_time(report: Report, reports: [Report]) -> Minute? {

@@ -12,8 +12,8 @@ pub fn Range.text(self) -> Text {
   }
 }
 
-pub fn is_hit(reports: [Report], group: Group, harm: Harm, bound: Bound) -> Bool {
-  reports.any(report => report.hits(group, harm, bound))
+pub fn is_still_hit(reports: [Report], group: Group, harm: Harm, bound: Bound) -> Bool {
+  reports.any(report => report.still_hits(group, harm, bound))
 }
 
 pub spec fn is_hit_during(
@@ -69,7 +69,7 @@ pub fn count(reports: [Report], harm: Harm, bound: Bound) -> Int {
 
 // This goes through the customers and not through the reports, so that nobody is counted twice.
 pub fn count_among(among: [Group], reports: [Report], harm: Harm, bound: Bound) -> Int {
-  among.sum(group => if is_hit(reports, group, harm, bound) { group.customers } else { 0 })
+  among.sum(group => if is_still_hit(reports, group, harm, bound) { group.customers } else { 0 })
 }
 
 pub fn range(reports: [Report], harm: Harm) -> Range {
@@ -86,13 +86,13 @@ pub fn range_among(among: [Group], reports: [Report], harm: Harm) -> Range {
   }
 }
 
-pub fn was_hit(reports: [Report], group: Group, bound: Bound) -> Bool {
-  reports.any(report => report.has_hit(group, :affected, bound))
+pub fn was_ever_hit(reports: [Report], group: Group, bound: Bound) -> Bool {
+  reports.any(report => report.ever_hit(group, :affected, bound))
 }
 
 // The customers who have been affected at any time, each counted once.
 pub fn total(reports: [Report], bound: Bound) -> Int {
-  groups.sum(group => if was_hit(reports, group, bound) { group.customers } else { 0 })
+  groups.sum(group => if was_ever_hit(reports, group, bound) { group.customers } else { 0 })
 }
 
 pub fn total_range(reports: [Report]) -> Range {
@@ -102,8 +102,8 @@ pub fn total_range(reports: [Report]) -> Range {
 // The customers who are confirmed to be hit by more than one report.
 pub fn count_shared(reports: [Report]) -> Int {
   groups.sum(group => {
-    hits = reports.count(report => report.hits(group, :affected, :confirmed))
-    if hits > 1 { group.customers } else { 0 }
+    failures = reports.count(report => report.still_hits(group, :affected, :confirmed))
+    if failures > 1 { group.customers } else { 0 }
   })
 }
 
@@ -119,20 +119,22 @@ pub table Standing | label: Str {
 
 pub fn standing(reports: [Report], group: Group) -> Standing {
   // A group is shown as not hit only if every report has ruled it out.
-  claim (result == :clear) == (not was_hit(reports, group, :possible))
+  claim (result == :clear) == (not was_ever_hit(reports, group, :possible))
 
   // Nobody is shown as recovered who may still be affected, or who may never have been.
-  claim (result is :blocked | :affected | :in_doubt) == is_hit(reports, group, :affected, :possible)
+  claim (result is :blocked | :affected | :in_doubt)
+    == is_still_hit(reports, group, :affected, :possible)
   claim (result == :recovered)
-    == (was_hit(reports, group, :confirmed) and not is_hit(reports, group, :affected, :possible))
+    == (was_ever_hit(reports, group, :confirmed)
+      and not is_still_hit(reports, group, :affected, :possible))
 
   // The map marks as harmed just the customers who are in the lower counts.
-  claim (result == :blocked) == is_hit(reports, group, :blocked, :confirmed)
-  claim (result is :blocked | :affected) == is_hit(reports, group, :affected, :confirmed)
+  claim (result == :blocked) == is_still_hit(reports, group, :blocked, :confirmed)
+  claim (result is :blocked | :affected) == is_still_hit(reports, group, :affected, :confirmed)
 
-  if is_hit(reports, group, :blocked, :confirmed) { return :blocked }
-  if is_hit(reports, group, :affected, :confirmed) { return :affected }
-  if is_hit(reports, group, :affected, :possible) { return :in_doubt }
-  if not was_hit(reports, group, :possible) { return :clear }
-  if was_hit(reports, group, :confirmed) { :recovered } else { :recovered_if_hit }
+  if is_still_hit(reports, group, :blocked, :confirmed) { return :blocked }
+  if is_still_hit(reports, group, :affected, :confirmed) { return :affected }
+  if is_still_hit(reports, group, :affected, :possible) { return :in_doubt }
+  if not was_ever_hit(reports, group, :possible) { return :clear }
+  if was_ever_hit(reports, group, :confirmed) { :recovered } else { :recovered_if_hit }
 }

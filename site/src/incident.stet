@@ -110,7 +110,7 @@ pub fn Incident.write(edit self, handle: Handle, note: Note, text: Str) {
 }
 
 // Gives this answer for each of the parts that's still unknown.
-pub fn Incident.record_rest(edit self, handle: Handle, parts: [Part], answer: Answer) {
+pub fn Incident.fill_in_rest(edit self, handle: Handle, parts: [Part], answer: Answer) {
   // "The rest are failing" confirms damage, so it never lowers the severity.
   claim every bound: Bound {
     every now: Int {
@@ -142,7 +142,7 @@ pub fn Incident.record_rest(edit self, handle: Handle, parts: [Part], answer: An
       }
     }
 
-    if report.answer(part) == :unknown { @record(handle, :part(part, answer)) }
+    if report.answer(part) == :unknown { @store_finding(handle, :part(part, answer)) }
   }
 }
 
@@ -155,7 +155,7 @@ spec fn is_filled_in(report: Report, was: Report, parts: [Part], answer: Answer)
   }
 }
 
-pub fn Incident.record(edit self, handle: Handle, finding: Finding) {
+pub fn Incident.store_finding(edit self, handle: Handle, finding: Finding) {
   claim changes_only(handle, @reports, old @reports)
   claim identical(@reports, with_finding(old @reports, handle, finding))
 
@@ -166,7 +166,7 @@ pub fn Incident.record(edit self, handle: Handle, finding: Finding) {
   if @has(handle) { @put_off.retain(unknown => unknown != answered) }
 }
 
-pub fn Incident.record_remedy(edit self, handle: Handle, remedy: Remedy, now: Minute) {
+pub fn Incident.store_remedy(edit self, handle: Handle, remedy: Remedy, now: Minute) {
   claim changes_only(handle, @reports, old @reports) and @put_off == old @put_off
   claim every i, was in old @reports {
     if was.handle() == handle { identical(@reports[i], remedied(was, remedy, now)) }
@@ -176,7 +176,7 @@ pub fn Incident.record_remedy(edit self, handle: Handle, remedy: Remedy, now: Mi
 }
 
 // "Don't know yet" changes no report, so the unknown stays in the range.
-pub fn Incident.postpone(edit self, unknown: Unknown) {
+pub fn Incident.put_off_question(edit self, unknown: Unknown) {
   claim identical(@reports, old @reports) and @put_off == old @put_off + [unknown]
 
   @put_off.push(unknown)

@@ -14,14 +14,14 @@ fn two_reports() -> Incident {
 
 test "a finding changes only its own report" {
   var incident = two_reports()
-  incident.record(second, :part(:region(:europe), :failing))
+  incident.store_finding(second, :part(:region(:europe), :failing))
   expect incident.reports.map(it => it.answer(:region(:europe))) == [:unknown, :failing]
 }
 
 test "a failure can't start after it was reported" {
   var incident = two_reports()
-  incident.record(first, :start(noon))
-  incident.record(first, :start(noon + 1))
+  incident.store_finding(first, :start(noon))
+  incident.store_finding(first, :start(noon + 1))
   expect incident.reports[0].started_at == noon
 }
 
@@ -41,7 +41,7 @@ test "a question stays put off until it's answered, or its report is withdrawn" 
   incident.put_off = [(1, Topic.start), (1, Topic.workaround), (2, Topic.start)].map(
     ((report_id, topic)) => Unknown { report_id, topic }
   )
-  incident.record(first, :start(noon))
+  incident.store_finding(first, :start(noon))
   expect incident.put_off.map(it => (it.report_id, it.topic)) == [(1, :workaround), (2, :start)]
   incident.withdraw(second)
   expect incident.put_off == [Unknown { report_id: 1, topic: :workaround }]
@@ -51,11 +51,11 @@ test "no change to a report that has gone lands on the one that has its id" {
   var incident = two_reports()
   incident.withdraw(second)
   expect incident.add("Identity", "", noon, 33).id == second.id
-  incident.postpone(Unknown { report_id: second.id, topic: :start })
+  incident.put_off_question(Unknown { report_id: second.id, topic: :start })
   before = copy incident
-  incident.record(second, :start(noon))
-  incident.record_rest(second, [:region(:europe)], :failing)
-  incident.record_remedy(second, :fix_everywhere(noon), noon)
+  incident.store_finding(second, :start(noon))
+  incident.fill_in_rest(second, [:region(:europe)], :failing)
+  incident.store_remedy(second, :fix_everywhere(noon), noon)
   incident.write(second, :team, "Billing")
   incident.withdraw(second)
   expect incident == before

@@ -1,6 +1,6 @@
 // Which question to ask next.
 import ./customers { Feature, Group, groups }
-import ./impact { is_hit }
+import ./impact { is_still_hit }
 import ./report { Finding, Handle, Harm, Part, Report, all_parts }
 
 pub type Topic = part(Part) | workaround | start
@@ -117,17 +117,17 @@ pub fn is_at_stake(group: Group, report: Report, topic: Topic, reports: [Report]
   match topic {
     :part(part) => is_in_doubt(group, :affected, part, report, reports)
       or is_in_doubt(group, :blocked, part, report, reports)
-    :workaround => report.hits(group, :affected, :confirmed)
-      and report.hits(group, :blocked, :possible)
-      and not is_hit(reports, group, :blocked, :confirmed)
-    :start => report.hits(group, :affected, :confirmed)
+    :workaround => report.still_hits(group, :affected, :confirmed)
+      and report.still_hits(group, :blocked, :possible)
+      and not is_still_hit(reports, group, :blocked, :confirmed)
+    :start => report.still_hits(group, :affected, :confirmed)
   }
 }
 
 fn is_in_doubt(group: Group, harm: Harm, part: Part, report: Report, reports: [Report]) -> Bool {
   depends_on(group, harm, part, report)
-    and report.hits(group, harm, :possible)
-    and not is_hit(reports, group, harm, :confirmed)
+    and report.still_hits(group, harm, :possible)
+    and not is_still_hit(reports, group, harm, :confirmed)
 }
 
 fn depends_on(group: Group, harm: Harm, part: Part, report: Report) -> Bool {

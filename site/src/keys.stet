@@ -16,8 +16,8 @@ pub fn press(stroke: KeyEvent) {
   if stroke.repeat { return }
   move = @listener.press(stroke, commands()) else return
   match move {
-    :answer(handle, finding) => desk.record(handle, finding)
-    :put_off(unknown) => desk.put_off(unknown)
+    :answer(handle, finding) => desk.store_finding(handle, finding)
+    :put_off(unknown) => desk.put_off_question(unknown)
     :undo => desk.step_back()
     :redo => desk.step_forward()
   }

@@ -186,7 +186,7 @@ test "reports with fixes and workaround times give what a replay does" (
       .sum(group => group.customers)
 
   for rule in severity.rules {
-    expect rule.reach(reports, bound, noon) == match rule.harm {
+    expect rule.customers_counted(reports, bound, noon) == match rule.harm {
       :affected => affected_for(marks, rule.minutes)
       :blocked => blocked_for(marks, rule.minutes)
     }

@@ -48,7 +48,7 @@ pub fn ordeals(reports: [Report], harm: Harm, bound: Bound, now: Minute) -> List
 }
 
 pub fn spell_of(report: Report, group: Group, harm: Harm, bound: Bound, now: Minute) -> Spell? {
-  if not report.has_hit(group, harm, bound) { return none }
+  if not report.ever_hit(group, harm, bound) { return none }
   from: Int = report.start_for_peak(bound) else long_ago
   if report.end(group.region, harm) is some(until) { return Spell { from, until } }
 
@@ -69,7 +69,7 @@ fn first_met(rule: Rule, ordeals: [Ordeal], now: Minute) -> Minute? {
   }
 
   var at: Minute = 0
-  while reach(ordeals, rule.minutes, at) < rule.customers {
+  while count_waiting(ordeals, rule.minutes, at) < rule.customers {
     invariant every minute: Minute {
       minute >= at or waiting(ordeals, rule.minutes, minute) < rule.customers
     }
@@ -80,12 +80,12 @@ fn first_met(rule: Rule, ordeals: [Ordeal], now: Minute) -> Minute? {
   at
 }
 
-// This is `reach` for the proofs, in which a sum can't overflow.
+// This is `count_waiting` for the proofs, in which a sum can't overflow.
 pub spec fn waiting(ordeals: [Ordeal], wait: u16, at: Minute) -> Int {
   ordeals.sum(it => if spans(it.spells, at - wait, at) { it.customers } else { 0 })
 }
 
-fn reach(ordeals: [Ordeal], wait: u16, at: Minute) -> Int {
+fn count_waiting(ordeals: [Ordeal], wait: u16, at: Minute) -> Int {
   ordeals.sum(it => if spans(it.spells, Int(at) - wait, at) { it.customers } else { 0 })
 }
 

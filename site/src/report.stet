@@ -146,16 +146,16 @@ fn Report.lacks_workaround(self, bound: Bound) -> Bool {
 
 // Whether this failure harms the group by way of this feature, wherever the group may be.
 pub fn Report.breaks(self, feature: Feature, group: Group, harm: Harm, bound: Bound) -> Bool {
-  is_hit = relies_on(group.habit, feature) and @covers(:feature(feature), bound)
+  is_lost = relies_on(group.habit, feature) and @covers(:feature(feature), bound)
   match harm {
-    :affected => is_hit
-    :blocked => is_hit and feature.is_essential and @lacks_workaround(bound)
+    :affected => is_lost
+    :blocked => is_lost and feature.is_essential and @lacks_workaround(bound)
   }
 }
 
 // Whether this failure still harms the group.
-pub fn Report.hits(self, group: Group, harm: Harm, bound: Bound) -> Bool {
-  claim result == (@has_hit(group, harm, bound) and @end(group.region, harm) is none)
+pub fn Report.still_hits(self, group: Group, harm: Harm, bound: Bound) -> Bool {
+  claim result == (@ever_hit(group, harm, bound) and @end(group.region, harm) is none)
 
   @covers(:region(group.region), bound)
     and @covers(:version(group.version), bound)
@@ -164,7 +164,7 @@ pub fn Report.hits(self, group: Group, harm: Harm, bound: Bound) -> Bool {
 }
 
 // Whether it has harmed the group at any time. Until a workaround was found, there was none.
-pub fn Report.has_hit(self, group: Group, harm: Harm, bound: Bound) -> Bool {
+pub fn Report.ever_hit(self, group: Group, harm: Harm, bound: Bound) -> Bool {
   @covers(:region(group.region), bound)
     and @covers(:version(group.version), bound)
     and (harm == :affected or @lacks_workaround(bound) or @workaround_found_at() is not none)
@@ -187,7 +187,7 @@ pub fn Report.end(self, region: Region, harm: Harm) -> Minute? {
 pub fn Report.hits_during(self, minute: Int, group: Group, harm: Harm, bound: Bound) -> Bool {
   if @start_for_severity(bound) is some(start) and minute < start { return false }
   if @end(group.region, harm) is some(end) and minute >= end { return false }
-  @has_hit(group, harm, bound)
+  @ever_hit(group, harm, bound)
 }
 
 pub fn Report.fixed_at(self, region: Region) -> Minute? {

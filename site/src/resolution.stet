@@ -46,7 +46,8 @@ pub fn last_fix(
 }
 
 pub fn may_have_broken(report: Report, features: [Feature], versions: [Version]) -> Bool {
-  features.any(it => suspects(report, :feature(it))) and versions.any(it => suspects(report, :version(it)))
+  features.any(it => suspects(report, :feature(it)))
+    and versions.any(it => suspects(report, :version(it)))
 }
 
 // A fix counts wherever its report would hold back the all-clear without it.

@@ -49,16 +49,16 @@ pub const rules: List<Rule> = [
 // A customer's wait runs from the start of their own unbroken harm, and not from the first failure
 // anywhere. A wait of zero is always over, so that a clock that's set back can't hide a failure.
 pub fn Rule.counts(self, group: Group, reports: [Report], bound: Bound, now: Int) -> Bool {
-  if @minutes == 0 { return impact.is_hit(reports, group, @harm, bound) }
+  if @minutes == 0 { return impact.is_still_hit(reports, group, @harm, bound) }
   impact.is_hit_since(now.saturating_sub(@minutes), reports, group, @harm, bound)
 }
 
-pub fn Rule.reach(self, reports: [Report], bound: Bound, now: Int) -> Int {
+pub fn Rule.customers_counted(self, reports: [Report], bound: Bound, now: Int) -> Int {
   groups.sum(group => if @counts(group, reports, bound, now) { group.customers } else { 0 })
 }
 
 pub fn Rule.is_met(self, reports: [Report], bound: Bound, now: Int) -> Bool {
-  @reach(reports, bound, now) >= @customers
+  @customers_counted(reports, bound, now) >= @customers
 }
 
 // The worst of the rules that are met.

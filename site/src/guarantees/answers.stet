@@ -1,6 +1,6 @@
 // What answering a question does to the range.
 import ../customers { Group, groups }
-import ../impact { count, count_among, is_hit }
+import ../impact { count, count_among, is_still_hit }
 import ../incident { have_own_ids, with_finding }
 import ../interview { is_at_stake, is_open, stake, topic_of }
 import ../report { Answer, Bound, Finding, Handle, Harm, Part, Report }
@@ -88,8 +88,8 @@ proof fn moves_add_up(
 }
 
 spec fn is_unmoved(group: Group, before: [Report], after: [Report], harm: Harm) -> Bool {
-  is_hit(after, group, harm, :confirmed) == is_hit(before, group, harm, :confirmed)
-    and is_hit(after, group, harm, :possible) == is_hit(before, group, harm, :possible)
+  is_still_hit(after, group, harm, :confirmed) == is_still_hit(before, group, harm, :confirmed)
+    and is_still_hit(after, group, harm, :possible) == is_still_hit(before, group, harm, :possible)
 }
 
 proof fn only_the_stake_moves(
@@ -127,7 +127,7 @@ spec fn width(among: [Group], reports: [Report], harm: Harm) -> Int {
 }
 
 spec fn harmed_among(among: [Group], reports: [Report], harm: Harm, bound: Bound) -> Int {
-  among.sum(group => if is_hit(reports, group, harm, bound) { group.customers } else { 0 })
+  among.sum(group => if is_still_hit(reports, group, harm, bound) { group.customers } else { 0 })
 }
 
 proof fn doubts_add_up(among: [Group], reports: [Report], at: Int, part: Part) {
@@ -145,16 +145,18 @@ proof fn doubts_add_up(among: [Group], reports: [Report], at: Int, part: Part) {
 proof fn only_doubt_is_at_stake(group: Group, reports: [Report], at: Int, part: Part) {
   require 0 <= at < reports.size
 
-  claim if is_hit(reports, group, :affected, :confirmed) {
-    is_hit(reports, group, :affected, :possible)
+  claim if is_still_hit(reports, group, :affected, :confirmed) {
+    is_still_hit(reports, group, :affected, :possible)
   }
 
-  claim if is_hit(reports, group, :blocked, :confirmed) {
-    is_hit(reports, group, :blocked, :possible)
+  claim if is_still_hit(reports, group, :blocked, :confirmed) {
+    is_still_hit(reports, group, :blocked, :possible)
   }
 
   claim if is_at_stake(group, reports[at], :part(part), reports) {
-    is_hit(reports, group, :affected, :possible) != is_hit(reports, group, :affected, :confirmed)
-      or is_hit(reports, group, :blocked, :possible) != is_hit(reports, group, :blocked, :confirmed)
+    is_still_hit(reports, group, :affected, :possible)
+        != is_still_hit(reports, group, :affected, :confirmed)
+      or is_still_hit(reports, group, :blocked, :possible)
+        != is_still_hit(reports, group, :blocked, :confirmed)
   }
 }

@@ -1,6 +1,6 @@
 // A customer who is hit by several failures is counted once.
 import ../customers { Group, groups }
-import ../impact { count, count_among, is_hit }
+import ../impact { count, count_among, is_still_hit }
 import ../report { Bound, Harm, Part, Report }
 
 // Putting two sets of reports together counts the customers that they share once.
@@ -17,8 +17,8 @@ pub proof fn overlap_is_counted_once(
     == count(first, harm, bound) + count(second, harm, bound)
 
   prove every group in groups {
-    is_hit(both, group, harm, bound)
-      == (is_hit(first, group, harm, bound) or is_hit(second, group, harm, bound))
+    is_still_hit(both, group, harm, bound)
+      == (is_still_hit(first, group, harm, bound) or is_still_hit(second, group, harm, bound))
   } by {
     either_hits(group, first, second, both, harm, bound)
   }
@@ -36,24 +36,24 @@ proof fn either_hits(
 ) {
   require both == first + second
 
-  claim is_hit(both, group, harm, bound)
-    == (is_hit(first, group, harm, bound) or is_hit(second, group, harm, bound))
+  claim is_still_hit(both, group, harm, bound)
+    == (is_still_hit(first, group, harm, bound) or is_still_hit(second, group, harm, bound))
 
   // Each report hits the same groups as its copy in the joined list.
   prove every i in 0..first.size {
-    both[i].hits(group, harm, bound) == first[i].hits(group, harm, bound)
+    both[i].still_hits(group, harm, bound) == first[i].still_hits(group, harm, bound)
   } by {
     equals_hit_alike(both[i], first[i], group, harm, bound)
   }
 
   prove every i in 0..second.size {
-    both[first.size + i].hits(group, harm, bound) == second[i].hits(group, harm, bound)
+    both[first.size + i].still_hits(group, harm, bound) == second[i].still_hits(group, harm, bound)
   } by {
     equals_hit_alike(both[first.size + i], second[i], group, harm, bound)
   }
 
   prove every i in first.size..both.size {
-    both[i].hits(group, harm, bound) == second[i - first.size].hits(group, harm, bound)
+    both[i].still_hits(group, harm, bound) == second[i - first.size].still_hits(group, harm, bound)
   } by {
     equals_hit_alike(both[i], second[i - first.size], group, harm, bound)
   }
@@ -63,7 +63,7 @@ proof fn either_hits(
 proof fn equals_hit_alike(one: Report, other: Report, group: Group, harm: Harm, bound: Bound) {
   require one == other
 
-  claim one.hits(group, harm, bound) == other.hits(group, harm, bound)
+  claim one.still_hits(group, harm, bound) == other.still_hits(group, harm, bound)
 
   prove every part: Part { one.answer(part) == other.answer(part) }
   prove one.fixes.has(group.region) == other.fixes.has(group.region)
@@ -77,7 +77,8 @@ spec fn overlap(
   bound: Bound,
 ) -> Int {
   among.sum(group => {
-    is_in_both = is_hit(first, group, harm, bound) and is_hit(second, group, harm, bound)
+    is_in_both =
+      is_still_hit(first, group, harm, bound) and is_still_hit(second, group, harm, bound)
     if is_in_both { group.customers } else { 0 }
   })
 }
@@ -91,8 +92,8 @@ proof fn union_adds_up(
   bound: Bound,
 ) {
   require every group in among {
-    is_hit(both, group, harm, bound)
-      == (is_hit(first, group, harm, bound) or is_hit(second, group, harm, bound))
+    is_still_hit(both, group, harm, bound)
+      == (is_still_hit(first, group, harm, bound) or is_still_hit(second, group, harm, bound))
   }
 
   claim count_among(among, both, harm, bound) + overlap(among, first, second, harm, bound)
@@ -118,7 +119,7 @@ pub proof fn count_grows(
   harm: Harm,
 ) {
   require every group in among {
-    if is_hit(less, group, harm, less_bound) { is_hit(more, group, harm, more_bound) }
+    if is_still_hit(less, group, harm, less_bound) { is_still_hit(more, group, harm, more_bound) }
   }
 
   claim count_among(among, less, harm, less_bound) <= count_among(among, more, harm, more_bound)

@@ -2,7 +2,7 @@
 import ../contradiction { reports_to_warn_of, suspects }
 import ../customers { Feature, Group, Region, Version, groups }
 import ../facts { Facts, Recovery, confirmed, has_failed_in, has_recovered }
-import ../impact { count, total, was_hit }
+import ../impact { count, total, was_ever_hit }
 import ../report { Bound, Part, Report }
 import ../resolution { is_resolved, last_fix, may_have_broken, may_still_fail }
 import ../severity { level }
@@ -31,7 +31,7 @@ pub proof fn new_fixes_do_no_harm(before: [Report], after: [Report], bound: Boun
 
   level_grows(after, bound, now, before, bound, now)
   prove every group in groups {
-    was_hit(after, group, bound) == was_hit(before, group, bound)
+    was_ever_hit(after, group, bound) == was_ever_hit(before, group, bound)
   }
 }
 
@@ -129,6 +129,5 @@ pub proof fn nothing_failed_after_the_fix(
   }
 
   prove not may_still_fail(reports, scope.features, scope.regions)
-  prove last_fix(reports, scope.features, scope.regions, versions)
-    == some(recovery.fixed_at)
+  prove last_fix(reports, scope.features, scope.regions, versions) == some(recovery.fixed_at)
 }

@@ -1,6 +1,6 @@
 // The lemma that the other guarantees about severity rest on: worse reports never give a lower one.
 import ../customers { Group, groups }
-import ../impact { count, is_hit, is_hit_during }
+import ../impact { count, is_still_hit, is_hit_during }
 import ../report { Bound, Harm, Minute, Report }
 import ../severity { Rule, level, rules }
 import ./counting { count_grows }
@@ -9,9 +9,12 @@ import ./counting { count_grows }
 pub spec fn hits_as_many(more: Report, more_bound: Bound, less: Report, less_bound: Bound) -> Bool {
   every group: Group {
     every harm: Harm {
-      if less.has_hit(group, harm, less_bound) {
-        more.has_hit(group, harm, more_bound)
-          and starts_no_later(more.start_for_severity(more_bound), less.start_for_severity(less_bound))
+      if less.ever_hit(group, harm, less_bound) {
+        more.ever_hit(group, harm, more_bound)
+          and starts_no_later(
+            more.start_for_severity(more_bound),
+            less.start_for_severity(less_bound),
+          )
           and ends_no_sooner(more.end(group.region, harm), less.end(group.region, harm))
       }
     }
@@ -50,7 +53,8 @@ pub proof fn level_grows(
   claim Int(level(less, less_bound, less_now)) <= Int(level(more, more_bound, more_now))
 
   prove every rule in rules {
-    rule.reach(less, less_bound, less_now) <= rule.reach(more, more_bound, more_now)
+    rule.customers_counted(less, less_bound, less_now)
+      <= rule.customers_counted(more, more_bound, more_now)
   } by {
     prove every group in groups {
       if rule.counts(group, less, less_bound, less_now) {
@@ -60,7 +64,7 @@ pub proof fn level_grows(
       harm_grows(group, rule.harm, less, less_bound, more, more_bound)
     }
 
-    reach_grows(groups, rule, less, less_bound, less_now, more, more_bound, more_now)
+    customers_counted_grow(groups, rule, less, less_bound, less_now, more, more_bound, more_now)
   }
 }
 
@@ -74,7 +78,10 @@ proof fn harm_grows(
 ) {
   require is_outweighed(less, less_bound, more, more_bound)
 
-  claim if is_hit(less, group, harm, less_bound) { is_hit(more, group, harm, more_bound) }
+  claim if is_still_hit(less, group, harm, less_bound) {
+    is_still_hit(more, group, harm, more_bound)
+  }
+
   claim every minute: Int {
     if is_hit_during(minute, less, group, harm, less_bound) {
       is_hit_during(minute, more, group, harm, more_bound)
@@ -82,7 +89,7 @@ proof fn harm_grows(
   }
 }
 
-proof fn reach_grows(
+proof fn customers_counted_grow(
   among: [Group],
   rule: Rule,
   less: [Report],
@@ -110,7 +117,7 @@ proof fn reach_grows(
     })
 
   if among.size > 0 {
-    reach_grows(
+    customers_counted_grow(
       among[..among.size - 1],
       rule,
       less,
@@ -143,7 +150,7 @@ pub proof fn outweighed_counts_fewer(
   claim count(less, harm, less_bound) <= count(more, harm, more_bound)
 
   prove every group in groups {
-    if is_hit(less, group, harm, less_bound) { is_hit(more, group, harm, more_bound) }
+    if is_still_hit(less, group, harm, less_bound) { is_still_hit(more, group, harm, more_bound) }
   } by {
     harm_grows(group, harm, less, less_bound, more, more_bound)
   }

@@ -1,6 +1,6 @@
 // Typing a note changes no figure.
 import ../customers { Group, groups }
-import ../impact { count, is_hit }
+import ../impact { count, is_still_hit }
 import ../interview { Topic, is_at_stake, is_open, stake }
 import ../report { Bound, Harm, Report }
 import ../severity { level, rules }

@@ -27,8 +27,8 @@ pub proof fn nothing_to_ask_closes_the_range(reports: [Report], harm: Harm, now:
 spec fn is_settled(report: Report) -> Bool {
   every group: Group {
     every harm: Harm {
-      report.has_hit(group, harm, :possible) == report.has_hit(group, harm, :confirmed)
-        and if report.has_hit(group, harm, :possible) { report.started_at is not none }
+      report.ever_hit(group, harm, :possible) == report.ever_hit(group, harm, :confirmed)
+        and if report.ever_hit(group, harm, :possible) { report.started_at is not none }
     }
   }
 }

@@ -1,7 +1,7 @@
 // What would hurt the people who rely on the verdict, whatever the rules may say.
 import ../contradiction { reports_to_warn_of }
 import ../customers { Group, Region, Version, groups }
-import ../impact { count, is_hit, is_hit_during, total }
+import ../impact { count, is_still_hit, is_hit_during, total }
 import ../report { Bound, Part, Report, last_minute }
 import ../severity { Rule, Severity, level, rules }
 
@@ -9,18 +9,18 @@ import ../severity { Rule, Severity, level, rules }
 pub proof fn ruled_out_reaches_nobody(report: Report, group: Group) {
   require report.is_ruled_out()
 
-  claim not report.hits(group, :affected, :possible)
-  claim not report.has_hit(group, :affected, :possible)
+  claim not report.still_hits(group, :affected, :possible)
+  claim not report.ever_hit(group, :affected, :possible)
 }
 
 // The converse: a report that has reached nobody is never announced or asked about.
 pub proof fn standing_report_may_reach_someone(report: Report) {
   require not report.is_ruled_out()
 
-  claim any group in groups { report.has_hit(group, :affected, :possible) }
+  claim any group in groups { report.ever_hit(group, :affected, :possible) }
   claim every region: Region {
     if report.needs_fix(region) {
-      any group in groups { report.hits(group, :affected, :possible) }
+      any group in groups { report.still_hits(group, :affected, :possible) }
     }
   }
 
@@ -55,7 +55,9 @@ pub proof fn nobody_is_overlooked(reports: [Report], now: Int) {
 // Whoever is blocked is affected too, so the page never shows more blocked than affected.
 pub proof fn blocked_are_affected(reports: [Report], bound: Bound) {
   claim every group: Group {
-    if is_hit(reports, group, :blocked, bound) { is_hit(reports, group, :affected, bound) }
+    if is_still_hit(reports, group, :blocked, bound) {
+      is_still_hit(reports, group, :affected, bound)
+    }
   }
 
   claim count(reports, :blocked, bound) <= count(reports, :affected, bound)
@@ -70,10 +72,10 @@ pub proof fn harm_gives_a_severity(reports: [Report], bound: Bound, now: Int) {
   no_wait_counts_everyone(mildest, reports, bound, now)
   blocked_are_affected(reports, bound)
   prove every rule in rules {
-    rule.reach(reports, bound, now) <= count(reports, rule.harm, bound)
+    rule.customers_counted(reports, bound, now) <= count(reports, rule.harm, bound)
   } by {
     prove every group in groups {
-      if rule.counts(group, reports, bound, now) { is_hit(reports, group, rule.harm, bound) }
+      if rule.counts(group, reports, bound, now) { is_still_hit(reports, group, rule.harm, bound) }
     } by {
       only_the_harmed_wait(rule, group, reports, bound, now)
     }
@@ -83,7 +85,7 @@ pub proof fn harm_gives_a_severity(reports: [Report], bound: Bound, now: Int) {
 proof fn no_wait_counts_everyone(rule: Rule, reports: [Report], bound: Bound, now: Int) {
   require rule.minutes == 0
 
-  claim rule.reach(reports, bound, now) == count(reports, rule.harm, bound)
+  claim rule.customers_counted(reports, bound, now) == count(reports, rule.harm, bound)
 }
 
 // However long a customer has waited, no rule counts them once they've recovered.
@@ -94,7 +96,9 @@ pub proof fn only_the_harmed_wait(
   bound: Bound,
   now: Int,
 ) {
-  claim if rule.counts(group, reports, bound, now) { is_hit(reports, group, rule.harm, bound) }
+  claim if rule.counts(group, reports, bound, now) {
+    is_still_hit(reports, group, rule.harm, bound)
+  }
 
   if rule.minutes > 0 and rule.counts(group, reports, bound, now) {
     prove is_hit_during(max(now, last_minute), reports, group, rule.harm, bound)

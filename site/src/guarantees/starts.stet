@@ -26,7 +26,7 @@ pub proof fn a_start_never_lowers_the_peak(
       waiting(ordeals(reports, rule.harm, :confirmed, now), rule.minutes, at)
         <= waiting(ordeals(after, rule.harm, :confirmed, now), rule.minutes, at)
     } by {
-      reach_grows(rule, reports, after, at, now)
+      waiting_grows(rule, reports, after, at, now)
     }
   }
 }
@@ -43,7 +43,7 @@ spec fn is_dated(report: Report, was: Report) -> Bool {
       and identical(report, Report { ..was, started_at: report.started_at })
 }
 
-proof fn reach_grows(rule: Rule, were: [Report], reports: [Report], at: Minute, now: Minute) {
+proof fn waiting_grows(rule: Rule, were: [Report], reports: [Report], at: Minute, now: Minute) {
   require began_no_later(reports, were)
 
   spec less = ordeals(were, rule.harm, :confirmed, now)

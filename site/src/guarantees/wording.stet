@@ -2,7 +2,10 @@
 // here from the reports' own answers, so that nothing can slip in between them and the text.
 import time
 import ../customers { Feature, Region, Version }
-import ../facts { Facts, Failure, Progress, Recovery, confirmed, fix_time, has_failed_in, has_recovered, is_public, is_scope_of, states_what_is_confirmed }
+import ../facts {
+  Facts, Failure, Progress, Recovery, confirmed, fix_time, has_failed_in, has_recovered, is_public,
+  is_scope_of, states_what_is_confirmed,
+}
 import ../impact { count, total }
 import ../message { on_failures, on_recoveries, paragraphs }
 import ../report { Minute, Part, Report }

@@ -157,7 +157,7 @@ view Parts(list: PartList, report: Report) {
           class="link"
           aria-label="The rest of the {list.name} are {answer.name}"
           disabled={not @has_unknowns}
-          on.click={desk.record_rest(report.handle(), list.parts, answer)}
+          on.click={desk.fill_in_rest(report.handle(), list.parts, answer)}
         >
           {answer.name}
         </button>
@@ -172,7 +172,7 @@ view Parts(list: PartList, report: Report) {
               data-answer={answer.name}
               aria-label="{part.label()} is {answer.name}"
               aria-pressed={report.answer(part) == answer}
-              on.click={desk.record(report.handle(), :part(part, answer))}
+              on.click={desk.store_finding(report.handle(), :part(part, answer))}
             >
               {answer_label(answer)}
             </button>
@@ -214,7 +214,7 @@ view WorkaroundFields(report: Report, edit entry: TimeEntry) {
             data-answer={workaround.name}
             aria-label="Workaround: {workaround_label(workaround)}"
             aria-pressed={report.workaround == workaround}
-            on.click={desk.record(report.handle(), :workaround(workaround))}
+            on.click={desk.store_finding(report.handle(), :workaround(workaround))}
           >
             {workaround_label(workaround)}
           </button>
@@ -296,7 +296,7 @@ view TakeBack(report: Report, edit entry: TimeEntry, children: view(), ...button
   fn take_back() {
     occasion = @entry.occasion
     @entry = TimeEntry(occasion, report)
-    desk.record_time(report.handle(), occasion, none)
+    desk.store_time(report.handle(), occasion, none)
   }
 
   <button class="link" on.click={take_back()} ...>children()</button>

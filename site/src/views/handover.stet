@@ -10,8 +10,8 @@ pub view Handover() {
       <h2>"Record"</h2>
       <button
         class="small"
-        disabled={desk.so_far.timeline.is_empty()}
-        on.click={copying.copy_text(desk.so_far.plain_text(clock.now), "record")}
+        disabled={desk.record.timeline.is_empty()}
+        on.click={copying.copy_text(desk.record.plain_text(clock.now), "record")}
       >
         <Icon name={icons.clipboard_copy}/>
         "Copy record"
@@ -20,20 +20,20 @@ pub view Handover() {
     <div class="contents">
       <dl>
         <dt>"Customers affected in total"</dt>
-        <dd class="total"><strong>{desk.so_far.total.text()}</strong></dd>
+        <dd class="total"><strong>{desk.record.total.text()}</strong></dd>
         <dt>"Peak"</dt>
         <dd class="peak">
-          <span class="severity-tag" data-severity={desk.so_far.peak.name}>
-            {desk.so_far.peak.label}
+          <span class="severity-tag" data-severity={desk.record.peak.name}>
+            {desk.record.peak.label}
           </span>
           " {desk.about_peak}"
         </dd>
       </dl>
-      if desk.so_far.timeline.is_empty() {
+      if desk.record.timeline.is_empty() {
         <p class="muted">"The timeline is empty, since no report stands."</p>
       } else {
         <ol aria-label="Timeline">
-          for i, entry in desk.so_far.timeline key i {
+          for i, entry in desk.record.timeline key i {
             <li>
               <span class="when">{clock.show(entry.at, clock.now)}</span>
               " "

@@ -55,7 +55,7 @@ view Asking(question: Question, report: Report) {
     <button
       class="choice unsure"
       aria-label="Don't know yet"
-      on.click={if event.click_count < 2 { desk.put_off(question.unknown()) }}
+      on.click={if event.click_count < 2 { desk.put_off_question(question.unknown()) }}
     >
       <shortcuts.KeyCaps keys={keys.put_off_keys}/>
       <b>"Don't know yet"</b>
@@ -71,7 +71,7 @@ view Answer(choice: Choice, report: Report, shows_blocked: Bool) {
   <button
     class="choice"
     aria-label={choice.label}
-    on.click={if event.click_count < 2 { desk.record(report.handle(), choice.finding) }}
+    on.click={if event.click_count < 2 { desk.store_finding(report.handle(), choice.finding) }}
   >
     <shortcuts.KeyCaps keys={choice.keys}/>
     <b>{choice.label}</b>

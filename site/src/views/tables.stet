@@ -95,16 +95,16 @@ pub view RuleTable() {
 }
 
 fn rule_row(rule: Rule, reports: [Report], now: Int) -> RuleRow {
-  reach = Range {
-    lower: rule.reach(reports, :confirmed, now),
-    upper: rule.reach(reports, :possible, now),
+  counted = Range {
+    lower: rule.customers_counted(reports, :confirmed, now),
+    upper: rule.customers_counted(reports, :possible, now),
   }
 
   RuleRow {
     severity: rule.severity,
     rule: rule.text(),
     needs: rule.customers.with_commas(),
-    has: reach.text(),
+    has: counted.text(),
     state: state_of(rule, reports, now),
   }
 }

@@ -31,7 +31,7 @@ pub fn use_typed_times(edit entries: Map<Occasion, TimeEntry>, report: Report) -
     current = desk.current(report.handle()) else break
     if not entries[occasion].is_pending or not occasion.applies_to(current) { continue }
     at = entries[occasion].take_time(current, clock.now) else return occasion
-    desk.record_time(report.handle(), occasion, at)
+    desk.store_time(report.handle(), occasion, at)
   }
 
   none
@@ -109,7 +109,7 @@ pub view TimeField(report: Report, edit entry: TimeEntry) {
 
   fn submit() {
     if @can_submit and @entry.take_time(report, clock.now) is some(at) {
-      desk.record_time(report.handle(), @occasion, at)
+      desk.store_time(report.handle(), @occasion, at)
     }
   }
 

@@ -40,7 +40,7 @@ view SeverityPanel(assigned: Severity) {
       </strong>
       " "
       <span>
-        if desk.is_resolved { "Peak {desk.so_far.peak.label}" } else { {assigned.meaning} }
+        if desk.is_resolved { "Peak {desk.record.peak.label}" } else { {assigned.meaning} }
       </span>
     </p>
     if desk.is_resolved {

@@ -1,7 +1,7 @@
 // Whom a report reaches, and for how long. The other guarantees call the code that works this out,
 // and would share a slip in it. So it's stated again here, from the stored answers alone.
 import ../customers { Feature, Group, groups, relies_on }
-import ../impact { count, is_hit, is_hit_during }
+import ../impact { count, is_still_hit, is_hit_during }
 import ../report { Bound, Harm, Part, Report }
 import ../severity { Rule }
 import ./safety { only_the_harmed_wait }
@@ -49,7 +49,7 @@ pub proof fn count_is_exact(reports: [Report], harm: Harm, bound: Bound) {
   })
 
   prove every group in groups {
-    is_hit(reports, group, harm, bound)
+    is_still_hit(reports, group, harm, bound)
       == any report in reports { suffers(group, harm, report, bound) }
   }
 }
@@ -76,7 +76,7 @@ spec fn suffers_in(minute: Int, group: Group, harm: Harm, report: Report, bound:
 // A rule counts the customers who are still harmed, and whom one report or another harms in every
 // minute from the start of its wait on.
 pub proof fn wait_is_exact(rule: Rule, reports: [Report], bound: Bound, now: Int) {
-  claim rule.reach(reports, bound, now) == groups.sum(group => {
+  claim rule.customers_counted(reports, bound, now) == groups.sum(group => {
     if has_waited(group, rule, reports, bound, now) { group.customers } else { 0 }
   })
 
@@ -91,7 +91,7 @@ proof fn one_wait_is_exact(rule: Rule, group: Group, reports: [Report], bound: B
   claim rule.counts(group, reports, bound, now) == has_waited(group, rule, reports, bound, now)
 
   only_the_harmed_wait(rule, group, reports, bound, now)
-  prove is_hit(reports, group, rule.harm, bound)
+  prove is_still_hit(reports, group, rule.harm, bound)
     == any report in reports { suffers(group, rule.harm, report, bound) }
   prove every minute: Int {
     is_hit_during(minute, reports, group, rule.harm, bound)
