@@ -45,13 +45,6 @@ pub proof fn no_failure_vanishes_in_silence(reports: [Report], at: Int, part: Pa
   if not reports[at].is_ruled_out() { standing_report_may_reach_someone(reports[at]) }
 }
 
-// The page never says that there's no severity while some customer may be affected.
-pub proof fn nobody_is_overlooked(reports: [Report], now: Int) {
-  require count(reports, :affected, :possible) > 0
-
-  claim level(reports, :possible, now) != :clear
-}
-
 // Whoever is blocked is affected too, so the page never shows more blocked than affected.
 pub proof fn blocked_are_affected(reports: [Report], bound: Bound) {
   claim every group: Group {

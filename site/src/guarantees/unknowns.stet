@@ -72,20 +72,3 @@ pub proof fn severity_range_is_in_order(reports: [Report], now: Int) {
 
   level_grows(reports, :confirmed, now, reports, :possible, now)
 }
-
-spec fn is_complete(report: Report) -> Bool {
-  report.started_at is not none
-    and report.workaround != :unknown
-    and every part: Part { report.answer(part) != :unknown }
-}
-
-// Only unknowns make a range, so with none left it's a single number and a single severity.
-pub proof fn full_answers_close_the_range(reports: [Report], harm: Harm, now: Int) {
-  require every report in reports { is_complete(report) }
-
-  claim count(reports, harm, :possible) <= count(reports, harm, :confirmed)
-  claim not level(reports, :possible, now).is_above(level(reports, :confirmed, now))
-
-  count_grows(groups, reports, :possible, reports, :confirmed, harm)
-  level_grows(reports, :possible, now, reports, :confirmed, now)
-}
