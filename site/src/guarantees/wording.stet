@@ -186,5 +186,12 @@ pub proof fn message_states_what_is_fixed(reports: [Report], facts: Facts) {
     if has_recovered(report, reports) {
       any paragraph in text { paragraph == all_clear(report, fix_time(report, reports)) }
     }
+  } by {
+    // Each recovery has a paragraph, and this report has a recovery.
+    prove every recovery in facts.recoveries {
+      if is_scope_of(recovery.scope, report, :fixed) {
+        any paragraph in text { paragraph == all_clear(report, recovery.fixed_at) }
+      }
+    }
   }
 }
