@@ -1,7 +1,31 @@
 import test_tabs { css, open_tab }
-import ./pages { mark_fixed, severity_of }
+import ./pages { customers_of, mark_fixed, question_of, read, severity_of }
+import ./samples { investigating, working_again }
 
 with test_tabs
+
+test "the example in README.md runs as shown" {
+  tab = open_tab("/")
+  expect severity_of(tab) == "SEV-2" and customers_of(tab) == "39,400 to 110,400"
+  expect read(tab, "#escalation h2") == "Rises to SEV-1 at"
+  expect read(tab, "#escalation strong") == "9:35 AM"
+  expect read(tab, "#interview header span") == "10 unknowns"
+  expect question_of(tab) == "Payments: Is it failing on app version 8.1?"
+  tab.click("Yes, it's failing")
+  expect customers_of(tab) == "50,600 to 110,400"
+  mark_fixed(tab, "Payments", "everywhere")
+  expect customers_of(tab) == "34,200 to 72,800"
+    and read(tab, "#escalation strong") == "None is due"
+  tab.click("Copy message")
+  expect tab.copied()
+    == [
+      investigating,
+      "Sign-in is failing for customers in Europe and Latin America on app versions 8.2 and 8.1. This began at about 08:20 UTC on 1 March 2027. Workaround: Sign in with your password instead of a code.",
+      "Search is failing for customers in Europe and Asia-Pacific on app version 8.2.",
+      working_again("09:00", on: "app versions 8.2 and 8.1"),
+      "At least 34,200 customers are affected, and we are checking for others.",
+    ].join("\n\n")
+}
 
 test "the page fits a phone" {
   tab = open_tab("/")
